@@ -1,0 +1,38 @@
+// How fast a line of tiles topples, from the speeds that the builder has measured. Lengths are in
+// millimeters, and speeds in millimeters a second.
+
+// A gap is the clear space between two tiles, from face to face.
+pub data Measurement { gap: F64, speed: F64 }
+
+// The measurements are in order of their gaps, and no gap comes twice.
+pub data Speeds { measurements: List<Measurement> } where measurements.size >= 2
+
+pub fn Speeds.narrowest_gap(self) -> F64 { @measurements[0].gap }
+pub fn Speeds.widest_gap(self) -> F64 { @measurements[@measurements.size - 1].gap }
+
+pub fn Speeds.fastest(self) -> Measurement {
+  @measurements.max_by(each => (each.speed, each.gap)) else panic("there are measurements")
+}
+
+pub fn Speeds.slowest(self) -> Measurement {
+  @measurements.min_by(each => (each.speed, -each.gap)) else panic("there are measurements")
+}
+
+// Interpolates between the two nearest measurements. Outside them nothing is known, not even that
+// the tiles would fall, so it returns none.
+pub fn Speeds.at(self, gap: F64) -> F64? {
+  claim if result is not none {
+    @measurements.any(each => each.gap <= gap) and @measurements.any(each => gap <= each.gap)
+  }
+
+  for index in 1..@measurements.size {
+    below = @measurements[index - 1]
+    above = @measurements[index]
+    if below.gap <= gap <= above.gap {
+      share = (gap - below.gap) / (above.gap - below.gap)
+      return below.speed + (above.speed - below.speed) * share
+    }
+  }
+
+  none
+}

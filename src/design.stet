@@ -1,0 +1,47 @@
+// What the builder asks for. Lengths are in millimeters.
+import ./geometry { Point, Pose, Rectangle }
+import ./speeds { Speeds }
+
+pub type Micros = Int
+
+pub data TileSize { height: F64, width: F64, thickness: F64 }
+
+pub fn TileSize.footprint(self, pose: Pose) -> Rectangle {
+  Rectangle { center: pose, depth: @thickness, width: @width }
+}
+
+// The floor that a tile would cover if it fell flat. Whatever stands there is within its reach.
+pub fn TileSize.reach(self, pose: Pose) -> Rectangle {
+  Rectangle { center: pose.moved((@thickness + @height) / 2), depth: @height, width: @width }
+}
+
+pub const max_stock = 10_000_000  // The largest display ever toppled had under half as many tiles.
+
+pub type Count = Int where 0 <= it <= max_stock
+pub data Stock { name: Text, owned: Count, rgb: u32 }
+
+// `color` is a position in the design's stock, and `parent` that of an earlier path, whose end this
+// one starts from. Only the first path has no parent.
+pub data DrawnPath { name: Text, color: Size, parent: Size?, points: List<Point> }
+
+// The floor runs from 0,0 to this corner.
+pub data Floor { width: F64, depth: F64 }
+
+pub fn Floor.holds(self, point: Point, margin: F64 = 0) -> Bool {
+  margin <= point.x <= @width - margin and margin <= point.y <= @depth - margin
+}
+
+// `tolerance` is how far apart the finales may land and still count as together.
+pub data Design {
+  tile: TileSize,
+  floor: Floor?,
+  tolerance: Micros,
+  stock: List<Stock>,
+  speeds: Speeds,
+  paths: List<DrawnPath>,
+}
+
+pub fn Design.tiles_owned(self) -> Int { @stock.sum(color => color.owned) }
+
+// Each path's parent. These alone give the shape of the display's tree.
+pub fn Design.parents(self) -> List<Size?> { @paths.map(path => path.parent) }

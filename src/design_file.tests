@@ -1,0 +1,70 @@
+const opening = "stock red 10\nspeed 12 1000\nspeed 32 600\npath trunk red 0,0 500,0\n"
+
+test "every kind of line is read" {
+  design = parse("""
+    # A comment, and then a blank line.
+
+    tile 50 25 7.5
+    floor 3000 2000
+    tolerance 2.5
+    stock red 100
+    stock teal 50 008080  # Her own shade.
+    speed 32 600
+    speed 12 1000
+    path trunk red 0,0 500,-0.5
+    path north teal after trunk 900,400
+    """)
+  expect design.tile == TileSize { height: 50, width: 25, thickness: 7.5 }
+  expect design.floor == Floor { width: 3000, depth: 2000 }
+  expect design.tolerance == 2500
+  expect design.stock[1] == Stock { name: "teal", owned: 50, rgb: 0x008080 }
+  expect design.tiles_owned() == 150
+  expect design.speeds.narrowest_gap() == 12
+  expect design.paths[0].points == [vec2(0.0, 0.0), vec2(500.0, -0.5)]
+  expect design.paths[1]
+    == DrawnPath { name: "north", color: 1, parent: 0, points: [vec2(900.0, 400.0)] }
+}
+
+test "the tile, the floor and the tolerance may be left out" {
+  design = parse("\u{feff}" + opening.replace("\n", "\r\n"))
+  expect design.tile == TileSize { height: 48, width: 24, thickness: 8 }
+  expect design.floor is none
+  expect design.tolerance == 10_000
+}
+
+test "a bad line is named, with what's wrong with it" {
+  (line, message) = each(
+    ("paths", "expected tile, floor, tolerance, stock, speed or path, but found paths"),
+    ("tile 48 24", "expected tile HEIGHT WIDTH THICKNESS"),
+    ("tile 24 48 8", "a tile has to be wider than it's thick, and no wider than it's tall"),
+    ("floor nan 5", "the floor's width has to be a number from 1 to 1000000, but is nan"),
+    ("speed 20 0", "a speed has to be a number from 10 to 100000, but is 0"),
+    ("speed 12.0 900", "there's already a speed for a gap of 12.0"),
+    ("stock red 5", "there's already a stock of red"),
+    ("stock blue -1", "a count has to be a whole number from 0 to 10000000"),
+    ("stock teal 5", "teal needs six hex digits after its count, such as 40c0b0"),
+    ("stock teal 5 fff", "expected six hex digits such as 40c0b0, but found fff"),
+    ("stock \u{1b}[2J 5", "there's a control character here"),
+    ("path trunk red after trunk 1,1", "there's already a path named trunk"),
+    ("path a blue after trunk 1,1", "there's no stock line for blue above this one"),
+    ("path a red after a 1,1", "there's no path named a above this one"),
+    ("path a red 0,0 1,1", "only the first path is pushed, so this one needs `after PATH`"),
+    ("path a red after trunk", "expected path NAME COLOR after PATH X,Y..."),
+    ("path a red after trunk 1 1", "expected a point such as 100,250, but found 1"),
+    ("path a red after trunk 1,1 1,1", "the same point comes twice in a row"),
+  )
+  expect parse(opening + line) fails Mistake(mistake) and mistake == Mistake { line: 5, message }
+}
+
+test "a setting is given only once" {
+  expect parse("floor 9 9\nfloor 9 9") fails Mistake { line: some(2), .. }
+}
+
+test "a file that lacks something is refused as a whole" {
+  (text, message) = each(
+    ("", "there's no path"),
+    (opening.replace("speed 32 600", ""), "speeds are needed for at least two gaps"),
+    (opening + "speed 48 300", "a tile 48 mm tall can't reach across a gap of 48 mm"),
+  )
+  expect parse(text) fails Mistake(mistake) and mistake == Mistake { line: none, message }
+}

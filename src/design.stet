@@ -15,6 +15,11 @@ pub fn TileSize.reach(self, pose: Pose) -> Rectangle {
   Rectangle { center: pose.moved((@thickness + @height) / 2), depth: @height, width: @width }
 }
 
+// Tiles whose centers are further apart than this can't touch, whichever way they face or fall.
+pub fn TileSize.clearance(self) -> F64 {
+  (@height + @thickness / 2).hypot(@width / 2) + @thickness.hypot(@width) / 2
+}
+
 pub const max_stock = 10_000_000  // The largest display ever toppled had under half as many tiles.
 
 pub type Count = Int where 0 <= it <= max_stock

@@ -11,3 +11,11 @@ pub fn with_lines(lines: Str) -> Design {
 }
 
 pub fn straight() -> Design { with_lines("path only red 0,0 1000,0") }
+
+// Three branches, of which the middle one is far the shortest.
+pub const three_branches = """
+  path trunk red 100,1000 500,1000
+  path south red after trunk 900,1700 2900,1700
+  path north red after trunk 900,400 2600,400
+  path middle red after trunk 1900,1000
+  """

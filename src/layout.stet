@@ -1,0 +1,96 @@
+// Turns the drawn points into tracks, and joins the tracks with forks.
+import ./design { Design, Micros }
+import ./geometry { Pose, heading_of }
+import ./spacing
+import ./track { Track }
+
+// A wedge of tiles at the end of a path. Row 0 is the path's last tile, each row has one more tile
+// than the row before, and each tile of the last row starts a branch. One lane needs no wedge.
+pub data Fork { apex: Pose, lanes: Int, row_step: F64, lane_step: F64, row_time: Micros }
+
+pub fn Fork.added_rows(self) -> Int { max(@lanes - 1, 0) }
+pub fn Fork.added_tiles(self) -> Int { @added_rows() * (@added_rows() + 3) / 2 }
+pub fn Fork.duration(self) -> Micros { @added_rows() * @row_time }
+
+// Lanes are counted from the left.
+pub fn Fork.pose(self, row: Int, lane: Int) -> Pose {
+  @apex.moved(F64(row) * @row_step, (F64(lane) - F64(row) / 2) * @lane_step)
+}
+
+// A path as it was drawn. `lane` is the one that it takes out of its parent's fork.
+pub data Course { track: Track, lane: Int, fork: Fork }
+
+// The path, by its position in the design, can't bend as it's drawn.
+pub data NoRoomToBend { path: Size, reason: track.TooTight, radius: F64 }
+
+// The radius of every bend. It keeps the two sides of a U-turn out of each other's reach, turns a
+// tile by under 30 degrees from the one before, and leaves half the gap open on the inside.
+pub fn bend_radius(design: Design) -> F64 {
+  tile = design.tile
+  narrowest = design.speeds.narrowest_gap()
+  for_reach = 1.25 * tile.clearance()
+  for_angle = 2 * (design.speeds.widest_gap() + tile.thickness)
+  for_inside = tile.width * (narrowest + tile.thickness) / narrowest
+  max(for_reach, max(for_angle, for_inside))
+}
+
+// Returns a course for each of the design's paths.
+pub fn lay_out(design: Design) -> List<Course> {
+  radius = bend_radius(design)
+  var branches = List.filled(design.paths.size, List<Size>())
+  for index, path in design.paths {
+    if path.parent is some(parent) { branches[parent].push(index) }
+  }
+
+  var courses = List<Course>(), lanes = List.filled(design.paths.size, 0)
+  for index, path in design.paths {
+    route = trace_path(design, path, courses, lanes[index], radius) catch reason {
+      fail NoRoomToBend { path: index, reason, radius }
+    }
+
+    // Branches take their lanes from left to right, so that they don't cross as they leave.
+    fanned = branches[index].sorted_by(
+      branch => heading_of(route.end.view_of(design.paths[branch].points[0]))
+    )
+    for lane, branch in fanned { lanes[branch] = lane }
+    fork = fork_at(design, route.end, fanned.size)
+    courses.push(Course { track: route, lane: lanes[index], fork })
+  }
+
+  courses
+}
+
+// Each tile of a fork strikes nearly half of each of the two in front of it.
+fn fork_at(design: Design, apex: Pose, lanes: Int) -> Fork {
+  fastest = design.speeds.fastest()
+  row_step = fastest.gap + design.tile.thickness
+  row_time = spacing.micros(row_step / fastest.speed)
+  Fork { apex, lanes, row_step, lane_step: design.tile.width * 1.125, row_time }
+}
+
+fn trace_path(
+  design: Design,
+  path: design.DrawnPath,
+  earlier: [Course],
+  lane: Int,
+  radius: F64,
+) -> Track {
+  points = path.points
+  parent = path.parent else {
+    var first = Track.new(Pose { at: points[0], heading: heading_of(points[1] - points[0]) })
+    first.follow(points[1..], radius)
+    return first
+  }
+
+  fork = earlier[parent].fork
+  var branch = Track.new(fork.pose(fork.added_rows(), lane))
+
+  // Lanes peel off from the outside in. Each runs straight until the ones that it will turn toward
+  // have left, since otherwise it would bend into their way.
+  turns_left = branch.start.view_of(points[0]).y < 0
+  lanes_in_the_way = if turns_left { lane } else { fork.added_rows() - lane }
+  branch.add(F64(lanes_in_the_way) * design.tile.clearance())
+  branch.turn_toward(points[0], radius)
+  branch.follow(points, radius)
+  branch
+}

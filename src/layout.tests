@@ -1,0 +1,36 @@
+import vectors { vec2 }
+import ./samples
+
+test "branches leave a fork from left to right, whatever order they're written in" {
+  courses = lay_out(samples.with_lines(samples.three_branches))
+  expect courses.map(course => course.lane) == [0, 2, 0, 1]
+  expect courses[2].track.start.at == vec2(540.0, 973.0)
+  expect courses[3].track.start.at == vec2(540.0, 1000.0)
+  expect courses[1].track.start.at == vec2(540.0, 1027.0)
+}
+
+test "every track ends on its last point" {
+  design = samples.with_lines(samples.three_branches)
+  for index, course in lay_out(design) {
+    points = design.paths[index].points
+    expect (course.track.end.at - points[points.size - 1]).length() < 1e-6
+  }
+}
+
+test "a fork into three has rows of two and three, and a finale has none" {
+  courses = lay_out(samples.with_lines(samples.three_branches))
+  expect courses[0].fork.added_tiles() == 5 and courses[0].fork.duration() == 40_000
+  expect courses[1].fork.added_tiles() == 0 and courses[1].fork.duration() == 0
+}
+
+test "a lone branch carries on from its parent's last tile" {
+  courses = lay_out(samples.with_lines("path a red 0,0 500,0\npath b red after a 900,0"))
+  expect courses[0].fork.added_tiles() == 0
+  expect courses[1].track.start.at == vec2(500.0, 0.0) and courses[1].track.length == 400
+}
+
+test "a branch that aims too near its fork is refused" {
+  expect lay_out(
+    samples.with_lines("path a red 0,0 500,0\npath b red after a 500,60")
+  ) fails NoRoomToBend { path: 1, .. }
+}

@@ -1,0 +1,15 @@
+// 0 forks into 1 and 2, and 2 into 3 and 4.
+const sample_parents: List<Size?> = [none, 0, 0, 2, 2]
+
+test "times add up along each branch" {
+  times = arrivals(sample_parents, [10, 50, 5, 7, 20])
+  expect times == [10, 60, 15, 22, 35]
+  expect finales(sample_parents) == [1, 3, 4]
+  expect latest_beyond(sample_parents, times) == [60, 60, 35, 22, 35]
+}
+
+test "a single path is its own finale, and ties have no gap" {
+  expect finales([none]) == [0]
+  expect spread([7]) == 0 and spread([7, 7]) == 0
+  expect spread([22, 60, 35]) == 38
+}

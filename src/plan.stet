@@ -1,0 +1,46 @@
+// A plan says where each path runs and how its tiles are spaced.
+import ./design { Design, Micros }
+import ./layout { Course }
+import ./spacing { Stretch }
+import ./timing
+
+// A path with its tiles. The stretches cover the course's track from end to end.
+pub data Run { course: Course, stretches: List<Stretch> }
+
+// The tiles along the track, which leaves out the fork and the tile that the run starts from.
+pub fn Run.track_tiles(self) -> Int { @stretches.sum(stretch => stretch.tiles) }
+pub fn Run.track_time(self) -> Micros { @stretches.sum(stretch => stretch.duration) }
+
+// There's a run for each of the design's paths.
+pub data Plan { runs: List<Run> }
+
+// No whole number of measured gaps fits this path.
+pub data TooShort { path: Size, length: F64 }
+
+// Spaces every path as near to `gap` as its length allows.
+pub fn as_drawn(design: Design, courses: [Course], gap: F64) -> Plan {
+  var runs = List<Run>()
+  for path, course in courses {
+    length = course.track.length
+    stretch = spacing.nearest(design, length, gap) else fail TooShort { path, length }
+    runs.push(Run { course, stretches: [stretch] })
+  }
+
+  Plan { runs }
+}
+
+// This counts the tile that's pushed.
+pub fn Plan.tile_count(self) -> Int {
+  1 + @runs.sum(run => run.track_tiles() + run.course.fork.added_tiles())
+}
+
+// When the last tile of each path is struck.
+pub fn Plan.arrivals(self, design: Design) -> List<Micros> {
+  timing.arrivals(design.parents(), @runs.map(run => run.track_time() + run.course.fork.duration()))
+}
+
+// How long after the first finale the last one lands.
+pub fn Plan.timing_gap(self, design: Design) -> Micros {
+  times = @arrivals(design)
+  timing.spread(timing.finales(design.parents()).map(path => times[path]))
+}

@@ -1,0 +1,62 @@
+// A finished display. The picture and the setup list are both made from one.
+import ./colors
+import ./design { Design }
+import ./inspection { Fault }
+import ./layout
+import ./plan { Plan }
+import ./planner
+import ./tiles { Tile }
+import ./wording
+
+// `colors` has each tile's color, as a position in the design's stock.
+pub type Show {
+  pub readonly design: Design,
+  pub readonly plan: Plan,
+  pub readonly tiles: List<Tile>,
+  pub readonly colors: List<Size>,
+}
+  claim inspection.find_fault(@design, @tiles) is none
+  claim @colors.size == @tiles.size
+  claim every color in @colors { color < @design.stock.size }
+  claim every color in 0..@design.stock.size {
+    @colors.count(used => used == color) <= @design.stock[color].owned
+  }
+
+// Why the design can't be built, in words for the builder.
+pub data Refusal { message: Text }
+
+pub fn build(design: Design) -> Show {
+  chosen = planner.choose(design, layout.lay_out(design)) catch e {
+    fail Refusal {
+      message: match e {
+        layout.NoRoomToBend(bend) => "path {design.paths[bend.path].name} has no room to bend at "
+          + "{wording.point(bend.reason.at)}: a bend needs a radius of {bend.radius.ceil()} mm"
+        plan.TooShort(short) => "path {design.paths[short.path].name} is "
+          + "{short.length.to_fixed(1)} mm long, which none of the measured gaps divides evenly"
+        planner.TooFewTiles(few) => "the paths take {few.needed} tiles even at the widest gap, "
+          + "and the stock has {design.tiles_owned()}"
+      },
+    }
+  }
+
+  placed = tiles.place(design.parents(), chosen)
+  if inspection.find_fault(design, placed) is some(fault) {
+    fail Refusal { message: describe(design, placed, fault) }
+  }
+
+  painted = colors.paint(placed.map(tile => design.paths[tile.path].color), design.stock)
+  Show { design, plan: chosen, tiles: placed, colors: painted }
+}
+
+fn describe(design: Design, placed: [Tile], fault: Fault) -> Text {
+  match fault {
+    :unstruck(tile) => "nothing would knock over {locate(design, placed[tile])}"
+    :off_floor(tile) => "{locate(design, placed[tile])} would be off the floor"
+    :overlap(a, b) => "{locate(design, placed[a])} would overlap {locate(design, placed[b])}"
+    :stray_strike(a, b) => "{locate(design, placed[a])} could fall on {locate(design, placed[b])}"
+  }
+}
+
+fn locate(design: Design, tile: Tile) -> Text {
+  "the tile of {design.paths[tile.path].name} at {wording.point(tile.pose.at)}"
+}

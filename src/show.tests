@@ -1,0 +1,38 @@
+import ./design_file
+import ./samples
+
+fn with_stock(stock: Str) -> Design {
+  design_file.parse("{samples.speed_lines}{stock}\npath only red 0,0 1000,0")
+}
+
+fn refusal(design: Design) -> Text {
+  _ = build(design) catch e { return e.message }
+  "built"
+}
+
+test "tiles are spaced wider when the stock is short" {
+  expect build(with_stock("stock red 51")).tiles.size == 51
+  expect build(with_stock("stock red 50")).tiles.size == 45
+  expect build(with_stock("stock red 26")).tiles.size == 26
+  expect refusal(with_stock("stock red 25"))
+    == "the paths take 26 tiles even at the widest gap, and the stock has 25"
+}
+
+test "a design that can't be built is refused, with the place" {
+  (lines, message) = each(
+    (
+      "path a red 0,0 500,0 500,50",
+      "path a has no room to bend at 500,0: a bend needs a radius of 83 mm",
+    ),
+    (
+      "path a red 0,0 15,0",
+      "path a is 15.0 mm long, which none of the measured gaps divides evenly",
+    ),
+    ("floor 900 900\npath a red 0,50 800,50", "the tile of a at 0,50 would be off the floor"),
+    (
+      "path a red 0,0 1000,0\npath b red after a 1200,400 500,400 500,-400",
+      "the tile of a at 440,0 could fall on the tile of b at 500,",
+    ),
+  )
+  expect refusal(samples.with_lines(lines)).starts_with(message)
+}

@@ -1,0 +1,22 @@
+// How numbers are written for the builder.
+import ./design { Micros }
+import ./geometry { Point }
+import ./spacing
+
+// Adding 0 keeps a number that rounds to zero from printing as -0.
+pub fn number(value: F64, places: Int) -> Text { "{value.round_to(places) + 0.0}" }
+
+pub fn point(at: Point) -> Text { "{number(at.x, 0)},{number(at.y, 0)}" }
+pub fn seconds(time: Micros) -> Text { "{spacing.seconds(time).to_fixed(3)} s" }
+
+// This rounds up to a tenth, so that a timing gap never looks smaller than it is.
+pub fn milliseconds(time: Micros) -> Text {
+  require time >= 0
+
+  tenths = time.ceil_div(100)
+  "{tenths / 10}.{tenths % 10} ms"
+}
+
+expect number(-0.04, 1) == "0" and number(12.26, 1) == "12.3"
+expect seconds(1_020_400) == "1.020 s"
+expect milliseconds(0) == "0.0 ms" and milliseconds(10_001) == "10.1 ms"

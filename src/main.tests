@@ -1,0 +1,92 @@
+// These tests run the real main on a simulated machine.
+import server/scenarios { CommandResult, run_command }
+
+// The two branches are mirror images, so they arrive together as they're drawn.
+const twins = """
+  tile 48 24 8
+  floor 2000 1000
+  tolerance 10
+  speed 12 1000
+  speed 32 500
+  stock red 43
+  stock teal 50 008080
+  path trunk red 100,500 500,500
+  path north red after trunk 1120,486.5
+  path south teal after trunk 1120,513.5
+  """
+
+fn with_design(text: Str, scene: fn()) {
+  scenarios.run(main, autostart: false, files: [("in", text)], scene)
+}
+
+test "the setup list has the arrivals, the stock and each path" with scenarios {
+  with_design(twins, () => {
+    expect run_command("in") == CommandResult {
+      stdout: """
+        83 tiles of 48 x 24 x 8 mm. Places are x,y in mm, and gaps are face to face.
+
+        Finale  Arrives  Early by
+        north   1.020 s    0.0 ms
+        south   1.020 s    0.0 ms
+
+        Timing gap: 0.0 ms, within the tolerance of 10.0 ms.
+
+        Color  Used  Owned
+        red      43     43
+        teal     40     50
+
+        Path trunk
+          tile 1: push this one, at 100,500
+          tiles 2-21: gap 12.00 mm, to 500,500
+          tiles 22-23: fork row, gap 12.00 mm, side by side 3 mm apart
+          tile 23 is struck at 0.420 s
+          red: tiles 1-23
+
+        Path north, from tile 22 of trunk
+          tiles 24-53: gap 12.00 mm, to 1120,487
+          tile 53 is struck at 1.020 s
+          red: tiles 24-43
+          teal: tiles 44-53, since red has run out
+
+        Path south, from tile 23 of trunk
+          tiles 54-83: gap 12.00 mm, to 1120,514
+          tile 83 is struck at 1.020 s
+          teal: tiles 54-83
+
+        """,
+    }
+  })
+}
+
+test "--tiles adds a row for every tile" with scenarios {
+  with_design(twins, () => {
+    rows = run_command("in --tiles").stdout
+      .lines()
+      .last_items(84)
+      .map(row => row.words().list().join(" "))
+    expect rows[0] == "Tile Path Color X Y Facing Struck by At"
+    expect rows[1] == "1 trunk red 100 500 0 hand 0.000 s"
+    expect rows[54] == "54 south teal 540 513.5 0 23 0.440 s"
+  })
+}
+
+test "a design that's wrong exits with 1" with scenarios {
+  (text, message) = each(
+    ("\ntile 1", "line 2: expected tile HEIGHT WIDTH THICKNESS"),
+    ("", "there's no path"),
+    (
+      twins.replace("1120,513.5", "2120,513.5"),
+      "the tile of south at 1999,514 would be off the floor",
+    ),
+  )
+  with_design(text, () => {
+    expect run_command("in") == CommandResult { exit_code: 1, stderr: "dominoes: {message}\n" }
+  })
+}
+
+test "a file that can't be read exits with 2" with scenarios {
+  with_design(twins, () => {
+    expect run_command("x")
+      == CommandResult { exit_code: 2, stderr: "dominoes: \"x\": no such file or folder\n" }
+  })
+}

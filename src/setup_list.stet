@@ -1,0 +1,121 @@
+// The text that the builder works from. Tiles are numbered from 1, a path at a time.
+import unicode
+import ./show { Show }
+import ./timing
+import ./wording
+
+pub fn write(show: Show) -> Text {
+  size = show.design.tile
+  var text = "{show.tiles.size} tiles of {size.height} x {size.width} x {size.thickness} mm. "
+  text.add("Places are x,y in mm, and gaps are face to face.\n\n")
+  text.add("{finale_table(show)}\n{verdict(show)}\n\n{stock_table(show)}")
+
+  var first = 0
+  for path in 0..show.plan.runs.size {
+    end = show.tiles.partition_point(tile => tile.path <= path)
+    text.add("\n{path_steps(show, path, first)}{path_colors(show, path, first, end)}")
+    first = end
+  }
+
+  text
+}
+
+fn finale_table(show: Show) -> Text {
+  times = show.plan.arrivals(show.design)
+  last = times.max() else panic("there's a path")
+  var rows: List<List<Text>> = [["Finale", "Arrives", "Early by"]]
+  for path in timing.finales(show.design.parents()) {
+    rows.push([
+      show.design.paths[path].name,
+      wording.seconds(times[path]),
+      wording.milliseconds(last - times[path]),
+    ])
+  }
+
+  unicode.format_table(rows, [:left, :right, :right])
+}
+
+pub fn verdict(show: Show) -> Text {
+  gap = show.plan.timing_gap(show.design)
+  comparison = if gap <= show.design.tolerance { "within" } else { "OVER" }
+  tolerance = wording.milliseconds(show.design.tolerance)
+  "Timing gap: {wording.milliseconds(gap)}, {comparison} the tolerance of {tolerance}."
+}
+
+fn stock_table(show: Show) -> Text {
+  var rows: List<List<Text>> = [["Color", "Used", "Owned"]]
+  for color, stock in show.design.stock {
+    rows.push([stock.name, "{show.colors.count(used => used == color)}", "{stock.owned}"])
+  }
+
+  unicode.format_table(rows, [:left, :right, :right])
+}
+
+// Names the tiles at the positions from `first` up to `end`.
+fn numbers(first: Int, end: Int) -> Text {
+  if end == first + 1 { "tile {end}" } else { "tiles {first + 1}-{end}" }
+}
+
+fn path_steps(show: Show, path: Size, first: Size) -> Text {
+  drawn = show.design.paths[path]
+  run = show.plan.runs[path]
+  var text = "Path {drawn.name}", next = first
+  if drawn.parent is some(parent) {
+    start = show.tiles[first].striker else panic("only the first tile is pushed")
+    text.add(", from tile {start + 1} of {show.design.paths[parent].name}\n")
+  } else {
+    text.add("\n  tile 1: push this one, at {wording.point(show.tiles[0].pose.at)}\n")
+    next += 1
+  }
+
+  for stretch in run.stretches {
+    end = next + stretch.tiles
+    text.add("  {numbers(next, end)}: gap {stretch.gap.to_fixed(2)} mm, ")
+    text.add("to {wording.point(show.tiles[end - 1].pose.at)}\n")
+    next = end
+  }
+
+  fork = run.course.fork
+  for row in 1..=fork.added_rows() {
+    gap = fork.row_step - show.design.tile.thickness
+    side_gap = fork.lane_step - show.design.tile.width
+    text.add("  {numbers(next, next + row + 1)}: fork row, gap {gap.to_fixed(2)} mm, ")
+    text.add("side by side {wording.number(side_gap, 1)} mm apart\n")
+    next += row + 1
+  }
+
+  "{text}  tile {next} is struck at {wording.seconds(show.tiles[next - 1].struck)}\n"
+}
+
+fn path_colors(show: Show, path: Size, first: Size, end: Size) -> Text {
+  stock = show.design.stock
+  wanted = show.design.paths[path].color
+  var text = "", next = first
+  for same in show.colors[first..end].chunks_by(color => color) {
+    text.add("  {stock[same[0]].name}: {numbers(next, next + same.size)}")
+    if same[0] != wanted { text.add(", since {stock[wanted].name} has run out") }
+    text.add("\n")
+    next += same.size
+  }
+
+  text
+}
+
+// A row for every tile. It faces the way that it falls, in degrees clockwise from the x axis.
+pub fn tile_table(show: Show) -> Text {
+  var rows: List<List<Text>> = [["Tile", "Path", "Color", "X", "Y", "Facing", "Struck by", "At"]]
+  for index, tile in show.tiles {
+    rows.push([
+      "{index + 1}",
+      show.design.paths[tile.path].name,
+      show.design.stock[show.colors[index]].name,
+      wording.number(tile.pose.at.x, 1),
+      wording.number(tile.pose.at.y, 1),
+      wording.number(tile.pose.heading.to_degrees().round().floor_mod(360), 0),
+      if tile.striker is some(striker) { "{striker + 1}" } else { "hand" },
+      wording.seconds(tile.struck),
+    ])
+  }
+
+  unicode.format_table(rows, [:right, :left, :left, :right, :right, :right, :right, :right])
+}

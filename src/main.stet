@@ -2,16 +2,23 @@ import cli
 import io
 import system
 import ./design_file
+import ./picture
 import ./setup_list
 import ./show
 
-// Plans a domino display whose branches finish together, and prints its setup list.
+// Plans a domino display whose branches finish together. It saves an animated SVG of DESIGN as
+// PICTURE, and prints the setup list.
 data Options {
   design: cli.File,
+  picture: cli.File,
   tiles: Bool,  // also list every tile's place
 }
 
-Options is cli.Cli { design as "DESIGN", tiles as "-t --tiles" }
+Options is cli.Cli {
+  design as "DESIGN", picture as "PICTURE", tiles as "-t --tiles"
+}
+
+data WouldOverwriteDesign {}
 
 fn report(exit_code: u8, message: Str) -> u8 {
   io.report(exit_code, "dominoes: {system.unquoted_line(message)}")
@@ -19,6 +26,8 @@ fn report(exit_code: u8, message: Str) -> u8 {
 
 fn run(options: Options) {
   planned = show.build(design_file.parse(io.read_text(options.design.path())))
+  if io.is_same_file(options.design.path(), options.picture.path()) { fail WouldOverwriteDesign {} }
+  io.save(options.picture.path(), picture.draw(planned))
   io.with_stdout(add => {
     add(setup_list.write(planned))
     if options.tiles { add("\n{setup_list.tile_table(planned)}") }
@@ -32,6 +41,7 @@ fn main() -> u8 {
       design_file.Mistake { line: some(line), message } => report(1, "line {line}: {message}")
       design_file.Mistake(mistake) => report(1, mistake.message)
       show.Refusal(refusal) => report(1, refusal.message)
+      WouldOverwriteDesign(_) => report(2, "the picture would overwrite the design")
       io.Error(reason) => report(2, "{reason}")
     }
   }

@@ -1,5 +1,5 @@
 // These tests run the real main on a simulated machine.
-import server/scenarios { CommandResult, run_command }
+import server/scenarios { CommandResult, read_file, run_command }
 
 // The two branches are mirror images, so they arrive together as they're drawn.
 const twins = """
@@ -21,7 +21,7 @@ fn with_design(text: Str, scene: fn()) {
 
 test "the setup list has the arrivals, the stock and each path" with scenarios {
   with_design(twins, () => {
-    expect run_command("in") == CommandResult {
+    expect run_command("in out.svg") == CommandResult {
       stdout: """
         83 tiles of 48 x 24 x 8 mm. Places are x,y in mm, and gaps are face to face.
 
@@ -60,7 +60,7 @@ test "the setup list has the arrivals, the stock and each path" with scenarios {
 
 test "--tiles adds a row for every tile" with scenarios {
   with_design(twins, () => {
-    rows = run_command("in --tiles").stdout
+    rows = run_command("in out.svg --tiles").stdout
       .lines()
       .last_items(84)
       .map(row => row.words().list().join(" "))
@@ -80,13 +80,28 @@ test "a design that's wrong exits with 1" with scenarios {
     ),
   )
   with_design(text, () => {
-    expect run_command("in") == CommandResult { exit_code: 1, stderr: "dominoes: {message}\n" }
+    expect run_command("in out.svg")
+      == CommandResult { exit_code: 1, stderr: "dominoes: {message}\n" }
+    expect read_file("out.svg") is none
   })
 }
 
 test "a file that can't be read exits with 2" with scenarios {
   with_design(twins, () => {
-    expect run_command("x")
+    expect run_command("x out.svg")
       == CommandResult { exit_code: 2, stderr: "dominoes: \"x\": no such file or folder\n" }
+  })
+}
+
+test "the picture is saved, but never over the design" with scenarios {
+  with_design(twins, () => {
+    expect run_command("in out.svg").exit_code == 0
+    expect read_file("out.svg") is some(svg) and svg.count("<rect id=\"tile") == 83
+    expect run_command("in ./in") == CommandResult {
+      exit_code: 2,
+      stderr: "dominoes: the picture would overwrite the design\n",
+    }
+
+    expect read_file("in") == twins
   })
 }

@@ -25,9 +25,9 @@ test "the setup list has the arrivals, the stock and each path" with scenarios {
       stdout: """
         83 tiles of 48 x 24 x 8 mm. Places are x,y in mm, and gaps are face to face.
 
-        Finale  Arrives  Early by
-        north   1.020 s    0.0 ms
-        south   1.020 s    0.0 ms
+        Finale  As drawn  Arrives  Early by
+        north    1.020 s  1.020 s    0.0 ms
+        south    1.020 s  1.020 s    0.0 ms
 
         Timing gap: 0.0 ms, within the tolerance of 10.0 ms.
 

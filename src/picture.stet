@@ -73,7 +73,7 @@ type Attribute = x | width | r | opacity
 pub fn draw(show: Show) -> Text {
   view = View.of(show)
   arrivals = show.plan.arrivals(show.design)
-  cycle = Cycle { last: arrivals.max() else panic("there's a path") }
+  cycle = Cycle { last: show.plan.last_arrival(show.design) }
   finales = timing.finales(show.design.parents())
   bars_top = view.pixel(view.low + view.size).y + 28
   height = (bars_top + bar_step * F64(finales.size) + 16).ceil()

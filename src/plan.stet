@@ -8,8 +8,8 @@ import ./timing
 pub data Run { course: Course, stretches: List<Stretch> }
 
 // The tiles along the track, which leaves out the fork and the tile that the run starts from.
-pub fn Run.track_tiles(self) -> Int { @stretches.sum(stretch => stretch.tiles) }
-pub fn Run.track_time(self) -> Micros { @stretches.sum(stretch => stretch.duration) }
+pub fn Run.track_tiles(self) -> Int { spacing.total_tiles(@stretches) }
+pub fn Run.track_time(self) -> Micros { spacing.total_time(@stretches) }
 
 // There's a run for each of the design's paths.
 pub data Plan { runs: List<Run> }
@@ -43,4 +43,13 @@ pub fn Plan.arrivals(self, design: Design) -> List<Micros> {
 pub fn Plan.timing_gap(self, design: Design) -> Micros {
   times = @arrivals(design)
   timing.spread(timing.finales(design.parents()).map(path => times[path]))
+}
+
+// How long each path could be delayed before a finale that it leads to would land after `target`.
+pub fn Plan.slack(self, design: Design, target: Micros) -> List<Micros> {
+  timing.latest_beyond(design.parents(), @arrivals(design)).map(latest => target - latest)
+}
+
+pub fn Plan.last_arrival(self, design: Design) -> Micros {
+  @arrivals(design).max() else panic("there's a path")
 }

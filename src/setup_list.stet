@@ -22,17 +22,19 @@ pub fn write(show: Show) -> Text {
 
 fn finale_table(show: Show) -> Text {
   times = show.plan.arrivals(show.design)
-  last = times.max() else panic("there's a path")
-  var rows: List<List<Text>> = [["Finale", "Arrives", "Early by"]]
+  drawn_times = show.drawn.arrivals(show.design)
+  last = show.plan.last_arrival(show.design)
+  var rows: List<List<Text>> = [["Finale", "As drawn", "Arrives", "Early by"]]
   for path in timing.finales(show.design.parents()) {
     rows.push([
       show.design.paths[path].name,
+      wording.seconds(drawn_times[path]),
       wording.seconds(times[path]),
       wording.milliseconds(last - times[path]),
     ])
   }
 
-  unicode.format_table(rows, [:left, :right, :right])
+  unicode.format_table(rows, [:left, :right, :right, :right])
 }
 
 pub fn verdict(show: Show) -> Text {

@@ -8,9 +8,11 @@ import ./planner
 import ./tiles { Tile }
 import ./wording
 
-// `colors` has each tile's color, as a position in the design's stock.
+// `drawn` is the plan before any path was delayed. `colors` has each tile's color, as a position in
+// the design's stock.
 pub type Show {
   pub readonly design: Design,
+  pub readonly drawn: Plan,
   pub readonly plan: Plan,
   pub readonly tiles: List<Tile>,
   pub readonly colors: List<Size>,
@@ -39,13 +41,13 @@ pub fn build(design: Design) -> Show {
     }
   }
 
-  placed = tiles.place(design.parents(), chosen)
+  placed = tiles.place(design.parents(), chosen.adjusted)
   if inspection.find_fault(design, placed) is some(fault) {
     fail Refusal { message: describe(design, placed, fault) }
   }
 
   painted = colors.paint(placed.map(tile => design.paths[tile.path].color), design.stock)
-  Show { design, plan: chosen, tiles: placed, colors: painted }
+  Show { design, drawn: chosen.drawn, plan: chosen.adjusted, tiles: placed, colors: painted }
 }
 
 fn describe(design: Design, placed: [Tile], fault: Fault) -> Text {

@@ -26,8 +26,73 @@ pub fn even(design: Design, length: F64, tiles: Int) -> Stretch? {
 
 // The even spacing whose gap is nearest to `gap`, or none if no measured gap divides the length.
 pub fn nearest(design: Design, length: F64, gap: F64) -> Stretch? {
-  fewer = whole((length / (gap + design.tile.thickness)).floor())
+  fewer = tiles_at_gap(design, length, gap)
   [fewer, fewer + 1]
     .filter_map(tiles => even(design, length, tiles))
     .min_by(stretch => (stretch.gap - gap).abs())
+}
+
+pub fn total_tiles(stretches: [Stretch]) -> Int { stretches.sum(stretch => stretch.tiles) }
+pub fn total_time(stretches: [Stretch]) -> Micros { stretches.sum(stretch => stretch.duration) }
+
+// The most that a path may take.
+pub data Allowance { time: Micros, tiles: Int }
+
+pub fn Allowance.covers(self, stretches: [Stretch]) -> Bool {
+  total_time(stretches) <= @time and total_tiles(stretches) <= @tiles
+}
+
+// Spaces a length to take as nearly the allowed time as it can, and no more. Returns none if every
+// spacing takes too long or too many tiles.
+pub fn fill_time(design: Design, length: F64, allowed: Allowance) -> List<Stretch>? {
+  claim if result is some(stretches) { allowed.covers(stretches) }
+
+  one_gap = best_of(design, even_spacings(design, length), allowed)
+  plain = one_gap else return best_of(design, split_spacings(design, length), allowed)
+  unused = allowed.time - total_time(plain)
+  if unused <= design.tolerance / 2 { return plain }
+
+  // One gap is easier to set up than two, so two have to do much better.
+  split = best_of(design, split_spacings(design, length), allowed) else return plain
+  if allowed.time - total_time(split) <= unused / 2 { split } else { plain }
+}
+
+// Among the spacings that come within half the tolerance, the best has the fewest tiles.
+fn best_of(design: Design, spacings: [List<Stretch>], allowed: Allowance) -> List<Stretch>? {
+  claim if result is some(stretches) { allowed.covers(stretches) }
+
+  near_enough = allowed.time - design.tolerance / 2
+  spacings
+    .filter(each => allowed.covers(each))
+    .max_by(each => (min(total_time(each), near_enough), -total_tiles(each)))
+}
+
+fn tiles_at_gap(design: Design, length: F64, gap: F64) -> Int {
+  whole((length / (gap + design.tile.thickness)).floor())
+}
+
+fn even_spacings(design: Design, length: F64) -> List<List<Stretch>> {
+  var found = List<List<Stretch>>()
+  for tiles in 1..=tiles_at_gap(design, length, design.speeds.narrowest_gap()) + 1 {
+    if even(design, length, tiles) is some(stretch) { found.push([stretch]) }
+  }
+
+  found
+}
+
+// One tile more or less can move an even spacing's time by more than the tolerance. These fall in
+// between: they start at the fastest gap, and finish near the slowest.
+fn split_spacings(design: Design, length: F64) -> List<List<Stretch>> {
+  fast_gap = design.speeds.fastest().gap
+  var found = List<List<Stretch>>()
+  for fast_tiles in 1..tiles_at_gap(design, length, fast_gap) {
+    fast_length = F64(fast_tiles) * (fast_gap + design.tile.thickness)
+    fast = even(design, fast_length, fast_tiles) else panic("that gap was measured")
+    about = tiles_at_gap(design, length - fast_length, design.speeds.slowest().gap)
+    for slow_tiles in about - 3..=about + 3 {
+      if even(design, length - fast_length, slow_tiles) is some(slow) { found.push([fast, slow]) }
+    }
+  }
+
+  found
 }

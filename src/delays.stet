@@ -1,0 +1,45 @@
+// Holds back the early branches until the latest one arrives.
+import ./design { Design, Micros }
+import ./plan { Plan, Run }
+import ./spacing { Allowance }
+
+pub fn adjust(design: Design, drawn: Plan) -> Plan {
+  target = drawn.last_arrival(design)
+  var adjusted = drawn
+  delay_paths(design, edit adjusted, adjusted.slack(design, target), (run, allowed) => {
+    Run { ..run, stretches: try spacing.fill_time(design, run.course.track.length, allowed) }
+  })
+
+  adjusted
+}
+
+// Offers each path that has more slack than the tolerance to `slower`, from the push outward. So a
+// delay that several finales need is made once, on the path that they share.
+fn delay_paths(
+  design: Design,
+  edit plan: Plan,
+  slack: [Micros],
+  slower: fn(Run, Allowance) -> Run?,
+) {
+  var spare_tiles = design.tiles_owned() - plan.tile_count()
+  var delays = List<Micros>()  // How much later than before each path now ends.
+  for path, drawn in design.paths {
+    edit run = plan.runs[path]
+    var delay = if drawn.parent is some(parent) { delays[parent] } else { 0 }
+    early_by = slack[path] - delay
+    allowed = Allowance {
+      time: run.track_time() + early_by,
+      tiles: run.track_tiles() + spare_tiles,
+    }
+
+    if early_by > design.tolerance
+        and slower(run, allowed) is some(slowed)
+        and slowed.track_time() > run.track_time() {
+      delay += slowed.track_time() - run.track_time()
+      spare_tiles -= slowed.track_tiles() - run.track_tiles()
+      run = slowed
+    }
+
+    delays.push(delay)
+  }
+}

@@ -1,0 +1,31 @@
+import vectors { vec2 }
+
+type Extra = Int where 0 <= it <= 50_000
+
+test "teeth add the length that's asked for, and the track still ends where it did" (
+  first: Extra,
+  second: Extra,
+  side: Side,
+) {
+  var drawn = Track.new(Pose { at: vec2(0.0, 0.0), heading: 0 })
+  drawn.follow([vec2(1000.0, 0.0), vec2(1000.0, 1000.0)], 80)
+  teeth = [(100.0, first), (1100.0, second)].map(((along, extra)) => {
+    Tooth.adding(
+      Slot { start: drawn.pose_at(along), along, width: 360, radius: 80 },
+      side,
+      F64(extra),
+    )
+  })
+
+  longer = with_teeth(drawn, teeth)
+  expect longer.length.is_near(drawn.length + F64(first + second), 1e-4)
+  expect (longer.end.at - drawn.end.at).length() < 1e-4
+  expect longer.end.heading.is_near(drawn.end.heading, 1e-9)
+}
+
+test "a tooth points to its side" {
+  slot = Slot { start: Pose { at: vec2(0.0, 0.0), heading: 0 }, along: 0, width: 360, radius: 80 }
+  line = Tooth.adding(slot, :left, 300).track()
+  tip = line.pose_at(line.length / 2).at
+  expect tip.x.is_near(180, 1e-6) and tip.y < -200
+}

@@ -11,7 +11,7 @@ const rounding = 1e-7
 pub fn micros(seconds: F64) -> Micros { whole((seconds * 1e6).round()) }
 pub fn seconds(time: Micros) -> F64 { F64(time) / 1e6 }
 
-fn whole(number: F64) -> Int { number.to_int() else panic("a design's numbers are bounded") }
+pub fn whole(number: F64) -> Int { number.to_int() else panic("a design's numbers are bounded") }
 
 // Returns none if the gap would be one that she hasn't measured around.
 pub fn even(design: Design, length: F64, tiles: Int) -> Stretch? {

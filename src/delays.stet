@@ -1,16 +1,35 @@
 // Holds back the early branches until the latest one arrives.
 import ./design { Design, Micros }
 import ./plan { Plan, Run }
+import ./room { Room }
 import ./spacing { Allowance }
+import ./zigzag
 
+// Spacing is tried on every path before any gets a zigzag, since it takes no room, and often frees
+// the tiles that a zigzag needs.
 pub fn adjust(design: Design, drawn: Plan) -> Plan {
   target = drawn.last_arrival(design)
   var adjusted = drawn
-  delay_paths(design, edit adjusted, adjusted.slack(design, target), (run, allowed) => {
+  delay_paths(design, edit adjusted, adjusted.slack(design, target), (_, run, allowed) => {
     Run { ..run, stretches: try spacing.fill_time(design, run.course.track.length, allowed) }
   })
 
+  if adjusted.timing_gap(design) <= design.tolerance { return adjusted }
+
+  var room = Room.around(design, drawn.runs.map(run => run.course))
+  delay_paths(design, edit adjusted, adjusted.slack(design, target), (path, run, allowed) => {
+    with_zigzag(design, edit room, path, run, allowed)
+  })
+
   adjusted
+}
+
+fn with_zigzag(design: Design, edit room: Room, path: Size, run: Run, allowed: Allowance) -> Run? {
+  drawn = run.course.track
+  wanted = try spacing.length_to_fill(design, drawn.length, allowed)
+  teeth = room.reserve(path, drawn, wanted - drawn.length)
+  length = zigzag.with_teeth(drawn, teeth).length
+  Run { ..run, teeth, stretches: try spacing.fill_time(design, length, allowed) }
 }
 
 // Offers each path that has more slack than the tolerance to `slower`, from the push outward. So a
@@ -19,7 +38,7 @@ fn delay_paths(
   design: Design,
   edit plan: Plan,
   slack: [Micros],
-  slower: fn(Run, Allowance) -> Run?,
+  slower: fn(Size, Run, Allowance) -> Run?,
 ) {
   var spare_tiles = design.tiles_owned() - plan.tile_count()
   var delays = List<Micros>()  // How much later than before each path now ends.
@@ -33,7 +52,7 @@ fn delay_paths(
     }
 
     if early_by > design.tolerance
-        and slower(run, allowed) is some(slowed)
+        and slower(path, run, allowed) is some(slowed)
         and slowed.track_time() > run.track_time() {
       delay += slowed.track_time() - run.track_time()
       spare_tiles -= slowed.track_tiles() - run.track_tiles()

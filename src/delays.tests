@@ -1,5 +1,7 @@
+import ./inspection
 import ./layout
 import ./samples
+import ./tiles
 
 fn drawn_and_adjusted(design: Design) -> (Plan, Plan) {
   drawn = plan.as_drawn(design, layout.lay_out(design), 12)
@@ -43,4 +45,23 @@ test "a branch that's within the tolerance is left alone" {
     """)
   (drawn, adjusted) = drawn_and_adjusted(design)
   expect adjusted.arrivals(design) == drawn.arrivals(design)
+}
+
+test "a branch that spacing can't slow enough gets a zigzag, and only that one" {
+  design = samples.with_lines(samples.three_branches)
+  (drawn, adjusted) = drawn_and_adjusted(design)
+  expect adjusted.timing_gap(design) <= 10_000
+  expect adjusted.last_arrival(design) == drawn.last_arrival(design)
+  expect adjusted.runs.map(run => not run.teeth.is_empty()) == [false, false, false, true]
+  expect inspection.find_fault(design, tiles.place(design.parents(), adjusted)) is none
+}
+
+test "with no room for a zigzag, a branch is slowed as far as it can be" {
+  design = samples.with_lines("""
+    path trunk red 0,0 400,0
+    path near red after trunk 620,-13.5
+    path far red after trunk 2020,13.5
+    """)
+  (_, adjusted) = drawn_and_adjusted(design)
+  expect adjusted.arrivals(design) == [420_000, 820_000, 2_020_000]
 }

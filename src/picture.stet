@@ -9,6 +9,7 @@ import ./show { Show }
 import ./spacing
 import ./timing
 import ./wording { number }
+import ./zigzag { Slot }
 
 // These are in pixels.
 const page_width = 1200.0
@@ -84,6 +85,7 @@ pub fn draw(show: Show) -> Text {
     <rect width="100%" height="100%" fill="#1f2430"/>
     <text x="{margin}" y="34" font-size="20">{show.tiles.size} tiles fall in {wording.seconds(cycle.last)}. {setup_list.verdict(show)}</text>
     {draw_floor(view)}
+    {show.plan.runs.flat_map(run => run.teeth.map(tooth => draw_bypassed(view, tooth.slot)))}
     <g transform="translate({number(origin.x, 2)} {number(origin.y, 2)}) scale({view.scale})" stroke="#2b2620" stroke-width="{number(show.design.tile.thickness / 7, 2)}">
     {draw_tiles(show, cycle)}</g>
     {finales.map(path => draw_finale(show, view, cycle, path, arrivals[path]))}
@@ -131,6 +133,16 @@ fn multiples(step: F64, from: F64, length: F64) -> List<F64> {
   }
 
   found
+}
+
+// The part of a drawn path that a zigzag has replaced.
+fn draw_bypassed(view: View, slot: Slot) -> Html {
+  ends = [slot.start, slot.start.moved(slot.width)].map(end => {
+    at = view.pixel(end.at)
+    "{number(at.x, 1)} {number(at.y, 1)}"
+  })
+
+  "<path d='M{ends[0]}L{ends[1]}' stroke='#8c8270' stroke-dasharray='2 5'/>\n"
 }
 
 // Seen from above, a tile that has tipped by `angle` about its front edge runs from here to there.

@@ -3,9 +3,13 @@ import ./design { Design, Micros }
 import ./layout { Course }
 import ./spacing { Stretch }
 import ./timing
+import ./track { Track }
+import ./zigzag { Tooth }
 
-// A path with its tiles. The stretches cover the course's track from end to end.
-pub data Run { course: Course, stretches: List<Stretch> }
+// A path with its zigzag and its tiles. The stretches cover its track from end to end.
+pub data Run { course: Course, teeth: List<Tooth> = [], stretches: List<Stretch> }
+
+pub fn Run.track(self) -> Track { zigzag.with_teeth(@course.track, @teeth) }
 
 // The tiles along the track, which leaves out the fork and the tile that the run starts from.
 pub fn Run.track_tiles(self) -> Int { spacing.total_tiles(@stretches) }

@@ -3,6 +3,7 @@ import unicode
 import ./show { Show }
 import ./timing
 import ./wording
+import ./zigzag { Tooth }
 
 pub fn write(show: Show) -> Text {
   size = show.design.tile
@@ -70,6 +71,7 @@ fn path_steps(show: Show, path: Size, first: Size) -> Text {
     next += 1
   }
 
+  for tooth in run.teeth { text.add("  {describe_tooth(tooth)}\n") }
   for stretch in run.stretches {
     end = next + stretch.tiles
     text.add("  {numbers(next, end)}: gap {stretch.gap.to_fixed(2)} mm, ")
@@ -87,6 +89,13 @@ fn path_steps(show: Show, path: Size, first: Size) -> Text {
   }
 
   "{text}  tile {next} is struck at {wording.seconds(show.tiles[next - 1].struck)}\n"
+}
+
+fn describe_tooth(tooth: Tooth) -> Text {
+  line = tooth.track()
+  (from, to) = (wording.point(line.start.at), wording.point(line.end.at))
+  tip = wording.point(line.pose_at(line.length / 2).at)
+  "zigzag: from {from} out to {tip} and back to {to}, adding {wording.number(tooth.extra(), 1)} mm"
 }
 
 fn path_colors(show: Show, path: Size, first: Size, end: Size) -> Text {

@@ -1,5 +1,6 @@
 // Chooses how many tiles stand along a given length, which sets how long it takes to topple.
 import ./design { Design, Micros }
+import ./speeds { Measurement }
 
 // Evenly spaced tiles. The first is one step past the start, and the last is on the end.
 // `duration` runs from the strike on the tile at the start to the strike on the last one.
@@ -95,4 +96,35 @@ fn split_spacings(design: Design, length: F64) -> List<List<Stretch>> {
   }
 
   found
+}
+
+// The measurement at which each tile takes longest, and so gives the most delay.
+pub fn thriftiest(design: Design) -> Measurement {
+  design.speeds.measurements.max_by(each => each.step_time(design.tile.thickness))
+    else panic("there are measurements")
+}
+
+// A detour aims this far short of its time, so that rounding can't take it over.
+const safety_margin: Micros = 50
+
+// The shortest length over `drawn_length` that can be evenly spaced to take the allowed time. If
+// there are too few tiles for that, it's the length that they take longest over.
+pub fn length_to_fill(design: Design, drawn_length: F64, allowed: Allowance) -> F64? {
+  thickness = design.tile.thickness
+  time = seconds(allowed.time - safety_margin)
+  thrifty = thriftiest(design)
+  fewest = min(whole((time / thrifty.step_time(thickness)).floor()), allowed.tiles)
+  quickest = design.speeds.measurements.map(each => each.step_time(thickness)).min()
+    else panic("there are measurements")
+
+  var lengths = List<F64>()
+  for tiles in max(fewest, 1)..=min(whole((time / quickest).ceil()), allowed.tiles) {
+    for gap in design.speeds.gaps_taking(time / F64(tiles), thickness) {
+      lengths.push(F64(tiles) * (gap + thickness))
+    }
+  }
+
+  if lengths.filter(length => length > drawn_length).min() is some(exact) { return exact }
+  longest = F64(fewest) * (thrifty.gap + thickness)
+  if longest > drawn_length { longest } else { none }
 }

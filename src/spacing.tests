@@ -39,3 +39,11 @@ test "nothing fits a time or a count that's too small" {
   expect fill_time(design, 1200, Allowance { time: 1_199_999, tiles: 99 }) is none
   expect fill_time(design, 1200, Allowance { time: 9_000_000, tiles: 29 }) is none
 }
+
+test "a detour is as short as the time allows, and no longer than the tiles do" {
+  design = samples.straight()
+  expect length_to_fill(design, 1000, Allowance { time: 4_000_000, tiles: 99 }) is some(length)
+    and length.is_near(2000, 0.1)
+  expect length_to_fill(design, 1000, Allowance { time: 4_000_000, tiles: 30 }) == 1200.0
+  expect length_to_fill(design, 1000, Allowance { time: 4_000_000, tiles: 25 }) is none
+}

@@ -36,3 +36,23 @@ pub fn Speeds.at(self, gap: F64) -> F64? {
 
   none
 }
+
+// The seconds from one strike to the next, with tiles of this thickness.
+pub fn Measurement.step_time(self, thickness: F64) -> F64 { (@gap + thickness) / @speed }
+
+// The gaps at which one strike follows another after `step_time` seconds.
+pub fn Speeds.gaps_taking(self, step_time: F64, thickness: F64) -> List<F64> {
+  var gaps = List<F64>()
+  for index in 1..@measurements.size {
+    below = @measurements[index - 1]
+    above = @measurements[index]
+
+    // How far a step is beyond what its speed covers in that time. It's linear between the two.
+    excess_below = below.gap + thickness - below.speed * step_time
+    excess_above = above.gap + thickness - above.speed * step_time
+    share = excess_below / (excess_below - excess_above)
+    if 0 <= share <= 1 { gaps.push(below.gap + (above.gap - below.gap) * share) }
+  }
+
+  gaps
+}

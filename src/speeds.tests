@@ -24,3 +24,8 @@ test "the fastest gap needn't be the narrowest" {
   expect sample().fastest().gap == 12
   expect sample().slowest().gap == 32
 }
+
+test "a gap is found from the time that its step takes" {
+  expect sample().gaps_taking(0.05, 8) is [gap] and gap.is_near(27, 1e-9)
+  expect sample().gaps_taking(each(0.001, 1.0), 8).is_empty()
+}

@@ -30,12 +30,13 @@ pub fn place(parents: [Size?], plan: Plan) -> List<Tile> {
 
 fn place_track(edit tiles: List<Tile>, path: Size, run: Run, start: Size) {
   origin = tiles[start]
+  line = run.track()
   var striker = start, covered = 0.0, began = origin.struck
   for stretch in run.stretches {
     for step in 1..=stretch.tiles {
       along = covered + stretch.length * F64(step) / F64(stretch.tiles)
       elapsed = stretch.duration.mul_div(step, stretch.tiles, :half_even) else panic("it's a share")
-      pose = run.course.track.pose_at(along)
+      pose = line.pose_at(along)
       tiles.push(Tile { pose, path, striker, along: origin.along + along, struck: began + elapsed })
       striker = tiles.size - 1
     }

@@ -17,11 +17,44 @@ pub fn adjust(design: Design, drawn: Plan) -> Plan {
   if adjusted.timing_gap(design) <= design.tolerance { return adjusted }
 
   var room = Room.around(design, drawn.runs.map(run => run.course))
-  delay_paths(design, edit adjusted, adjusted.slack(design, target), (path, run, allowed) => {
+  affordable = affordable_target(design, adjusted, target)
+  delay_paths(design, edit adjusted, adjusted.slack(design, affordable), (path, run, allowed) => {
     with_zigzag(design, edit room, path, run, allowed)
   })
 
   adjusted
+}
+
+// About how many more tiles it would take for no finale to land before `target`.
+pub fn tiles_to_reach(design: Design, plan: Plan, target: Micros) -> Int {
+  step_time = spacing.micros(spacing.thriftiest(design).step_time(design.tile.thickness))
+  delays = plan.slack(design, target).map(slack => max(slack, 0))
+  var tiles = 0
+  for path, run in plan.runs {
+    own = delays[path] - if design.paths[path].parent is some(parent) { delays[parent] } else { 0 }
+    if own > design.tolerance {
+      tiles += max((run.track_time() + own).ceil_div(step_time) - run.track_tiles(), 0)
+    }
+  }
+
+  tiles
+}
+
+// The latest time, up to `target`, that the spare tiles can bring all the early branches to. If
+// the first branch took all it wanted, the next might get none, and the gap would be no smaller.
+fn affordable_target(design: Design, plan: Plan, target: Micros) -> Micros {
+  spare_tiles = design.tiles_owned() - plan.tile_count()
+  var low = 0, high = target
+  while low < high {
+    middle = (low + high + 1) / 2
+    if tiles_to_reach(design, plan, middle) <= spare_tiles {
+      low = middle
+    } else {
+      high = middle - 1
+    }
+  }
+
+  low
 }
 
 fn with_zigzag(design: Design, edit room: Room, path: Size, run: Run, allowed: Allowance) -> Run? {
@@ -48,7 +81,7 @@ fn delay_paths(
     early_by = slack[path] - delay
     allowed = Allowance {
       time: run.track_time() + early_by,
-      tiles: run.track_tiles() + spare_tiles,
+      tiles: run.track_tiles() + max(spare_tiles, 0),
     }
 
     if early_by > design.tolerance

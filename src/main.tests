@@ -8,7 +8,7 @@ const twins = """
   tolerance 10
   speed 12 1000
   speed 32 500
-  stock red 43
+  stock red 53
   stock teal 50 008080
   path trunk red 100,500 500,500
   path north red after trunk 1120,486.5
@@ -32,8 +32,8 @@ test "the setup list has the arrivals, the stock and each path" with scenarios {
         Timing gap: 0.0 ms, within the tolerance of 10.0 ms.
 
         Color  Used  Owned
-        red      43     43
-        teal     40     50
+        red      53     53
+        teal     30     50
 
         Path trunk
           tile 1: push this one, at 100,500
@@ -45,8 +45,7 @@ test "the setup list has the arrivals, the stock and each path" with scenarios {
         Path north, from tile 22 of trunk
           tiles 24-53: gap 12.00 mm, to 1120,487
           tile 53 is struck at 1.020 s
-          red: tiles 24-43
-          teal: tiles 44-53, since red has run out
+          red: tiles 24-53
 
         Path south, from tile 23 of trunk
           tiles 54-83: gap 12.00 mm, to 1120,514
@@ -75,8 +74,8 @@ test "a design that's wrong exits with 1" with scenarios {
     ("\ntile 1", "line 2: expected tile HEIGHT WIDTH THICKNESS"),
     ("", "there's no path"),
     (
-      twins.replace("1120,513.5", "2120,513.5"),
-      "the tile of south at 1999,514 would be off the floor",
+      twins.replace("floor 2000", "floor 1100"),
+      "the tile of north at 1100,487 would be off the floor",
     ),
   )
   with_design(text, () => {
@@ -103,5 +102,30 @@ test "the picture is saved, but never over the design" with scenarios {
     }
 
     expect read_file("in") == twins
+  })
+}
+
+test "a timing gap that remains is reported, with what it would take to close" with scenarios {
+  with_design(twins.replace("1120,486.5", "720,486.5"), () => {
+    done = run_command("in out.svg")
+    expect done.exit_code == 0
+    expect done.stdout.contains("""
+      Finale  As drawn  Arrives  Early by
+      north    0.620 s  0.820 s  200.0 ms
+      south    1.020 s  1.020 s    0.0 ms
+
+      Timing gap: 200.0 ms, OVER the tolerance of 10.0 ms.
+      Closing it takes about 3 more tiles, and the stock has 45 left.
+      """)
+    expect read_file("out.svg") is some(svg) and svg.contains("Timing gap: 200.0 ms, OVER")
+  })
+}
+
+test "a color that's short even at the widest gap is borrowed, and the list says so"
+    with scenarios {
+  with_design(twins.replace("red 53", "red 20"), () => {
+    list = run_command("in out.svg").stdout
+    expect list.contains("red      20     20\nteal     23     50\n")
+    expect list.contains("  red: tiles 14-20\n  teal: tiles 21-28, since red has run out\n")
   })
 }

@@ -1,6 +1,6 @@
 // Chooses the plan for a design.
 import ./delays
-import ./design { Design }
+import ./design { Design, Micros }
 import ./layout { Course }
 import ./plan { Plan }
 
@@ -20,16 +20,36 @@ fn base_gaps(design: Design) -> List<F64> {
   gaps
 }
 
-// Uses the fastest spacing that the stock allows.
-pub fn choose(design: Design, courses: [Course]) -> Choice {
-  var needed = 0
-  for gap in base_gaps(design) {
-    drawn = plan.as_drawn(design, courses, gap)
-    needed = drawn.tile_count()
-    if needed <= design.tiles_owned() {
-      return Choice { drawn, adjusted: delays.adjust(design, drawn) }
-    }
+// How many tiles wouldn't get their path's color.
+fn borrowed_tiles(design: Design, adjusted: Plan) -> Int {
+  var left = design.stock.map(color => Int(color.owned))
+  left[design.paths[0].color] -= 1  // The tile that's pushed.
+  for path, run in adjusted.runs {
+    left[design.paths[path].color] -= run.track_tiles() + run.course.fork.added_tiles()
   }
 
-  fail TooFewTiles { needed }
+  left.sum(tiles => max(-tiles, 0))
+}
+
+// Less is better. Finishing together comes first, and her choice of colors second.
+fn shortcomings(design: Design, adjusted: Plan) -> (Micros, Int) {
+  (max(adjusted.timing_gap(design) - design.tolerance, 0), borrowed_tiles(design, adjusted))
+}
+
+// The fastest spacing leaves the least for zigzags to make up, but a wider one may suit the stock.
+pub fn choose(design: Design, courses: [Course]) -> Choice {
+  needed = plan.as_drawn(design, courses, design.speeds.widest_gap()).tile_count()
+  if needed > design.tiles_owned() { fail TooFewTiles { needed } }
+
+  var choices = List<Choice>()
+  for gap in base_gaps(design) {
+    drawn = plan.as_drawn(design, courses, gap)
+    adjusted = delays.adjust(design, drawn)
+    if adjusted.tile_count() > design.tiles_owned() { continue }
+    if shortcomings(design, adjusted) == (0, 0) { return Choice { drawn, adjusted } }
+    choices.push(Choice { drawn, adjusted })
+  }
+
+  choices.min_by(choice => shortcomings(design, choice.adjusted))
+    else panic("the widest spacing fits the stock")
 }

@@ -14,7 +14,7 @@ data Mark { path: Size, along: F64? }
 pub type Room { marks: Grid<Mark>, floor: Floor?, edge_margin: F64, step: F64, radius: F64 }
 
 // These are in bend radii. A tooth that adds `easy_extra` turns off its line by about 70 degrees.
-const narrowest_slot = 4.05
+pub const narrowest_slot = 4.05
 const usual_slot = 4.5
 const easy_extra = 2.5
 

@@ -1,5 +1,8 @@
 // The text that the builder works from. Tiles are numbered from 1, a path at a time.
 import unicode
+import ./delays
+import ./layout
+import ./room
 import ./show { Show }
 import ./timing
 import ./wording
@@ -9,7 +12,7 @@ pub fn write(show: Show) -> Text {
   size = show.design.tile
   var text = "{show.tiles.size} tiles of {size.height} x {size.width} x {size.thickness} mm. "
   text.add("Places are x,y in mm, and gaps are face to face.\n\n")
-  text.add("{finale_table(show)}\n{verdict(show)}\n\n{stock_table(show)}")
+  text.add("{finale_table(show)}\n{verdict(show)}\n{advice(show)}\n{stock_table(show)}")
 
   var first = 0
   for path in 0..show.plan.runs.size {
@@ -43,6 +46,17 @@ pub fn verdict(show: Show) -> Text {
   comparison = if gap <= show.design.tolerance { "within" } else { "OVER" }
   tolerance = wording.milliseconds(show.design.tolerance)
   "Timing gap: {wording.milliseconds(gap)}, {comparison} the tolerance of {tolerance}."
+}
+
+// What a timing gap that's over the tolerance would take to close.
+fn advice(show: Show) -> Text {
+  design = show.design
+  if show.plan.timing_gap(design) <= design.tolerance { return "" }
+  more = delays.tiles_to_reach(design, show.plan, show.plan.last_arrival(design))
+  left = design.tiles_owned() - show.tiles.size
+  straight = (room.narrowest_slot * layout.bend_radius(design)).ceil()
+  "Closing it takes about {more.with_noun("more tile", "more tiles")}, and the stock has {left} left.\n"
+    + "A zigzag also needs a straight of {straight} mm, clear of forks, with free floor beside it.\n"
 }
 
 fn stock_table(show: Show) -> Text {

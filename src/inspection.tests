@@ -86,3 +86,9 @@ test "the grid finds a clash whenever a look at every pair does" (
 
   expect (find_clash(design, loose) is not none) == has_clash
 }
+
+test "narrow tiles that are far apart still strike each other on a bend" {
+  design = samples.with_lines("tile 48 2 1\npath turn red 0,0 2000,0 2000,2000")
+  widest = plan.as_drawn(design, layout.lay_out(design), 32)
+  expect find_fault(design, tiles.place(design.parents(), widest)) is none
+}

@@ -24,14 +24,17 @@ pub data Course { track: Track, lane: Int, fork: Fork }
 pub data NoRoomToBend { path: Size, reason: track.TooTight, radius: F64 }
 
 // The radius of every bend. It keeps the two sides of a U-turn out of each other's reach, turns a
-// tile by under 30 degrees from the one before, and leaves half the gap open on the inside.
+// tile by under 30 degrees from the one before, keeps its center in front of that one, and leaves
+// half the gap open on the inside.
 pub fn bend_radius(design: Design) -> F64 {
   tile = design.tile
   narrowest = design.speeds.narrowest_gap()
+  longest_step = design.speeds.widest_gap() + tile.thickness
   for_reach = 1.25 * tile.clearance()
-  for_angle = 2 * (design.speeds.widest_gap() + tile.thickness)
+  for_angle = 2 * longest_step
+  for_aim = longest_step * longest_step / tile.width
   for_inside = tile.width * (narrowest + tile.thickness) / narrowest
-  max(for_reach, max(for_angle, for_inside))
+  max(max(for_reach, for_angle), max(for_aim, for_inside))
 }
 
 // Returns a course for each of the design's paths.

@@ -1,3 +1,6 @@
+import random
+import vectors { vec2 }
+import ./geometry { Pose }
 import ./inspection
 import ./layout
 import ./samples
@@ -64,4 +67,58 @@ test "with no room for a zigzag, a branch is slowed as far as it can be" {
     """)
   (_, adjusted) = drawn_and_adjusted(design)
   expect adjusted.arrivals(design) == [420_000, 820_000, 2_020_000]
+}
+
+// Up to four paths that wander off a trunk or off each other, with sharp corners and U-turns.
+fn wandering_design(seed: Int) -> Design {
+  var rng = random.new(seed)
+  size =
+    rng.choice(["48 24 8", "48 48 1", "48 48 40", "48 2 1", "100 24 8"]) else panic("not empty")
+  var lines = "tile {size}\npath p0 red 0,0 600,0\n"
+  var ends: List<Pose> = [Pose { at: vec2(600.0, 0.0), heading: 0 }]
+  for path in 1..rng.between(3, 5) {
+    parent = rng.below(path) * rng.below(2)
+    var pen = copy ends[parent]
+    lines.add("path p{path} red after p{parent}")
+    for _ in 0..=rng.below(4) {
+      pen.heading += 4.4 * rng.float() - 2.2
+      pen = pen.moved(300 + 1500 * rng.float())
+      lines.add(" {pen.at.x},{pen.at.y}")
+    }
+
+    lines.add("\n")
+    ends.push(pen)
+  }
+
+  samples.with_lines(lines)
+}
+
+fn is_on_zigzag(adjusted: Plan, tile: tiles.Tile) -> Bool {
+  adjusted.runs[tile.path].teeth.any(tooth => {
+    line = tooth.track()
+    line.stations(1).any(along => (line.pose_at(along).at - tile.pose.at).length() < 1)
+  })
+}
+
+test "a zigzag never gets in the way of any tile" {
+  set_time_limit(120s)
+  var detoured = 0
+  for seed in 0..400 {
+    design = wandering_design(seed)
+    courses = layout.lay_out(design) catch layout.NoRoomToBend(_) { continue }
+    drawn = plan.as_drawn(design, courses, 12)
+    if inspection.find_fault(design, tiles.place(design.parents(), drawn)) is not none { continue }
+
+    adjusted = adjust(design, drawn)
+    if adjusted.runs.any(run => not run.teeth.is_empty()) { detoured += 1 }
+    placed = tiles.place(design.parents(), adjusted)
+
+    // Paths that are drawn so close that they graze can clash at one spacing and not at another.
+    fault = inspection.find_fault(design, placed) else continue
+    expect fault is :stray_strike(from, to)
+      and not is_on_zigzag(adjusted, placed[from])
+      and not is_on_zigzag(adjusted, placed[to])
+  }
+
+  expect detoured >= 40
 }

@@ -1,6 +1,6 @@
 // Holds back the early branches until the latest one arrives.
 import ./design { Design, Micros }
-import ./plan { Plan, Run }
+import ./plan { Plan, Run, differs_only_where_early }
 import ./room { Room }
 import ./spacing { Allowance }
 import ./zigzag
@@ -8,9 +8,12 @@ import ./zigzag
 // Spacing is tried on every path before any gets a zigzag, since it takes no room, and often frees
 // the tiles that a zigzag needs.
 pub fn adjust(design: Design, drawn: Plan) -> Plan {
+  claim differs_only_where_early(drawn, result, drawn.early_paths(design))
+
+  early = drawn.early_paths(design)
   target = drawn.last_arrival(design)
   var adjusted = drawn
-  delay_paths(design, edit adjusted, adjusted.slack(design, target), (_, run, allowed) => {
+  delay_paths(design, edit adjusted, early, adjusted.slack(design, target), (_, run, allowed) => {
     Run { ..run, stretches: try spacing.fill_time(design, run.course.track.length, allowed) }
   })
 
@@ -18,9 +21,13 @@ pub fn adjust(design: Design, drawn: Plan) -> Plan {
 
   var room = Room.around(design, drawn.runs.map(run => run.course))
   affordable = affordable_target(design, adjusted, target)
-  delay_paths(design, edit adjusted, adjusted.slack(design, affordable), (path, run, allowed) => {
-    with_zigzag(design, edit room, path, run, allowed)
-  })
+  delay_paths(
+    design,
+    edit adjusted,
+    early,
+    adjusted.slack(design, affordable),
+    (path, run, allowed) => { with_zigzag(design, edit room, path, run, allowed) },
+  )
 
   adjusted
 }
@@ -65,14 +72,18 @@ fn with_zigzag(design: Design, edit room: Room, path: Size, run: Run, allowed: A
   Run { ..run, teeth, stretches: try spacing.fill_time(design, length, allowed) }
 }
 
-// Offers each path that has more slack than the tolerance to `slower`, from the push outward. So a
-// delay that several finales need is made once, on the path that they share.
+// Offers each early path that still has more slack than the tolerance to `slower`, from the push
+// outward. So a delay that several finales need is made once, on the path that they share.
 fn delay_paths(
   design: Design,
   edit plan: Plan,
+  early: [Bool],
   slack: [Micros],
   slower: fn(Size, Run, Allowance) -> Run?,
 ) {
+  require early.size == plan.runs.size
+  claim differs_only_where_early(old plan, plan, early)
+
   var spare_tiles = design.tiles_owned() - plan.tile_count()
   var delays = List<Micros>()  // How much later than before each path now ends.
   for path, drawn in design.paths {
@@ -84,7 +95,8 @@ fn delay_paths(
       tiles: run.track_tiles() + max(spare_tiles, 0),
     }
 
-    if early_by > design.tolerance
+    if early[path]
+        and early_by > design.tolerance
         and slower(path, run, allowed) is some(slowed)
         and slowed.track_time() > run.track_time() {
       delay += slowed.track_time() - run.track_time()

@@ -114,10 +114,11 @@ test "a zigzag never gets in the way of any tile" {
     placed = tiles.place(design.parents(), adjusted)
 
     // Paths that are drawn so close that they graze can clash at one spacing and not at another.
-    fault = inspection.find_fault(design, placed) else continue
-    expect fault is :stray_strike(from, to)
-      and not is_on_zigzag(adjusted, placed[from])
-      and not is_on_zigzag(adjusted, placed[to])
+    expect match inspection.find_fault(design, placed) {
+      none => true
+      some(:stray_strike(from, to)) => [from, to].all(at => not is_on_zigzag(adjusted, placed[at]))
+      else => false
+    }
   }
 
   expect detoured >= 40

@@ -45,6 +45,12 @@ pub fn Plan.arrivals(self, design: Design) -> List<Micros> {
 
 // How long after the first finale the last one lands.
 pub fn Plan.timing_gap(self, design: Design) -> Micros {
+  claim every first in timing.finales(design.parents()) {
+    every last in timing.finales(design.parents()) {
+      @arrivals(design)[last] - @arrivals(design)[first] <= result
+    }
+  }
+
   times = @arrivals(design)
   timing.spread(timing.finales(design.parents()).map(path => times[path]))
 }
@@ -56,4 +62,15 @@ pub fn Plan.slack(self, design: Design, target: Micros) -> List<Micros> {
 
 pub fn Plan.last_arrival(self, design: Design) -> Micros {
   @arrivals(design).max() else panic("there's a path")
+}
+
+pub fn Plan.early_paths(self, design: Design) -> List<Bool> {
+  timing.early_paths(design.parents(), @arrivals(design), design.tolerance)
+}
+
+// Every path that isn't marked as early has the same track and the same tiles in both plans.
+pub spec fn differs_only_where_early(before: Plan, after: Plan, early: [Bool]) -> Bool {
+  after.runs.size == before.runs.size
+    and early.size == before.runs.size
+    and every path, run in before.runs { early[path] or identical(after.runs[path], run) }
 }

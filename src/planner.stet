@@ -2,7 +2,7 @@
 import ./delays
 import ./design { Design, Micros }
 import ./layout { Course }
-import ./plan { Plan }
+import ./plan { Plan, differs_only_where_early }
 
 // Even the widest spacing takes more tiles than she owns.
 pub data TooFewTiles { needed: Int }
@@ -38,6 +38,10 @@ fn shortcomings(design: Design, adjusted: Plan) -> (Micros, Int) {
 
 // The fastest spacing leaves the least for zigzags to make up, but a wider one may suit the stock.
 pub fn choose(design: Design, courses: [Course]) -> Choice {
+  claim if succeeds {
+    differs_only_where_early(result.drawn, result.adjusted, result.drawn.early_paths(design))
+  }
+
   needed = plan.as_drawn(design, courses, design.speeds.widest_gap()).tile_count()
   if needed > design.tiles_owned() { fail TooFewTiles { needed } }
 

@@ -3,7 +3,7 @@ import ./colors
 import ./design { Design }
 import ./inspection { Fault }
 import ./layout
-import ./plan { Plan }
+import ./plan { Plan, differs_only_where_early }
 import ./planner
 import ./tiles { Tile }
 import ./wording
@@ -18,6 +18,7 @@ pub type Show {
   pub readonly colors: List<Size>,
 }
   claim inspection.find_fault(@design, @tiles) is none
+  claim differs_only_where_early(@drawn, @plan, @drawn.early_paths(@design))
   claim @colors.size == @tiles.size
   claim every color in @colors { color < @design.stock.size }
   claim every color in 0..@design.stock.size {

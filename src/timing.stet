@@ -25,13 +25,23 @@ pub fn arrivals(parents: [Size?], durations: [Micros]) -> List<Micros> {
 
 // The paths that no other path follows.
 pub fn finales(parents: [Size?]) -> List<Size> {
+  claim every path in 0..parents.size { result.has(path) == not parents.has(path) }
+  claim every path in result { path < parents.size }
+
   var is_followed = List.filled(parents.size, false)
-  for parent in parents {
+  for done, parent in parents {
+    invariant is_followed.size == parents.size
+    invariant every path in 0..parents.size { is_followed[path] == parents[..done].has(path) }
+
     if parent is some(earlier) { is_followed[earlier] = true }
   }
 
   var found = List<Size>()
   for path in 0..parents.size {
+    invariant every each in 0..parents.size {
+      found.has(each) == (each < path and not is_followed[each])
+    }
+
     if not is_followed[path] { found.push(path) }
   }
 
@@ -56,6 +66,26 @@ pub fn latest_beyond(parents: [Size?], times: [Micros]) -> List<Micros> {
   }
 
   latest
+}
+
+// Which paths are early: those that lead only to arrivals more than `tolerance` before the last.
+pub fn early_paths(parents: [Size?], times: [Micros], tolerance: Micros) -> List<Bool> {
+  require is_tree(parents), times.size == parents.size, not times.is_empty()
+  claim result.size == times.size
+
+  // So a path that leads to the last arrival is never early, however many forks lie between.
+  claim every path, time in times {
+    if result[path] {
+      any later in times { later - time > tolerance }
+    }
+  }
+
+  claim every path, parent in parents {
+    if parent is some(earlier) and result[earlier] { result[path] }
+  }
+
+  last = times.max() else panic("there are times")
+  latest_beyond(parents, times).map(latest => last - latest > tolerance)
 }
 
 // How long after the first of these times the last one comes.

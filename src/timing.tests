@@ -13,3 +13,9 @@ test "a single path is its own finale, and ties have no gap" {
   expect spread([7]) == 0 and spread([7, 7]) == 0
   expect spread([22, 60, 35]) == 38
 }
+
+test "a path is early only if all that it leads to is" {
+  times = [10, 60, 15, 22, 35]
+  expect early_paths(sample_parents, times, 24) == [false, false, true, true, true]
+  expect early_paths(sample_parents, times, 25) == [false, false, false, true, false]
+}

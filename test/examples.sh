@@ -1,0 +1,20 @@
+#!/bin/sh
+# The examples finish together, and so does a display as wide as the coordinates allow.
+set -eu
+
+cat > wide.txt <<END
+stock red 10000000
+speed 10 940
+speed 14 980
+speed 32 660
+path trunk red -1000000,0 -999000,0
+path long red after trunk -998000,-500000 1000000,-500000
+path middle red after trunk -900000,0
+path short red after trunk -998000,5000 -990000,5000
+END
+
+for design in "$(dirname "$0")"/../examples/*.txt wide.txt; do
+  "$PROGRAM" "$design" out.svg > list
+  grep -q '^Timing gap: .* within' list || { echo "$design doesn't finish together"; exit 1; }
+  [ "$(grep -c '<rect id="tile' out.svg)" = "$(head -n 1 list | cut -d ' ' -f 1)" ]
+done

@@ -16,3 +16,22 @@
 5. Zigzags go only on branches that would arrive early.
 6. If the finales don't land together, I'm told by how much.
 7. Tiles are only spaced within the range of gaps that I measured.
+
+## Other rules
+- The latest branch sets the time. Paths start at the fastest measured gap, and all start wider only
+  if that gives a smaller timing gap, or else borrows fewer tiles. "As drawn" is the arrival at that
+  starting gap.
+- An early path gets one gap if that comes near enough, and otherwise a fast stretch and a slow one.
+- A delay that several finales need goes on the path that they share.
+- Spare tiles that can't close the gap are shared among the early branches.
+- A color that runs out borrows from the first in the file that has tiles to spare.
+- A fork is a wedge of rows of 2, 3 and so on, which stands beyond its path's last point and has
+  that path's color.
+- Every bend has one radius, which comes from the tile and the measured gaps. It's 83 mm for the
+  usual tile with gaps of 10 to 32 mm. A corner with no room for it is refused.
+- A tile reaches as far as it's tall, across its own width.
+- Paths that are drawn too close together are refused with the place, and never moved. Ones that
+  only graze may pass at one spacing and not at another.
+- A timing gap is rounded up to a tenth of a millisecond.
+- Coordinates are within 1 km of 0,0, and a color has at most 10 million tiles. A tile is wider than
+  it's thick and no wider than it's tall, and taller than any measured gap.

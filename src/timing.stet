@@ -30,7 +30,6 @@ pub fn finales(parents: [Size?]) -> List<Size> {
 
   var is_followed = List.filled(parents.size, false)
   for done, parent in parents {
-    invariant is_followed.size == parents.size
     invariant every path in 0..parents.size { is_followed[path] == parents[..done].has(path) }
 
     if parent is some(earlier) { is_followed[earlier] = true }

@@ -23,6 +23,10 @@ pub data TooShort { path: Size, length: F64 }
 
 // Spaces every path as near to `gap` as its length allows.
 pub fn as_drawn(design: Design, courses: [Course], gap: F64) -> Plan {
+  claim if succeeds {
+    every run in result.runs { run.teeth.is_empty() }
+  }
+
   var runs = List<Run>()
   for path, course in courses {
     length = course.track.length

@@ -39,6 +39,10 @@ fn shortcomings(design: Design, adjusted: Plan) -> (Micros, Int) {
 // The fastest spacing leaves the least for zigzags to make up, but a wider one may suit the stock.
 pub fn choose(design: Design, courses: [Course]) -> Choice {
   claim if succeeds {
+    every run in result.drawn.runs { run.teeth.is_empty() }
+  }
+
+  claim if succeeds {
     differs_only_where_early(result.drawn, result.adjusted, result.drawn.early_paths(design))
   }
 

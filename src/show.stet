@@ -18,11 +18,19 @@ pub type Show {
   pub readonly colors: List<Size>,
 }
   claim inspection.find_fault(@design, @tiles) is none
+  claim every run in @drawn.runs { run.teeth.is_empty() }
   claim differs_only_where_early(@drawn, @plan, @drawn.early_paths(@design))
   claim @colors.size == @tiles.size
   claim every color in @colors { color < @design.stock.size }
   claim every color in 0..@design.stock.size {
     @colors.count(used => used == color) <= @design.stock[color].owned
+  }
+  claim every tile in @tiles {
+    tile.path < @design.paths.size and @design.paths[tile.path].color < @design.stock.size
+  }
+  claim every index, tile in @tiles {
+    wanted = @design.paths[tile.path].color
+    @colors[index] == wanted or @colors.count(used => used == wanted) == @design.stock[wanted].owned
   }
 
 // Why the design can't be built, in words for the builder.

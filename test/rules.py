@@ -2,56 +2,94 @@
 """Runs the built program on random designs, and checks the rules on what it writes.
 
 The geometry and the timing are worked out again here, from the SVG and the setup list alone.
-An argument sets the number of designs.
+An argument sets the number of designs of each kind.
 """
+import bisect
+import cmath
+import collections
+import itertools
 import math
+import multiprocessing
 import os
 import random
 import re
 import subprocess
 import sys
+import tempfile
 import xml.etree.ElementTree as xml
 
 SHADES = {"red": "#e5383b", "blue": "#3a86ff", "green": "#3cb960"}
 
 
 class Design:
-    """A fan of branches, some of which fork again. Each keeps to its own band of the floor."""
+    """Each kind of design chooses its own speeds, and draws its own paths."""
 
     def __init__(self, rng):
         self.height, self.width, self.thickness = rng.choice(
             [(48, 24, 8), (48, 24, 7.5), (30, 15, 3), (40, 38, 10), (60, 12, 6)])
         gaps = rng.sample(range(self.height // 6, self.height * 3 // 4), rng.randint(2, 5))
-        self.speeds = sorted((gap, rng.randint(1000, 1300) - 15 * gap) for gap in gaps)
+        self.speeds = sorted(self.measure(rng, gaps))
         self.stock = {color: rng.choice([0, 150, 400, 3000]) for color in SHADES}
         self.tolerance = rng.choice([1, 10, 10, 50])
-        self.floor = rng.choice([None, (9000, 4000)])
-        self.parents = {"p0": None}
-        self.lines = ["path p0 red 100,2000 600,2000"]
-        self.fork(rng, "p0", 600, 0, 4000, depth=2)
+        self.floor = None
+        self.parents, self.colors, self.points = {}, {}, {}
+        self.draw(rng)
 
-    def fork(self, rng, parent, x, top, bottom, depth):
-        count = rng.randint(1, 3) + (depth == 2)
-        band = (bottom - top) / count
-        for index in range(count):
-            name, middle = f"p{len(self.parents)}", top + band * (index + 0.5)
-            end = x + 900
-            points = [f"{end},{middle:.0f}"]
-            for _ in range(rng.randint(0, 2)):
-                end += rng.randint(400, 1500)
-                points.append(f"{end},{middle + band * rng.uniform(-0.2, 0.2):.0f}")
-            self.parents[name] = parent
-            self.lines.append(
-                f"path {name} {rng.choice(list(SHADES))} after {parent} {' '.join(points)}")
-            if depth > 1 and rng.random() < 0.3:
-                self.fork(rng, name, end, middle - band / 2, middle + band / 2, depth - 1)
+    def measure(self, rng, gaps):
+        """Speeds that fall, rise, peak, dip, stay level or follow no pattern as the gap widens."""
+        middle = sorted(gaps)[len(gaps) // 2]
+        curve = rng.choice([
+            lambda gap: 1200 - 15 * gap,
+            lambda gap: 500 + 15 * gap,
+            lambda gap: 1200 - 20 * abs(gap - middle),
+            lambda gap: 600 + 20 * abs(gap - middle),
+            lambda gap: 900,
+            lambda gap: rng.randint(400, 1400)])
+        return [(gap, curve(gap)) for gap in gaps]
+
+    def add_path(self, parent, color, points):
+        name = f"p{len(self.parents)}"
+        self.parents[name], self.colors[name], self.points[name] = parent, color, points
+        return name
+
+    def turn(self, rng):
+        """Faces the display any way, and perhaps mirrors it."""
+        angle = math.radians(rng.choice([90, 180, 270, rng.uniform(0, 360), rng.uniform(0, 360)]))
+        flip = rng.choice([1, -1])
+        for name, points in self.points.items():
+            turned = [complex(x, y * flip) * cmath.rect(1, angle) for x, y in points]
+            self.points[name] = [(point.real, point.imag) for point in turned]
+
+    def fence(self, margin):
+        """Moves the display onto a floor that's only `margin` wider on each side."""
+        xs, ys = zip(*(point for points in self.points.values() for point in points))
+        for name, points in self.points.items():
+            self.points[name] = [(x - min(xs) + margin, y - min(ys) + margin) for x, y in points]
+        self.floor = (round(max(xs) - min(xs) + 2 * margin), round(max(ys) - min(ys) + 2 * margin))
 
     def text(self):
         lines = [f"tile {self.height} {self.width} {self.thickness}", f"tolerance {self.tolerance}"]
         lines += ["floor %d %d" % self.floor] if self.floor else []
         lines += ["stock %s %d" % each for each in self.stock.items()]
         lines += ["speed %d %d" % each for each in self.speeds]
-        return "\n".join(lines + self.lines)
+        for name, parent in self.parents.items():
+            after = f" after {parent}" if parent else ""
+            points = " ".join("%.0f,%.0f" % point for point in self.points[name])
+            lines.append(f"path {name} {self.colors[name]}{after} {points}")
+        return "\n".join(lines)
+
+    def finales(self):
+        return set(self.parents) - set(self.parents.values())
+
+    def most_tiles(self, name):
+        """What a path takes at the widest gap, and a few over for a fork and a first bend."""
+        parent = self.parents[name]
+        points = (self.points[parent][-1:] if parent else []) + self.points[name]
+        length = sum(map(math.dist, points, points[1:]))
+        return math.ceil(length / (self.speeds[-1][0] + self.thickness)) + 12
+
+    def is_on_floor(self, x, y):
+        return not self.floor or (0 <= x <= self.floor[0] and 0 <= y <= self.floor[1])
 
     def speed(self, gap):
         for (low, below), (high, above) in zip(self.speeds, self.speeds[1:]):
@@ -59,9 +97,65 @@ class Design:
                 return below + (above - below) * (gap - low) / (high - low)
 
 
+class Fan(Design):
+    """Branches that run from left to right and may fork again, each in its own band of floor."""
+
+    def measure(self, rng, gaps):
+        return [(gap, rng.randint(1000, 1300) - 15 * gap) for gap in gaps]
+
+    def draw(self, rng):
+        self.floor = rng.choice([None, (9000, 4000)])
+        trunk = self.add_path(None, "red", [(100, 2000), (600, 2000)])
+        self.fork(rng, trunk, 600, 0, 4000, depth=2)
+
+    def fork(self, rng, parent, x, top, bottom, depth):
+        count = rng.randint(1, 3) + (depth == 2)
+        band = (bottom - top) / count
+        for index in range(count):
+            middle = top + band * (index + 0.5)
+            end = x + 900
+            points = [(end, middle)]
+            for _ in range(rng.randint(0, 2)):
+                end += rng.randint(400, 1500)
+                points.append((end, middle + band * rng.uniform(-0.2, 0.2)))
+            name = self.add_path(parent, rng.choice(list(SHADES)), points)
+            if depth > 1 and rng.random() < 0.3:
+                self.fork(rng, name, end, middle - band / 2, middle + band / 2, depth - 1)
+
+
+class TurnedFan(Fan):
+    """A fan that faces any way, with any speeds, and often a floor that's tight around it."""
+
+    measure = Design.measure
+
+    def draw(self, rng):
+        super().draw(rng)
+        self.turn(rng)
+        self.floor = None
+        if rng.random() < 0.6:
+            self.fence(rng.choice([250, 500]))
+
+
+class Star(Design):
+    """Branches that leave in all directions, each in its own sector, and may end in a hook."""
+
+    def draw(self, rng):
+        trunk = self.add_path(None, "red", [(-400, 0), (0, 0)])
+        for degrees in rng.sample([-125, -60, 0, 60, 125], rng.randint(2, 4)):
+            out = rng.randint(2500, 4500)
+            points = [(1200, 0), (out, 0)]
+            if rng.random() < 0.4:
+                side = rng.choice([-700, 700])
+                points += [(out, side), (out - rng.randint(400, 700), side)]
+            turned = [complex(*point) * cmath.rect(1, math.radians(degrees)) for point in points]
+            self.add_path(trunk, rng.choice(list(SHADES)), [(at.real, at.imag) for at in turned])
+        self.turn(rng)
+
+
 class Tile:
     def __init__(self, rect, row):
         self.x, self.y, self.degrees = map(float, re.findall(r"-?[\d.]+", rect.get("transform")))
+        self.at = complex(self.x, self.y)
         self.fill, self.path = rect.get("fill"), row[1]
         self.striker = None if row[6] == "hand" else int(row[6]) - 1
         motion = rect[1]
@@ -100,16 +194,17 @@ def check_tiles(design, tiles):
     half = design.thickness / 2
     standing = [tile.outline(-half, half, design.width) for tile in tiles]
     reach = [tile.outline(half, half + design.height, design.width) for tile in tiles]
+    by_x = sorted(range(len(tiles)), key=lambda index: tiles[index].x)
+    xs = [tiles[index].x for index in by_x]
     for index, tile in enumerate(tiles):
         assert (tile.striker is None) == (index == 0)
         if index > 0:
             assert tiles[tile.striker].falls < tile.falls, "a tile falls before it's struck"
             assert meet(reach[tile.striker], standing[index]), "a striker is out of reach"
-        if design.floor:
-            assert all(0 <= at <= edge for corner in standing[index]
-                       for at, edge in zip(corner, design.floor)), "a tile is off the floor"
-        for other, near in enumerate(tiles):
-            if other != index and abs(near.x - tile.x) < 100 and abs(near.y - tile.y) < 100:
+        assert all(design.is_on_floor(*at) for at in standing[index]), "a tile is off the floor"
+        for other in by_x[bisect.bisect(xs, tile.x - 100):bisect.bisect(xs, tile.x + 100)]:
+            near = tiles[other]
+            if other != index and abs(near.y - tile.y) < 100:
                 assert not meet(standing[index], standing[other]), "two tiles overlap"
                 if meet(reach[index], standing[other]):
                     assert tile.path in (near.path, design.parents[near.path]), "a stray strike"
@@ -140,7 +235,7 @@ def check_steps(design, tiles, listing):
 def check_timing(design, tiles, listing):
     rows = re.findall(r"^(p\d+) +([\d.]+) s +([\d.]+) s +[\d.]+ ms$", listing, re.M)
     drawn = {name: float(time) for name, time, _ in rows}
-    assert set(drawn) == set(design.parents) - set(design.parents.values())
+    assert set(drawn) == design.finales()
     ends = {tile.path: tile.falls for tile in tiles if tile.path in drawn}
     assert all(abs(ends[name] - float(time)) < 6e-4 for name, _, time in rows)
     assert abs(max(ends.values()) - max(drawn.values())) < 6e-4, "the last finale was delayed"
@@ -154,21 +249,98 @@ def check_timing(design, tiles, listing):
         while name is not None:
             assert name not in detoured or time < max(drawn.values()), "a needless detour"
             name = design.parents[name]
-    return verdict + (" with zigzags" if detoured else "")
+    if verdict == "OVER":
+        return "short of " + check_shortfall(design, tiles, listing)
+    return "within with zigzags" if detoured else "within"
+
+
+def teeth_of(listing, name):
+    """Where each tooth of a path's zigzag starts, comes to its tip and ends."""
+    steps = re.search(rf"^Path {name}\b.*(?:\n  .*)*", listing, re.M)[0]
+    return [[complex(*map(float, point.split(","))) for point in tooth]
+            for tooth in re.findall(r"zigzag: from (\S+) out to (\S+) and back to (\S+),", steps)]
+
+
+def spare_room(design, tiles, listing, name):
+    """Returns a place where the path plainly has room for a new tooth or a taller one, if any."""
+    straight = int(re.search(r"a straight of (\d+) mm", listing)[1])
+    margin = 2 * design.height
+    own = [index for index, tile in enumerate(tiles) if tile.path == name]
+    # The floor that a path was drawn on stays its own, even where a tooth has replaced it.
+    bypassed = [start + (end - start) * step / 10 for other in design.parents if other != name
+                for start, _, end in teeth_of(listing, other) for step in range(11)]
+
+    def is_free(start, end, depth):
+        """Whether there's open floor beside this base, out to `depth` on the right or the left."""
+        length, forward = abs(end - start), (end - start) / abs(end - start)
+        low, high = min(depth, 0) - margin, max(depth, 0) + margin
+        corners = [start + complex(x, y) * forward
+                   for x in (-margin, length + margin) for y in (low, high)]
+        # The base's own straight isn't in the way, and nor are the teeth on it.
+        line = [index for index in own if abs(((tiles[index].at - start) / forward).imag) < 3]
+        beside = range(line[0], line[-1] + 1) if line else ()
+        others = [tile.at for index, tile in enumerate(tiles) if index not in beside] + bypassed
+        seen = ((at - start) / forward for at in others)
+        return all(design.is_on_floor(at.real, at.imag) for at in corners) and not any(
+            -margin < at.real < length + margin and low < at.imag < high for at in seen)
+
+    in_teeth = set()
+    for start, tip, end in teeth_of(listing, name):
+        height = ((tip - start) / (end - start)).imag * abs(end - start)
+        if is_free(start, end, height + math.copysign(straight / 2, height)):
+            return tip
+        first, last = (min(own, key=lambda at: abs(tiles[at].at - point)) for point in (start, end))
+        in_teeth.update(range(first, last + 1))
+
+    for heading, group in itertools.groupby(
+            own, lambda at: None if at in in_teeth else tiles[at].degrees):
+        line = [tiles[at].at for at in group] if heading is not None else []
+        for at in line:
+            if abs(line[-1] - at) > straight + 2 * margin:
+                forward = cmath.rect(1, math.radians(heading))
+                start, end = at + margin * forward, at + (margin + straight) * forward
+                if is_free(start, end, straight / 2) or is_free(start, end, -straight / 2):
+                    return start
+
+
+def check_shortfall(design, tiles, listing):
+    """A gap is left only if the tiles have run out, or the earliest finale has no more room."""
+    ends = {tile.path: tile.falls for tile in tiles if tile.path in design.finales()}
+    # Each path's share is rounded to whole tiles.
+    if sum(design.stock.values()) - len(tiles) <= len(design.parents):
+        return "stock"
+    name = min(ends, key=ends.get)
+    place = spare_room(design, tiles, listing, name)
+    assert place is None, f"{name} is early, with tiles to spare and room near {place}"
+    return "room"
+
+
+def check_refusal(design, message):
+    """These designs leave room for their paths, but the stock and the speeds are random."""
+    shortest, longest = (design.speeds[end][0] + design.thickness for end in (0, -1))
+    if uneven := re.search(r"is ([\d.]+) mm long, which none of the measured gaps", message):
+        length = float(uneven[1])
+        assert math.ceil((length + 0.05) / longest) > (length - 0.05) / shortest, message
+    else:
+        few = re.search(r"take (\d+) tiles even at the widest gap, and the stock has", message)
+        assert few, message
+        enough = sum(design.most_tiles(name) for name in design.parents)
+        assert sum(design.stock.values()) < int(few[1]) <= enough, message
+    return "refused"
 
 
 def check(design):
-    with open("design.txt", "w") as file:
-        file.write(design.text())
-    done = subprocess.run([os.environ["PROGRAM"], "design.txt", "out.svg", "--tiles"],
-                          capture_output=True, text=True)
-    if done.returncode == 1:
-        # These designs leave room for their paths, but the stock and the speeds are random.
-        assert re.search("the stock has|divides evenly", done.stderr), done.stderr
-        return "refused"
-    assert done.returncode == 0, done.stderr
+    with tempfile.TemporaryDirectory(dir=".") as folder:
+        with open(f"{folder}/design.txt", "w") as file:
+            file.write(design.text())
+        done = subprocess.run([os.environ["PROGRAM"], "design.txt", "out.svg", "--tiles"],
+                              capture_output=True, text=True, cwd=folder)
+        if done.returncode == 1:
+            return check_refusal(design, done.stderr)
+        assert done.returncode == 0, done.stderr
+        picture = xml.parse(f"{folder}/out.svg")
     listing, table = done.stdout.rsplit("\n\n", 1)
-    rects = {each.get("id"): each for each in xml.parse("out.svg").iter() if each.get("id")}
+    rects = {each.get("id"): each for each in picture.iter() if each.get("id")}
     rows = [line.split() for line in table.splitlines()[1:]]
     assert len(rects) == len(rows)
     tiles = [Tile(rects["tile" + row[0]], row) for row in rows]
@@ -177,13 +349,22 @@ def check(design):
     return check_timing(design, tiles, listing)
 
 
-outcomes = []
-for seed in range(int(sys.argv[1]) if len(sys.argv) > 1 else 80):
-    sample = Design(random.Random(seed))
+def check_seed(kind, seed):
+    design = kind(random.Random(seed))
     try:
-        outcomes.append(check(sample))
-    except AssertionError:
-        print(f"seed {seed}:\n{sample.text()}")
-        raise
-print({outcome: outcomes.count(outcome) for outcome in sorted(set(outcomes))})
-assert outcomes.count("within with zigzags") >= len(outcomes) / 4
+        return check(design)
+    except AssertionError as error:
+        raise AssertionError(f"{kind.__name__}, seed {seed}:\n{design.text()}") from error
+
+
+def main(count):
+    with multiprocessing.Pool(4) as pool:
+        for kind in (Fan, TurnedFan, Star):
+            seeds = [(kind, seed) for seed in range(count)]
+            outcomes = collections.Counter(pool.starmap(check_seed, seeds))
+            print(kind.__name__, dict(outcomes))
+            assert outcomes["within with zigzags"] >= count / 4
+
+
+if __name__ == "__main__":
+    main(int(sys.argv[1]) if len(sys.argv) > 1 else 80)

@@ -19,8 +19,10 @@
 
 ## Other rules
 - The latest branch sets the time. Paths start at the fastest measured gap, and all start wider only
-  if that gives a smaller timing gap, or else borrows fewer tiles. "As drawn" is the arrival at that
-  starting gap.
+  if the stock is too small for that, or if it gives a smaller timing gap, or else borrows fewer
+  tiles. "As drawn" is the arrival at that starting gap.
+- Where a narrow gap is slow, an early path is packed tighter before it gets a zigzag. If that
+  leaves too few tiles, the plan also tries the widest gap with zigzags, and takes the better.
 - An early path gets one gap if that comes near enough, and otherwise a fast stretch and a slow one.
 - A delay that several finales need goes on the path that they share.
 - Spare tiles that can't close the gap are shared among the early branches.

@@ -5,42 +5,44 @@ import ./room { Room }
 import ./spacing { Allowance }
 import ./zigzag
 
+// Where a narrow gap is slow, it delays a path in less room, but with more tiles. To spend them
+// sparingly is to do without that.
+pub type Spending = freely | sparingly
+
+type Means = respacing | zigzags(Room)
+
 // Spacing is tried on every path before any gets a zigzag, since it takes no room, and often frees
 // the tiles that a zigzag needs.
-pub fn adjust(design: Design, drawn: Plan) -> Plan {
+pub fn adjust(design: Design, drawn: Plan, spending: Spending = :freely) -> Plan {
   claim differs_only_where_early(drawn, result, drawn.early_paths(design))
 
   early = drawn.early_paths(design)
   target = drawn.last_arrival(design)
   var adjusted = drawn
-  delay_paths(design, edit adjusted, early, adjusted.slack(design, target), (_, run, allowed) => {
-    Run { ..run, stretches: try spacing.fill_time(design, run.course.track.length, allowed) }
-  })
-
+  delay_paths(design, edit adjusted, early, target, :respacing, spending)
   if adjusted.timing_gap(design) <= design.tolerance { return adjusted }
 
-  var room = Room.around(design, drawn.runs.map(run => run.course))
-  affordable = affordable_target(design, adjusted, target)
-  delay_paths(
-    design,
-    edit adjusted,
-    early,
-    adjusted.slack(design, affordable),
-    (path, run, allowed) => { with_zigzag(design, edit room, path, run, allowed) },
-  )
-
+  room = Room.around(design, drawn.runs.map(run => run.course))
+  affordable = affordable_target(design, adjusted, target, spending)
+  delay_paths(design, edit adjusted, early, affordable, :zigzags(room), spending)
   adjusted
 }
 
 // About how many more tiles it would take for no finale to land before `target`.
-pub fn tiles_to_reach(design: Design, plan: Plan, target: Micros) -> Int {
+pub fn tiles_to_reach(design: Design, plan: Plan, target: Micros, spending: Spending) -> Int {
   step_time = spacing.micros(spacing.thriftiest(design).step_time(design.tile.thickness))
   delays = plan.slack(design, target).map(slack => max(slack, 0))
   var tiles = 0
   for path, run in plan.runs {
     own = delays[path] - if design.paths[path].parent is some(parent) { delays[parent] } else { 0 }
     if own > design.tolerance {
-      tiles += max((run.track_time() + own).ceil_div(step_time) - run.track_tiles(), 0)
+      time = run.track_time() + own
+      needed = match spending {
+        :freely => time.ceil_div(step_time)
+        :sparingly => run.tiles_lasting(time)
+      }
+
+      tiles += max(needed - run.track_tiles(), 0)
     }
   }
 
@@ -49,12 +51,12 @@ pub fn tiles_to_reach(design: Design, plan: Plan, target: Micros) -> Int {
 
 // The latest time, up to `target`, that the spare tiles can bring all the early branches to. If
 // the first branch took all it wanted, the next might get none, and the gap would be no smaller.
-fn affordable_target(design: Design, plan: Plan, target: Micros) -> Micros {
+fn affordable_target(design: Design, plan: Plan, target: Micros, spending: Spending) -> Micros {
   spare_tiles = design.tiles_owned() - plan.tile_count()
   var low = 0, high = target
   while low < high {
     middle = (low + high + 1) / 2
-    if tiles_to_reach(design, plan, middle) <= spare_tiles {
+    if tiles_to_reach(design, plan, middle, spending) <= spare_tiles {
       low = middle
     } else {
       high = middle - 1
@@ -64,44 +66,57 @@ fn affordable_target(design: Design, plan: Plan, target: Micros) -> Micros {
   low
 }
 
-fn with_zigzag(design: Design, edit room: Room, path: Size, run: Run, allowed: Allowance) -> Run? {
+// The most tiles that a run may have, if it's to take `time`.
+fn Means.most_tiles(self, spending: Spending, run: Run, time: Micros, spare_tiles: Int) -> Int {
+  all = run.track_tiles() + max(spare_tiles, 0)
+  match (spending, self) {
+    (:freely, _) => all
+    (:sparingly, :respacing) => run.track_tiles()
+    (:sparingly, :zigzags(_)) => min(all, run.tiles_lasting(time))
+  }
+}
+
+fn Means.slow(edit self, design: Design, path: Size, run: Run, allowed: Allowance) -> Run? {
   drawn = run.course.track
-  wanted = try spacing.length_to_fill(design, drawn.length, allowed)
-  teeth = room.reserve(path, drawn, wanted - drawn.length)
+  var teeth = run.teeth
+  if edit self is :zigzags(room) {
+    wanted = try spacing.length_to_fill(design, drawn.length, allowed)
+    teeth = room.reserve(path, drawn, wanted - drawn.length)
+  }
+
   length = zigzag.with_teeth(drawn, teeth).length
   Run { ..run, teeth, stretches: try spacing.fill_time(design, length, allowed) }
 }
 
-// Offers each early path that still has more slack than the tolerance to `slower`, from the push
-// outward. So a delay that several finales need is made once, on the path that they share.
+// Slows each early path that would still land before `target` by more than the tolerance, from the
+// push outward. So a delay that several finales need is made once, on the path that they share.
 fn delay_paths(
   design: Design,
   edit plan: Plan,
   early: [Bool],
-  slack: [Micros],
-  slower: fn(Size, Run, Allowance) -> Run?,
+  target: Micros,
+  take means: Means,
+  spending: Spending,
 ) {
   require early.size == plan.runs.size
   claim differs_only_where_early(old plan, plan, early)
 
+  slack = plan.slack(design, target)
   var spare_tiles = design.tiles_owned() - plan.tile_count()
   var delays = List<Micros>()  // How much later than before each path now ends.
   for path, drawn in design.paths {
     edit run = plan.runs[path]
     var delay = if drawn.parent is some(parent) { delays[parent] } else { 0 }
     early_by = slack[path] - delay
-    allowed = Allowance {
-      time: run.track_time() + early_by,
-      tiles: run.track_tiles() + max(spare_tiles, 0),
-    }
-
-    if early[path]
-        and early_by > design.tolerance
-        and slower(path, run, allowed) is some(slowed)
-        and slowed.track_time() > run.track_time() {
-      delay += slowed.track_time() - run.track_time()
-      spare_tiles -= slowed.track_tiles() - run.track_tiles()
-      run = slowed
+    if early[path] and early_by > design.tolerance {
+      time = run.track_time() + early_by
+      allowed = Allowance { time, tiles: means.most_tiles(spending, run, time, spare_tiles) }
+      if means.slow(design, path, run, allowed) is some(slowed)
+          and slowed.track_time() > run.track_time() {
+        delay += slowed.track_time() - run.track_time()
+        spare_tiles -= slowed.track_tiles() - run.track_tiles()
+        run = slowed
+      }
     }
 
     delays.push(delay)

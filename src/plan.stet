@@ -15,6 +15,11 @@ pub fn Run.track(self) -> Track { zigzag.with_teeth(@course.track, @teeth) }
 pub fn Run.track_tiles(self) -> Int { spacing.total_tiles(@stretches) }
 pub fn Run.track_time(self) -> Micros { spacing.total_time(@stretches) }
 
+// How many tiles take `time` to fall, at the rate that this run's do.
+pub fn Run.tiles_lasting(self, time: Micros) -> Int {
+  @track_tiles().mul_div(time, @track_time(), :up) else panic("a run takes some time")
+}
+
 // There's a run for each of the design's paths.
 pub data Plan { runs: List<Run> }
 

@@ -1,5 +1,5 @@
 // Chooses the plan for a design.
-import ./delays
+import ./delays { Spending }
 import ./design { Design, Micros }
 import ./layout { Course }
 import ./plan { Plan, differs_only_where_early }
@@ -18,6 +18,13 @@ fn base_gaps(design: Design) -> List<F64> {
   var gaps = List.filled_by(widenings + 1, step => fastest + range * F64(step) / F64(widenings))
   gaps.dedup()
   gaps
+}
+
+// The last resort is the plan that takes the fewest tiles.
+fn attempts(design: Design) -> List<(F64, Spending)> {
+  var all = base_gaps(design).map(gap => (gap, Spending.freely))
+  all.push((design.speeds.widest_gap(), :sparingly))
+  all
 }
 
 // How many tiles wouldn't get their path's color.
@@ -50,9 +57,9 @@ pub fn choose(design: Design, courses: [Course]) -> Choice {
   if needed > design.tiles_owned() { fail TooFewTiles { needed } }
 
   var choices = List<Choice>()
-  for gap in base_gaps(design) {
+  for (gap, spending) in attempts(design) {
     drawn = plan.as_drawn(design, courses, gap)
-    adjusted = delays.adjust(design, drawn)
+    adjusted = delays.adjust(design, drawn, spending)
     if adjusted.tile_count() > design.tiles_owned() { continue }
     if shortcomings(design, adjusted) == (0, 0) { return Choice { drawn, adjusted } }
     choices.push(Choice { drawn, adjusted })

@@ -31,3 +31,38 @@ test "too few tiles are shared between the early branches" {
   expect adjusted.timing_gap(design) > 1_000_000
   expect not adjusted.runs[2].teeth.is_empty() and (arrivals[2] - arrivals[3]).abs() <= 10_000
 }
+
+// Packing `short` tighter would slow it enough, but would leave no tiles for `medium`.
+test "tiles aren't spent on a slow narrow gap while another branch needs them" {
+  design = design_file.parse("""
+    speed 12 700
+    speed 32 1000
+    stock red 330
+    path trunk red 0,0 400,0
+    path long red after trunk 4480,0
+    path short red after trunk 900,-600 3300,-600
+    path medium red after trunk 900,600 3400,600
+    """)
+  adjusted = choose(design, layout.lay_out(design)).adjusted
+  expect adjusted.tile_count() <= 330 and adjusted.timing_gap(design) <= 10_000
+}
+
+test "tiles that can't close the gap aren't left in the box, however her speeds rise and fall" {
+  design = design_file.parse("""
+    tile 30 15 3
+    tolerance 50
+    stock red 950
+    speed 6 458
+    speed 8 1224
+    speed 9 615
+    speed 15 1332
+    speed 20 1218
+    path p0 red -17,400 0,0
+    path p1 red after p0 954,728 3383,2584 3808,2028 3480,1778
+    path p2 red after p0 1063,-556 3175,-1661
+    path p3 red after p0 -1013,-643 -3626,-2299
+    path p4 red after p0 50,-1199 122,-2942
+    """)
+  adjusted = choose(design, layout.lay_out(design)).adjusted
+  expect adjusted.timing_gap(design) <= 50_000 or adjusted.tile_count() >= 945
+}

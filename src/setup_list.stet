@@ -52,7 +52,7 @@ pub fn verdict(show: Show) -> Text {
 fn advice(show: Show) -> Text {
   design = show.design
   if show.plan.timing_gap(design) <= design.tolerance { return "" }
-  more = delays.tiles_to_reach(design, show.plan, show.plan.last_arrival(design))
+  more = delays.tiles_to_reach(design, show.plan, show.plan.last_arrival(design), :sparingly)
   left = design.tiles_owned() - show.tiles.size
   straight = (room.narrowest_slot * layout.bend_radius(design)).ceil()
   "Closing it takes about {more.with_noun("more tile", "more tiles")}, and the stock has {left} left.\n"

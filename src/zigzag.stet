@@ -51,6 +51,7 @@ pub fn Tooth.track(self) -> Track {
 
 // The teeth have to be in order, and their slots on the straights of `drawn`.
 pub fn with_teeth(drawn: Track, teeth: [Tooth]) -> Track {
+  if teeth.is_empty() { return drawn }
   var line = Track.new(drawn.start), next = 0
   for piece in drawn.pieces {
     var done = piece.along

@@ -152,6 +152,19 @@ class Star(Design):
         self.turn(rng)
 
 
+class LeanStar(Star):
+    """A star with just the tiles to make every branch as long as the longest, at the widest gap.
+
+    It has room too, so it has to finish together.
+    """
+
+    def draw(self, rng):
+        super().draw(rng)
+        longest = max(self.most_tiles(name) for name in self.finales())
+        needed = self.most_tiles("p0") + len(self.finales()) * longest
+        self.stock = {"red": needed, "blue": 0, "green": 0}
+
+
 class Tile:
     def __init__(self, rect, row):
         self.x, self.y, self.degrees = map(float, re.findall(r"-?[\d.]+", rect.get("transform")))
@@ -306,8 +319,9 @@ def spare_room(design, tiles, listing, name):
 def check_shortfall(design, tiles, listing):
     """A gap is left only if the tiles have run out, or the earliest finale has no more room."""
     ends = {tile.path: tile.falls for tile in tiles if tile.path in design.finales()}
-    # Each path's share is rounded to whole tiles.
-    if sum(design.stock.values()) - len(tiles) <= len(design.parents):
+    assert "about 0 more" not in listing, "the advice asks for nothing"
+    # Each path's share is an estimate, and is rounded to whole tiles.
+    if sum(design.stock.values()) - len(tiles) <= 2 * len(design.parents):
         return "stock"
     name = min(ends, key=ends.get)
     place = spare_room(design, tiles, listing, name)
@@ -352,14 +366,16 @@ def check(design):
 def check_seed(kind, seed):
     design = kind(random.Random(seed))
     try:
-        return check(design)
+        outcome = check(design)
+        assert kind is not LeanStar or not outcome.startswith("short"), "it had room and stock"
+        return outcome
     except AssertionError as error:
         raise AssertionError(f"{kind.__name__}, seed {seed}:\n{design.text()}") from error
 
 
 def main(count):
     with multiprocessing.Pool(4) as pool:
-        for kind in (Fan, TurnedFan, Star):
+        for kind in (Fan, TurnedFan, Star, LeanStar):
             seeds = [(kind, seed) for seed in range(count)]
             outcomes = collections.Counter(pool.starmap(check_seed, seeds))
             print(kind.__name__, dict(outcomes))

@@ -66,3 +66,21 @@ test "tiles that can't close the gap aren't left in the box, however her speeds 
   adjusted = choose(design, layout.lay_out(design)).adjusted
   expect adjusted.timing_gap(design) <= 50_000 or adjusted.tile_count() >= 945
 }
+
+// The teeth on either side of p4's corner get in each other's way.
+test "a tooth grows to make up for one that was crowded out" {
+  design = design_file.parse("""
+    tolerance 50
+    stock red 3000
+    speed 17 839
+    speed 22 957
+    path p0 red 100,2000 600,2000
+    path p1 red after p0 1500,500
+    path p2 red after p0 1500,1500 2649,1344 3816,1596
+    path p3 red after p2 4716,1500 5273,1553
+    path p4 red after p0 1500,2500 2272,2559
+    path p5 red after p0 1500,3500
+    """)
+  drawn = plan.as_drawn(design, layout.lay_out(design), 22)
+  expect delays.adjust(design, drawn).timing_gap(design) <= 50_000
+}

@@ -183,5 +183,15 @@ pub fn Room.reserve(edit self, path: Size, drawn: Track, extra: F64) -> List<Too
     teeth.push(tooth)
   }
 
+  // On the inside of a corner, one tooth can take the room that a later one was counting on.
+  for edit tooth in teeth {
+    if left <= negligible { break }
+    taller = @tallest_on(path, tooth.slot, tooth.side, tooth.extra() + left)
+    if taller.extra() <= tooth.extra() { continue }
+    @occupy(path, taller)
+    left -= taller.extra() - tooth.extra()
+    tooth = taller
+  }
+
   teeth.sorted_by(tooth => tooth.slot.along)
 }

@@ -44,7 +44,7 @@ pub data Design {
   stock: List<Stock>,
   speeds: Speeds,
   paths: List<DrawnPath>,
-}
+} where every index, path in paths { (path.parent else -1) < index }
 
 pub fn Design.tiles_owned(self) -> Int { @stock.sum(color => color.owned) }
 

@@ -92,3 +92,28 @@ test "narrow tiles that are far apart still strike each other on a bend" {
   widest = plan.as_drawn(design, layout.lay_out(design), 32)
   expect find_fault(design, tiles.place(design.parents(), widest)) is none
 }
+
+test "a tile reaches as far as it's tall and across its own width, whichever way it faces" {
+  size = samples.straight().tile
+  pose = Pose { at: vec2(-70.5, 30.0), heading: F64(each(0..12) * 30).to_radians() }
+  (ahead, right, is_reached) = each(
+    (55.99, 0.0, true),
+    (56.01, 0.0, false),
+    (20.0, 23.99, true),
+    (20.0, -24.01, false),
+    (-20.0, 0.0, false),
+  )
+  expect size.reach(pose).touches(size.footprint(pose.moved(ahead, right))) == is_reached
+}
+
+test "a tile that could fall on a sister branch is found, though that one is just ahead" {
+  design = samples.with_lines("""
+    path trunk red 0,0 400,0
+    path left red after trunk 1020,-13.5
+    path right red after trunk 1020,13.5
+    """)
+  var line = placed(design)
+  line[52].pose.at = vec2(1030.0, -10.0)  // The left branch's last tile stands past the right's.
+  line[52].along += 10
+  expect find_fault(design, line) is some(:stray_strike(from, 52)) and line[from].path == 2
+}

@@ -1,6 +1,7 @@
 // Finds room on the floor for a zigzag, clear of every path and of the zigzags before it.
+import vectors { vec2 }
 import ./design { Design, Floor }
-import ./geometry { Point }
+import ./geometry { Bounds, Point, spot_below }
 import ./grid { Grid }
 import ./layout { Course }
 import ./spacing
@@ -8,10 +9,18 @@ import ./track { Piece, Track }
 import ./zigzag { Side, Slot, Tooth }
 
 // A point that tiles will stand near. On a path's track it's `along` that, and in a fork it's not.
-data Mark { path: Size, along: F64? }
+data Mark { at: Point, path: Size, along: F64? }
 
-// Tracks are marked, and teeth are tried, at points `step` apart.
-pub type Room { marks: Grid<Mark>, floor: Floor?, edge_margin: F64, step: F64, radius: F64 }
+// Tracks are marked, and teeth are tried, at points `step` apart. A mark takes the floor within
+// `berth` of it.
+pub type Room {
+  marks: Grid<Mark>,
+  berth: F64,
+  floor: Floor?,
+  edge_margin: F64,
+  step: F64,
+  radius: F64,
+}
 
 // These are in bend radii. A tooth that adds `easy_extra` turns off its line by about 70 degrees.
 pub const narrowest_slot = 4.05
@@ -25,7 +34,8 @@ pub fn Room.around(design: Design, courses: [Course]) -> Room {
   clearance = design.tile.clearance()
   step = clearance / 5
   var room = Room {
-    marks: Grid.new<Mark>(clearance + step),
+    marks: Grid.new<Mark>(spacing.whole((clearance + step).ceil())),
+    berth: clearance + step,
     floor: design.floor,
     edge_margin: design.tile.thickness.hypot(design.tile.width) / 2 + step / 10,
     step,
@@ -34,12 +44,12 @@ pub fn Room.around(design: Design, courses: [Course]) -> Room {
 
   for path, course in courses {
     for along in course.track.stations(step) {
-      room.marks.add(course.track.pose_at(along).at, Mark { path, along })
+      room.add(Mark { at: course.track.pose_at(along).at, path, along })
     }
 
     for row in 1..=course.fork.added_rows() {
       for lane in 0..=row {
-        room.marks.add(course.fork.pose(row, lane).at, Mark { path, along: none })
+        room.add(Mark { at: course.fork.pose(row, lane).at, path, along: none })
       }
     }
   }
@@ -47,13 +57,19 @@ pub fn Room.around(design: Design, courses: [Course]) -> Room {
   room
 }
 
+fn Room.add(edit self, mark: Mark) { @marks.add(spot_below(mark.at), mark) }
+
 // Whether a tile could stand at `point`, as a part of `path` between the distances `from` and `to`.
 // The part of the path that leads in and out of there isn't in its way.
 fn Room.is_free(self, point: Point, path: Size, from: F64, to: F64) -> Bool {
   if @floor is some(floor) and not floor.holds(point, @edge_margin) { return false }
   lead = 1.1 * @radius
-  blocker = @marks.find_near(point, mark => {
-    not (mark.path == path and mark.along is some(along) and from - lead <= along <= to + lead)
+  area = Bounds.around(point - vec2(@berth, @berth), point + vec2(@berth, @berth))
+  blocker = @marks.find_in(area, mark => {
+    (mark.at - point).length_squared() <= @berth * @berth
+      and not (mark.path == path
+        and mark.along is some(along)
+        and from - lead <= along <= to + lead)
   })
 
   blocker is none
@@ -69,7 +85,7 @@ fn Room.occupy(edit self, path: Size, tooth: Tooth) {
   line = tooth.track()
   for along in line.stations(@step) {
     point = line.pose_at(along).at
-    @marks.add(point, Mark { path, along: tooth.slot.along + tooth.slot.start.view_of(point).x })
+    @add(Mark { at: point, path, along: tooth.slot.along + tooth.slot.start.view_of(point).x })
   }
 }
 

@@ -5,6 +5,7 @@ import ./inspection { Fault }
 import ./layout
 import ./plan { Plan, differs_only_where_early }
 import ./planner
+import ./rules
 import ./tiles { Tile }
 import ./wording
 
@@ -17,7 +18,10 @@ pub type Show {
   pub readonly tiles: List<Tile>,
   pub readonly colors: List<Size>,
 }
-  claim inspection.find_fault(@design, @tiles) is none
+  claim rules.none_overlap(@design.tile, @tiles)
+  claim rules.all_are_struck(@design.tile, @tiles)
+  claim rules.none_stray(@design, @tiles)
+  claim rules.all_on_floor(@design, @tiles)
   claim every run in @drawn.runs { run.teeth.is_empty() }
   claim differs_only_where_early(@drawn, @plan, @drawn.early_paths(@design))
   claim @colors.size == @tiles.size

@@ -1,6 +1,6 @@
 // Holds back the early branches until the latest one arrives.
 import ./design { Design, Micros }
-import ./plan { Plan, Run, differs_only_where_early }
+import ./plan { Plan, Run, differs_only_where_early, keeps_courses }
 import ./room { Room }
 import ./spacing { Allowance }
 import ./zigzag
@@ -15,6 +15,7 @@ type Means = respacing | zigzags(Room)
 // the tiles that a zigzag needs.
 pub fn adjust(design: Design, drawn: Plan, spending: Spending = :freely) -> Plan {
   claim differs_only_where_early(drawn, result, drawn.early_paths(design))
+  claim keeps_courses(design, drawn, result)
 
   early = drawn.early_paths(design)
   target = drawn.last_arrival(design)
@@ -77,6 +78,10 @@ fn Means.most_tiles(self, spending: Spending, run: Run, time: Micros, spare_tile
 }
 
 fn Means.slow(edit self, design: Design, path: Size, run: Run, allowed: Allowance) -> Run? {
+  claim if result is some(slowed) {
+    identical(slowed.course, run.course) and slowed.is_measured(design)
+  }
+
   drawn = run.course.track
   var teeth = run.teeth
   if edit self is :zigzags(room) {
@@ -100,6 +105,7 @@ fn delay_paths(
 ) {
   require early.size == plan.runs.size
   claim differs_only_where_early(old plan, plan, early)
+  claim keeps_courses(design, old plan, plan)
 
   slack = plan.slack(design, target)
   var spare_tiles = design.tiles_owned() - plan.tile_count()

@@ -12,6 +12,17 @@ pub fn Fork.added_rows(self) -> Int { max(@lanes - 1, 0) }
 pub fn Fork.added_tiles(self) -> Int { @added_rows() * (@added_rows() + 3) / 2 }
 pub fn Fork.duration(self) -> Micros { @added_rows() * @row_time }
 
+// Its rows are one of her measured gaps apart, and fall at the speed that she measured there.
+pub spec fn Fork.is_measured(self, design: Design) -> Bool {
+  opaque
+
+  any measured in design.speeds.measurements {
+    identical(@row_step, measured.gap + design.tile.thickness)
+      and (@row_step / measured.speed * 1e6).round().to_int() is some(time)
+      and @row_time == time
+  }
+}
+
 // Lanes are counted from the left.
 pub fn Fork.pose(self, row: Int, lane: Int) -> Pose {
   @apex.moved(F64(row) * @row_step, (F64(lane) - F64(row) / 2) * @lane_step)
@@ -39,6 +50,11 @@ pub fn bend_radius(design: Design) -> F64 {
 
 // Returns a course for each of the design's paths.
 pub fn lay_out(design: Design) -> List<Course> {
+  claim if succeeds { result.size == design.paths.size }
+  claim if succeeds {
+    every course in result { course.fork.is_measured(design) }
+  }
+
   radius = bend_radius(design)
   var branches = List.filled(design.paths.size, List<Size>())
   for index, path in design.paths {
@@ -65,6 +81,8 @@ pub fn lay_out(design: Design) -> List<Course> {
 
 // Each tile of a fork strikes nearly half of each of the two in front of it.
 fn fork_at(design: Design, apex: Pose, lanes: Int) -> Fork {
+  claim result.is_measured(design) and result.lanes == lanes
+
   fastest = design.speeds.fastest()
   row_step = fastest.gap + design.tile.thickness
   row_time = spacing.micros(row_step / fastest.speed)

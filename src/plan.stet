@@ -15,6 +15,14 @@ pub fn Run.track(self) -> Track { zigzag.with_teeth(@course.track, @teeth) }
 pub fn Run.track_tiles(self) -> Int { spacing.total_tiles(@stretches) }
 pub fn Run.track_time(self) -> Micros { spacing.total_time(@stretches) }
 
+// Its stretches cover its track, zigzag and all, at gaps within those that she measured.
+pub spec fn Run.is_measured(self, design: Design) -> Bool {
+  opaque
+
+  line = if @teeth.is_empty() { @course.track } else { zigzag.with_teeth(@course.track, @teeth) }
+  spacing.are_measured(design, @stretches, line.length)
+}
+
 // How many tiles take `time` to fall, at the rate that this run's do.
 pub fn Run.tiles_lasting(self, time: Micros) -> Int {
   @track_tiles().mul_div(time, @track_time(), :up) else panic("a run takes some time")
@@ -22,6 +30,13 @@ pub fn Run.tiles_lasting(self, time: Micros) -> Int {
 
 // There's a run for each of the design's paths.
 pub data Plan { runs: List<Run> }
+
+// Each run keeps to its path's course, and is spaced as she measured.
+pub spec fn Plan.follows(self, design: Design, courses: [Course]) -> Bool {
+  @runs.size == courses.size and every path, run in @runs {
+    identical(run.course, courses[path]) and run.is_measured(design)
+  }
+}
 
 // No whole number of measured gaps fits this path.
 pub data TooShort { path: Size, length: F64 }
@@ -31,6 +46,8 @@ pub fn as_drawn(design: Design, courses: [Course], gap: F64) -> Plan {
   claim if succeeds {
     every run in result.runs { run.teeth.is_empty() }
   }
+
+  claim if succeeds { result.follows(design, courses) }
 
   var runs = List<Run>()
   for path, course in courses {
@@ -75,6 +92,14 @@ pub fn Plan.last_arrival(self, design: Design) -> Micros {
 
 pub fn Plan.early_paths(self, design: Design) -> List<Bool> {
   timing.early_paths(design.parents(), @arrivals(design), design.tolerance)
+}
+
+// No path has moved, and each one that was spaced as she measured still is.
+pub spec fn keeps_courses(design: Design, before: Plan, after: Plan) -> Bool {
+  after.runs.size == before.runs.size and every path, run in before.runs {
+    identical(after.runs[path].course, run.course)
+      and if run.is_measured(design) { after.runs[path].is_measured(design) }
+  }
 }
 
 // Every path that isn't marked as early has the same track and the same tiles in both plans.

@@ -53,6 +53,9 @@ pub fn choose(design: Design, courses: [Course]) -> Choice {
     differs_only_where_early(result.drawn, result.adjusted, result.drawn.early_paths(design))
   }
 
+  claim if succeeds { result.drawn.follows(design, courses) }
+  claim if succeeds { result.adjusted.follows(design, courses) }
+
   needed = plan.as_drawn(design, courses, design.speeds.widest_gap()).tile_count()
   if needed > design.tiles_owned() { fail TooFewTiles { needed } }
 

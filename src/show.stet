@@ -24,6 +24,10 @@ pub type Show {
   claim rules.all_on_floor(@design, @tiles)
   claim every run in @drawn.runs { run.teeth.is_empty() }
   claim differs_only_where_early(@drawn, @plan, @drawn.early_paths(@design))
+  claim @plan.runs.size == @design.paths.size
+  claim every run in @plan.runs {
+    run.is_measured(@design) and run.course.fork.is_measured(@design)
+  }
   claim @colors.size == @tiles.size
   claim every color in @colors { color < @design.stock.size }
   claim every color in 0..@design.stock.size {

@@ -14,19 +14,44 @@ pub fn seconds(time: Micros) -> F64 { F64(time) / 1e6 }
 
 pub fn whole(number: F64) -> Int { number.to_int() else panic("a design's numbers are bounded") }
 
+// Its gap is the one that its length and its tiles leave, and is within those that she measured.
+// It takes as long as her speed at that gap says.
+pub spec fn Stretch.is_measured(self, design: Design) -> Bool {
+  opaque
+
+  @tiles >= 1
+    and (@gap - (@length / F64(@tiles) - design.tile.thickness)).abs() <= 1e-7
+    and design.speeds.cover(@gap)
+    and design.speeds.at(@gap) is some(speed)
+    and (@length / speed * 1e6).round().to_int() is some(time)
+    and @duration == time
+}
+
+// One or two stretches that are spaced as she measured, and together are this long.
+pub spec fn are_measured(design: Design, stretches: [Stretch], length: F64) -> Bool {
+  stretches.all(stretch => stretch.is_measured(design)) and match stretches {
+    [only] => identical(only.length, length)
+    [first, second] => identical(second.length, length - first.length)
+    else => false
+  }
+}
+
 // Returns none if the gap would be one that she hasn't measured around.
 pub fn even(design: Design, length: F64, tiles: Int) -> Stretch? {
-  claim if result is some(stretch) { stretch.tiles == tiles and tiles >= 1 }
+  claim if result is some(stretch) { stretch.tiles == tiles and identical(stretch.length, length) }
+  claim if result is some(stretch) { stretch.is_measured(design) }
 
   if tiles < 1 { return none }
   exact = length / F64(tiles) - design.tile.thickness
   gap = exact.clamp(design.speeds.narrowest_gap(), design.speeds.widest_gap())
-  if (gap - exact).abs() > rounding { return none }
+  if not ((gap - exact).abs() <= rounding) { return none }
   Stretch { tiles, length, gap, duration: micros(length / (try design.speeds.at(gap))) }
 }
 
 // The even spacing whose gap is nearest to `gap`, or none if no measured gap divides the length.
 pub fn nearest(design: Design, length: F64, gap: F64) -> Stretch? {
+  claim if result is some(stretch) { are_measured(design, [stretch], length) }
+
   fewer = tiles_at_gap(design, length, gap)
   [fewer, fewer + 1]
     .filter_map(tiles => even(design, length, tiles))
@@ -47,6 +72,7 @@ pub fn Allowance.covers(self, stretches: [Stretch]) -> Bool {
 // spacing takes too long or too many tiles.
 pub fn fill_time(design: Design, length: F64, allowed: Allowance) -> List<Stretch>? {
   claim if result is some(stretches) { allowed.covers(stretches) }
+  claim if result is some(stretches) { are_measured(design, stretches, length) }
 
   one_gap = best_of(design, even_spacings(design, length), allowed)
   plain = one_gap else return best_of(design, split_spacings(design, length), allowed)
@@ -61,6 +87,7 @@ pub fn fill_time(design: Design, length: F64, allowed: Allowance) -> List<Stretc
 // Among the spacings that come within half the tolerance, the best has the fewest tiles.
 fn best_of(design: Design, spacings: [List<Stretch>], allowed: Allowance) -> List<Stretch>? {
   claim if result is some(stretches) { allowed.covers(stretches) }
+  claim if result is some(stretches) { spacings.any(each => identical(each, stretches)) }
 
   near_enough = allowed.time - design.tolerance / 2
   spacings
@@ -73,6 +100,8 @@ fn tiles_at_gap(design: Design, length: F64, gap: F64) -> Int {
 }
 
 fn even_spacings(design: Design, length: F64) -> List<List<Stretch>> {
+  claim every stretches in result { are_measured(design, stretches, length) }
+
   var found = List<List<Stretch>>()
   for tiles in 1..=tiles_at_gap(design, length, design.speeds.narrowest_gap()) + 1 {
     if even(design, length, tiles) is some(stretch) { found.push([stretch]) }
@@ -84,6 +113,8 @@ fn even_spacings(design: Design, length: F64) -> List<List<Stretch>> {
 // One tile more or less can move an even spacing's time by more than the tolerance. These fall in
 // between: they start at the fastest gap, and finish near the slowest.
 fn split_spacings(design: Design, length: F64) -> List<List<Stretch>> {
+  claim every stretches in result { are_measured(design, stretches, length) }
+
   fast_gap = design.speeds.fastest().gap
   var found = List<List<Stretch>>()
   for fast_tiles in 1..tiles_at_gap(design, length, fast_gap) {

@@ -18,12 +18,15 @@ pub fn Speeds.slowest(self) -> Measurement {
   @measurements.min_by(each => (each.speed, -each.gap)) else panic("there are measurements")
 }
 
+// Whether she has measured this gap, or one on either side of it.
+pub spec fn Speeds.cover(self, gap: F64) -> Bool {
+  @measurements.any(each => each.gap <= gap) and @measurements.any(each => gap <= each.gap)
+}
+
 // Interpolates between the two nearest measurements. Outside them nothing is known, not even that
 // the tiles would fall, so it returns none.
 pub fn Speeds.at(self, gap: F64) -> F64? {
-  claim if result is not none {
-    @measurements.any(each => each.gap <= gap) and @measurements.any(each => gap <= each.gap)
-  }
+  claim if result is not none { @cover(gap) }
 
   for index in 1..@measurements.size {
     below = @measurements[index - 1]

@@ -51,6 +51,8 @@ pub fn Tooth.track(self) -> Track {
 
 // The teeth have to be in order, and their slots on the straights of `drawn`.
 pub fn with_teeth(drawn: Track, teeth: [Tooth]) -> Track {
+  claim if teeth.is_empty() { identical(result, drawn) }
+
   if teeth.is_empty() { return drawn }
   var line = Track.new(drawn.start), next = 0
   for piece in drawn.pieces {

@@ -1,6 +1,6 @@
 // Holds back the early branches until the latest one arrives.
 import ./design { Design, Micros }
-import ./plan { Plan, Run, differs_only_where_early, keeps_courses }
+import ./plan { Plan, Run, differs_only_where_early, is_delayed_up_to, keeps_courses }
 import ./room { Room }
 import ./spacing { Allowance }
 import ./zigzag
@@ -16,6 +16,7 @@ type Means = respacing | zigzags(Room)
 pub fn adjust(design: Design, drawn: Plan, spending: Spending = :freely) -> Plan {
   claim differs_only_where_early(drawn, result, drawn.early_paths(design))
   claim keeps_courses(design, drawn, result)
+  claim is_delayed_up_to(design, drawn, result, drawn.last_arrival(design))
 
   early = drawn.early_paths(design)
   target = drawn.last_arrival(design)
@@ -53,8 +54,10 @@ pub fn tiles_to_reach(design: Design, plan: Plan, target: Micros, spending: Spen
 // The latest time, up to `target`, that the spare tiles can bring all the early branches to. If
 // the first branch took all it wanted, the next might get none, and the gap would be no smaller.
 fn affordable_target(design: Design, plan: Plan, target: Micros, spending: Spending) -> Micros {
+  claim result <= target
+
   spare_tiles = design.tiles_owned() - plan.tile_count()
-  var low = 0, high = target
+  var low = min(0, target), high = target
   while low < high {
     middle = (low + high + 1) / 2
     if tiles_to_reach(design, plan, middle, spending) <= spare_tiles {
@@ -78,6 +81,7 @@ fn Means.most_tiles(self, spending: Spending, run: Run, time: Micros, spare_tile
 }
 
 fn Means.slow(edit self, design: Design, path: Size, run: Run, allowed: Allowance) -> Run? {
+  claim if result is some(slowed) { allowed.covers(slowed.stretches) }
   claim if result is some(slowed) {
     identical(slowed.course, run.course) and slowed.is_measured(design)
   }
@@ -106,11 +110,19 @@ fn delay_paths(
   require early.size == plan.runs.size
   claim differs_only_where_early(old plan, plan, early)
   claim keeps_courses(design, old plan, plan)
+  claim is_delayed_up_to(design, old plan, plan, target)
 
   slack = plan.slack(design, target)
   var spare_tiles = design.tiles_owned() - plan.tile_count()
   var delays = List<Micros>()  // How much later than before each path now ends.
   for path, drawn in design.paths {
+    invariant delays.size == path and plan.runs.size == design.paths.size
+    invariant every done in 0..path { 0 <= delays[done] <= max(slack[done], 0) }
+    invariant every done in 0..path { is_later_by(design, old plan, plan, delays, done) }
+    invariant every rest in path..plan.runs.size {
+      identical(plan.runs[rest], (old plan).runs[rest])
+    }
+
     edit run = plan.runs[path]
     var delay = if drawn.parent is some(parent) { delays[parent] } else { 0 }
     early_by = slack[path] - delay
@@ -126,5 +138,37 @@ fn delay_paths(
     }
 
     delays.push(delay)
+  }
+
+  prove every path in 0..design.paths.size {
+    plan.arrival(design, path) == (old plan).arrival(design, path) + delays[path]
+  } by {
+    delays_add_up(design, old plan, plan, delays, path)
+  }
+}
+
+// The path's own run takes longer by the part of its delay that its parent hasn't made.
+spec fn is_later_by(
+  design: Design,
+  before: Plan,
+  after: Plan,
+  delays: [Micros],
+  path: Size,
+) -> Bool {
+  path < min(min(before.runs.size, after.runs.size), min(design.paths.size, delays.size))
+    and after.runs[path].duration() - before.runs[path].duration()
+      == delays[path] - if design.paths[path].parent is some(parent) { delays[parent] } else { 0 }
+}
+
+proof fn delays_add_up(design: Design, before: Plan, after: Plan, delays: [Micros], path: Size) {
+  require every each in 0..=path { is_later_by(design, before, after, delays, each) }
+  decreases path
+  claim path < delays.size
+    and after.arrival(design, path) == before.arrival(design, path) + delays[path]
+
+  prove is_later_by(design, before, after, delays, path)
+
+  if design.paths[path].parent is some(parent) {
+    delays_add_up(design, before, after, delays, parent)
   }
 }

@@ -64,8 +64,26 @@ pub fn Plan.tile_count(self) -> Int {
   1 + @runs.sum(run => run.track_tiles() + run.course.fork.added_tiles())
 }
 
+// How long a run takes, from the tile that it starts from to the end of its fork.
+pub spec fn Run.duration(self) -> Int {
+  @stretches.sum(stretch => stretch.duration)
+    + max(@course.fork.lanes - 1, 0) * @course.fork.row_time
+}
+
+// A path arrives after all the runs that lead to its end have fallen, one after another.
+pub spec fn Plan.arrival(self, design: Design, path: Size) -> Int {
+  decreases path
+
+  if path >= @runs.size or path >= design.paths.size { return 0 }
+  @runs[path].duration()
+    + if design.paths[path].parent is some(parent) { @arrival(design, parent) } else { 0 }
+}
+
 // When the last tile of each path is struck.
 pub fn Plan.arrivals(self, design: Design) -> List<Micros> {
+  claim result.size == @runs.size and result.size == design.paths.size
+  claim every path, time in result { time == @arrival(design, path) }
+
   timing.arrivals(design.parents(), @runs.map(run => run.track_time() + run.course.fork.duration()))
 }
 
@@ -83,10 +101,19 @@ pub fn Plan.timing_gap(self, design: Design) -> Micros {
 
 // How long each path could be delayed before a finale that it leads to would land after `target`.
 pub fn Plan.slack(self, design: Design, target: Micros) -> List<Micros> {
+  claim result.size == @runs.size and result.size == design.paths.size
+  claim every path, delay in result { @arrival(design, path) + delay <= target }
+  claim every path, drawn in design.paths {
+    if drawn.parent is some(parent) { result[parent] <= result[path] }
+  }
+
   timing.latest_beyond(design.parents(), @arrivals(design)).map(latest => target - latest)
 }
 
 pub fn Plan.last_arrival(self, design: Design) -> Micros {
+  claim every path in 0..@runs.size { @arrival(design, path) <= result }
+  claim any path in 0..@runs.size { @arrival(design, path) == result }
+
   @arrivals(design).max() else panic("there's a path")
 }
 
@@ -99,6 +126,15 @@ pub spec fn keeps_courses(design: Design, before: Plan, after: Plan) -> Bool {
   after.runs.size == before.runs.size and every path, run in before.runs {
     identical(after.runs[path].course, run.course)
       and if run.is_measured(design) { after.runs[path].is_measured(design) }
+  }
+}
+
+// No path arrives sooner than it did before, and none that's been delayed arrives after `limit`.
+pub spec fn is_delayed_up_to(design: Design, before: Plan, after: Plan, limit: Int) -> Bool {
+  every path in 0..design.paths.size {
+    before.arrival(design, path)
+      <= after.arrival(design, path)
+      <= max(before.arrival(design, path), limit)
   }
 }
 

@@ -2,7 +2,7 @@
 import ./delays { Spending }
 import ./design { Design, Micros }
 import ./layout { Course }
-import ./plan { Plan, differs_only_where_early }
+import ./plan { Plan, differs_only_where_early, is_delayed_up_to }
 
 // Even the widest spacing takes more tiles than she owns.
 pub data TooFewTiles { needed: Int }
@@ -55,6 +55,9 @@ pub fn choose(design: Design, courses: [Course]) -> Choice {
 
   claim if succeeds { result.drawn.follows(design, courses) }
   claim if succeeds { result.adjusted.follows(design, courses) }
+  claim if succeeds {
+    is_delayed_up_to(design, result.drawn, result.adjusted, result.drawn.last_arrival(design))
+  }
 
   needed = plan.as_drawn(design, courses, design.speeds.widest_gap()).tile_count()
   if needed > design.tiles_owned() { fail TooFewTiles { needed } }

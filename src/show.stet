@@ -28,6 +28,9 @@ pub type Show {
   claim every run in @plan.runs {
     run.is_measured(@design) and run.course.fork.is_measured(@design)
   }
+  claim every path in 0..@design.paths.size {
+    @drawn.arrival(@design, path) <= @plan.arrival(@design, path) <= @drawn.last_arrival(@design)
+  }
   claim @colors.size == @tiles.size
   claim every color in @colors { color < @design.stock.size }
   claim every color in 0..@design.stock.size {

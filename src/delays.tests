@@ -56,7 +56,7 @@ test "a branch that spacing can't slow enough gets a zigzag, and only that one" 
   expect adjusted.timing_gap(design) <= 10_000
   expect adjusted.last_arrival(design) == drawn.last_arrival(design)
   expect adjusted.runs.map(run => not run.teeth.is_empty()) == [false, false, false, true]
-  expect inspection.find_fault(design, tiles.place(design.parents(), adjusted)) is none
+  expect inspection.find_fault(design, tiles.place(design, adjusted)) is none
 }
 
 test "with no room for a zigzag, a branch is slowed as far as it can be" {
@@ -107,11 +107,11 @@ test "a zigzag never gets in the way of any tile" {
     design = wandering_design(seed)
     courses = layout.lay_out(design) catch layout.NoRoomToBend(_) { continue }
     drawn = plan.as_drawn(design, courses, 12)
-    if inspection.find_fault(design, tiles.place(design.parents(), drawn)) is not none { continue }
+    if inspection.find_fault(design, tiles.place(design, drawn)) is not none { continue }
 
     adjusted = adjust(design, drawn)
     if adjusted.runs.any(run => not run.teeth.is_empty()) { detoured += 1 }
-    placed = tiles.place(design.parents(), adjusted)
+    placed = tiles.place(design, adjusted)
 
     // Paths that are drawn so close that they graze can clash at one spacing and not at another.
     expect match inspection.find_fault(design, placed) {

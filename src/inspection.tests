@@ -5,7 +5,7 @@ import ./plan
 import ./samples
 
 fn placed(design: Design) -> List<Tile> {
-  tiles.place(design.parents(), plan.as_drawn(design, layout.lay_out(design), 12))
+  tiles.place(design, plan.as_drawn(design, layout.lay_out(design), 12))
 }
 
 fn fault_in(lines: Str) -> Fault? {
@@ -90,7 +90,7 @@ test "the grid finds a clash whenever a look at every pair does" (
 test "narrow tiles that are far apart still strike each other on a bend" {
   design = samples.with_lines("tile 48 2 1\npath turn red 0,0 2000,0 2000,2000")
   widest = plan.as_drawn(design, layout.lay_out(design), 32)
-  expect find_fault(design, tiles.place(design.parents(), widest)) is none
+  expect find_fault(design, tiles.place(design, widest)) is none
 }
 
 test "a tile reaches as far as it's tall and across its own width, whichever way it faces" {

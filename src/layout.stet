@@ -48,21 +48,53 @@ pub fn bend_radius(design: Design) -> F64 {
   max(max(for_reach, for_angle), max(for_aim, for_inside))
 }
 
+// Each branch starts from a lane that its parent's fork has.
+pub spec fn are_joined(design: Design, courses: [Course]) -> Bool {
+  courses.size == design.paths.size and every index, path in design.paths {
+    if path.parent is some(parent) { 0 <= courses[index].lane < courses[parent].fork.lanes }
+  }
+}
+
+// For each path, the ones that start from its end.
+fn branches_of(design: Design) -> List<List<Size>> {
+  claim result.size == design.paths.size
+  claim every parent, branches in result {
+    every index, path in design.paths { branches.has(index) == (path.parent == parent) }
+  }
+
+  var branches = List.filled(design.paths.size, List<Size>())
+  for index, path in design.paths {
+    invariant every parent in 0..design.paths.size {
+      every each in 0..design.paths.size {
+        branches[parent].has(each) == (each < index and design.paths[each].parent == parent)
+      }
+    }
+
+    if path.parent is some(parent) { branches[parent].push(index) }
+  }
+
+  branches
+}
+
 // Returns a course for each of the design's paths.
 pub fn lay_out(design: Design) -> List<Course> {
-  claim if succeeds { result.size == design.paths.size }
+  claim if succeeds { are_joined(design, result) }
   claim if succeeds {
     every course in result { course.fork.is_measured(design) }
   }
 
   radius = bend_radius(design)
-  var branches = List.filled(design.paths.size, List<Size>())
-  for index, path in design.paths {
-    if path.parent is some(parent) { branches[parent].push(index) }
-  }
-
+  branches = branches_of(design)
   var courses = List<Course>(), lanes = List.filled(design.paths.size, 0)
   for index, path in design.paths {
+    invariant courses.size == index and lanes.size == design.paths.size
+    invariant every done in 0..index { courses[done].lane == lanes[done] }
+    invariant every each, branch in design.paths {
+      if branch.parent is some(parent) and parent < index {
+        0 <= lanes[each] < courses[parent].fork.lanes
+      }
+    }
+
     route = trace_path(design, path, courses, lanes[index], radius) catch reason {
       fail NoRoomToBend { path: index, reason, radius }
     }
@@ -71,12 +103,31 @@ pub fn lay_out(design: Design) -> List<Course> {
     fanned = branches[index].sorted_by(
       branch => heading_of(route.end.view_of(design.paths[branch].points[0]))
     )
-    for lane, branch in fanned { lanes[branch] = lane }
+    prove every each, branch in design.paths { fanned.has(each) == (branch.parent == index) }
+    give_lanes(edit lanes, fanned)
     fork = fork_at(design, route.end, fanned.size)
     courses.push(Course { track: route, lane: lanes[index], fork })
   }
 
   courses
+}
+
+fn give_lanes(edit lanes: [Int], fanned: [Size]) {
+  claim every path in 0..lanes.size {
+    if fanned.has(path) { 0 <= lanes[path] < fanned.size } else { lanes[path] == (old lanes)[path] }
+  }
+
+  for lane, branch in fanned {
+    invariant every path in 0..lanes.size {
+      if fanned[..lane].has(path) {
+        0 <= lanes[path] < lane
+      } else {
+        lanes[path] == (old lanes)[path]
+      }
+    }
+
+    lanes[branch] = lane
+  }
 }
 
 // Each tile of a fork strikes nearly half of each of the two in front of it.

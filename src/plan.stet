@@ -59,8 +59,16 @@ pub fn as_drawn(design: Design, courses: [Course], gap: F64) -> Plan {
   Plan { runs }
 }
 
+// A run's tiles, with its fork's.
+pub spec fn Run.tile_total(self) -> Int {
+  rows = max(@course.fork.lanes - 1, 0)
+  @stretches.sum(stretch => stretch.tiles) + rows * (rows + 3) / 2
+}
+
 // This counts the tile that's pushed.
 pub fn Plan.tile_count(self) -> Int {
+  claim result == 1 + @runs.sum(run => run.tile_total())
+
   1 + @runs.sum(run => run.track_tiles() + run.course.fork.added_tiles())
 }
 

@@ -24,12 +24,17 @@ pub type Show {
   claim rules.all_on_floor(@design, @tiles)
   claim every run in @drawn.runs { run.teeth.is_empty() }
   claim differs_only_where_early(@drawn, @plan, @drawn.early_paths(@design))
-  claim @plan.runs.size == @design.paths.size
+  claim layout.are_joined(@design, @plan.runs.map(run => run.course))
   claim every run in @plan.runs {
     run.is_measured(@design) and run.course.fork.is_measured(@design)
   }
   claim every path in 0..@design.paths.size {
     @drawn.arrival(@design, path) <= @plan.arrival(@design, path) <= @drawn.last_arrival(@design)
+  }
+  claim identical(@tiles, tiles.place(@design, @plan))
+  claim @tiles.size == 1 + @plan.runs.sum(run => run.tile_total())
+  claim every path in 0..@design.paths.size {
+    tiles.ends_at(@tiles, path, @plan.arrival(@design, path))
   }
   claim @colors.size == @tiles.size
   claim every color in @colors { color < @design.stock.size }
@@ -61,7 +66,7 @@ pub fn build(design: Design) -> Show {
     }
   }
 
-  placed = tiles.place(design.parents(), chosen.adjusted)
+  placed = tiles.place(design, chosen.adjusted)
   if inspection.find_fault(design, placed) is some(fault) {
     fail Refusal { message: describe(design, placed, fault) }
   }

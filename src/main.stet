@@ -25,6 +25,8 @@ fn report(exit_code: u8, message: Str) -> u8 {
 }
 
 fn run(options: Options) {
+  claim before io.save(_, _) { show.build returned _ }
+
   planned = show.build(design_file.parse(io.read_text(options.design.path())))
   if io.is_same_file(options.design.path(), options.picture.path()) { fail WouldOverwriteDesign {} }
   io.save(options.picture.path(), picture.draw(planned))

@@ -38,6 +38,15 @@ pub spec fn Plan.follows(self, design: Design, courses: [Course]) -> Bool {
   }
 }
 
+// Every path is evenly spaced, as near to this one gap as its length allows.
+pub spec fn Plan.starts_at(self, design: Design, gap: F64) -> Bool {
+  every run in @runs {
+    run.stretches is [only]
+      and spacing.nearest(design, run.course.track.length, gap) is some(nearest)
+      and identical(only, nearest)
+  }
+}
+
 // No whole number of measured gaps fits this path.
 pub data TooShort { path: Size, length: F64 }
 
@@ -47,7 +56,9 @@ pub fn as_drawn(design: Design, courses: [Course], gap: F64) -> Plan {
     every run in result.runs { run.teeth.is_empty() }
   }
 
-  claim if succeeds { result.follows(design, courses) }
+  claim if succeeds {
+    result.follows(design, courses) and result.starts_at(design, gap)
+  }
 
   var runs = List<Run>()
   for path, course in courses {
@@ -95,16 +106,38 @@ pub fn Plan.arrivals(self, design: Design) -> List<Micros> {
   timing.arrivals(design.parents(), @runs.map(run => run.track_time() + run.course.fork.duration()))
 }
 
+spec fn is_finale(design: Design, path: Size) -> Bool { not design.parents().has(path) }
+
 // How long after the first finale the last one lands.
 pub fn Plan.timing_gap(self, design: Design) -> Micros {
-  claim every first in timing.finales(design.parents()) {
-    every last in timing.finales(design.parents()) {
-      @arrivals(design)[last] - @arrivals(design)[first] <= result
+  claim every first in 0..@runs.size {
+    every last in 0..@runs.size {
+      if is_finale(design, first) and is_finale(design, last) {
+        @arrival(design, last) - @arrival(design, first) <= result
+      }
+    }
+  }
+
+  claim any first in 0..@runs.size {
+    any last in 0..@runs.size {
+      is_finale(design, first)
+        and is_finale(design, last)
+        and @arrival(design, last) - @arrival(design, first) == result
     }
   }
 
   times = @arrivals(design)
-  timing.spread(timing.finales(design.parents()).map(path => times[path]))
+  finales = timing.finales(design.parents())
+  gap = timing.spread(finales.map(path => times[path]))
+  prove every path in finales {
+    is_finale(design, path) and times[path] == @arrival(design, path)
+  }
+
+  prove any first in finales {
+    any last in finales { times[last] - times[first] == gap }
+  }
+
+  gap
 }
 
 // How long each path could be delayed before a finale that it leads to would land after `target`.
@@ -126,6 +159,22 @@ pub fn Plan.last_arrival(self, design: Design) -> Micros {
 }
 
 pub fn Plan.early_paths(self, design: Design) -> List<Bool> {
+  claim result.size == @runs.size and result.size == design.paths.size
+
+  // An early path arrives before some other by more than the tolerance, and so does all that it
+  // leads to.
+  claim every path, is_early in result {
+    if is_early {
+      any later in 0..@runs.size {
+        @arrival(design, later) - @arrival(design, path) > design.tolerance
+      }
+    }
+  }
+
+  claim every path, drawn in design.paths {
+    if drawn.parent is some(parent) and result[parent] { result[path] }
+  }
+
   timing.early_paths(design.parents(), @arrivals(design), design.tolerance)
 }
 

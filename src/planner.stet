@@ -59,6 +59,10 @@ pub fn choose(design: Design, courses: [Course]) -> Choice {
     is_delayed_up_to(design, result.drawn, result.adjusted, result.drawn.last_arrival(design))
   }
 
+  claim if succeeds {
+    any gap: F64 { result.drawn.starts_at(design, gap) }
+  }
+
   needed = plan.as_drawn(design, courses, design.speeds.widest_gap()).tile_count()
   if needed > design.tiles_owned() { fail TooFewTiles { needed } }
 

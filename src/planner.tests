@@ -84,3 +84,11 @@ test "a tooth grows to make up for one that was crowded out" {
   drawn = plan.as_drawn(design, layout.lay_out(design), 22)
   expect delays.adjust(design, drawn).timing_gap(design) <= 50_000
 }
+
+test "with a short stock the latest path starts wider too, and that sets the time" {
+  (design, adjusted) = chosen_with("stock red 500")
+  expect adjusted.runs[1].teeth.is_empty()
+    and adjusted.runs[1].stretches is [only]
+    and only.gap > 12
+  expect adjusted.last_arrival(design) == adjusted.arrivals(design)[1]
+}

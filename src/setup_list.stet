@@ -9,6 +9,8 @@ import ./wording
 import ./zigzag { Tooth }
 
 pub fn write(show: Show) -> Text {
+  claim result.contains(verdict(show))
+
   size = show.design.tile
   var text = "{show.tiles.size} tiles of {size.height} x {size.width} x {size.thickness} mm. "
   text.add("Places are x,y in mm, and gaps are face to face.\n\n")
@@ -42,6 +44,8 @@ fn finale_table(show: Show) -> Text {
 }
 
 pub fn verdict(show: Show) -> Text {
+  claim result.starts_with("Timing gap: {wording.milliseconds(show.plan.timing_gap(show.design))}")
+
   gap = show.plan.timing_gap(show.design)
   comparison = if gap <= show.design.tolerance { "within" } else { "OVER" }
   tolerance = wording.milliseconds(show.design.tolerance)

@@ -23,6 +23,7 @@ pub type Show {
   claim rules.none_stray(@design, @tiles)
   claim rules.all_on_floor(@design, @tiles)
   claim every run in @drawn.runs { run.teeth.is_empty() }
+  claim any gap: F64 { @drawn.starts_at(@design, gap) }
   claim differs_only_where_early(@drawn, @plan, @drawn.early_paths(@design))
   claim layout.are_joined(@design, @plan.runs.map(run => run.course))
   claim every run in @plan.runs {

@@ -20,3 +20,9 @@ pub fn milliseconds(time: Micros) -> Text {
 expect number(-0.04, 1) == "0" and number(12.26, 1) == "12.3"
 expect seconds(1_020_400) == "1.020 s"
 expect milliseconds(0) == "0.0 ms" and milliseconds(10_001) == "10.1 ms"
+
+test "a printed gap is never less than the real one, nor a tenth more" (time: u32) {
+  tenths =
+    milliseconds(time).trim_suffix(" ms").replace(".", "").to_int() else panic("it's a number")
+  expect time <= tenths * 100 < Int(time) + 100
+}

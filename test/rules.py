@@ -165,15 +165,18 @@ class LeanStar(Star):
         self.stock = {"red": needed, "blue": 0, "green": 0}
 
 
+def key_time(motion, frame):
+    """When an animation reaches a frame, in seconds after the push. It waits a second for that."""
+    return float(motion.get("keyTimes").split(";")[frame]) * float(motion.get("dur")[:-1]) - 1
+
+
 class Tile:
     def __init__(self, rect, row):
         self.x, self.y, self.degrees = map(float, re.findall(r"-?[\d.]+", rect.get("transform")))
         self.at = complex(self.x, self.y)
         self.fill, self.path = rect.get("fill"), row[1]
         self.striker = None if row[6] == "hand" else int(row[6]) - 1
-        motion = rect[1]
-        # The animation waits for a second before the push.
-        self.falls = float(motion.get("keyTimes").split(";")[1]) * float(motion.get("dur")[:-1]) - 1
+        self.falls = key_time(rect[1], 1)
         assert abs(self.falls - float(row[7])) < 6e-4, "the list and the picture disagree"
         assert math.dist((self.x, self.y), (float(row[3]), float(row[4]))) < 0.1
         assert self.fill == SHADES[row[2]]
@@ -245,12 +248,42 @@ def check_steps(design, tiles, listing):
             assert is_fork or step * 0.989 - 0.02 < apart < step + 0.02
 
 
+def check_colors(design, tiles, listing):
+    """She sets up from the list, so its colors and its totals have to be the picture's."""
+    listed = []
+    for color, first, last, spent in re.findall(
+            r"^  (\w+): tiles? (\d+)(?:-(\d+))?(?:, since (\w+) has run out)?$", listing, re.M):
+        assert int(first) == len(listed) + 1
+        listed += [(SHADES[color], spent or color)] * (int(last or first) - len(listed))
+    assert listed == [(tile.fill, design.colors[tile.path]) for tile in tiles]
+    for color, owned in design.stock.items():
+        used = sum(tile.fill == SHADES[color] for tile in tiles)
+        assert re.search(rf"^{color} +{used} +{owned}$", listing, re.M), f"{color} is miscounted"
+        assert used == owned or f"since {color}" not in listing, f"{color} hasn't run out"
+
+
+def check_finales(tiles, listing, picture):
+    """The picture gives the list's verdict, and each ring and bar marks its finale's last tile."""
+    texts = [each.text for each in picture.iterfind("{*}text")]
+    assert texts[0].endswith(re.search("Timing gap: .*", listing)[0])
+    ends = {tile.path: tile.falls for tile in tiles}
+    names = re.findall(r"^(p\d+) ", listing, re.M)
+    rings = [ring[0] for ring in picture.iterfind("{*}circle")]
+    bars = [bar[0] for bar in picture.iterfind("{*}rect") if len(bar)]
+    assert len(names) == len(rings) == len(bars)
+    for name, ring, bar in zip(names, rings, bars):
+        assert abs(key_time(ring, 1) - ends[name]) < 1e-5, f"{name}'s ring is mistimed"
+        assert abs(key_time(bar, 2) - ends[name]) < 1e-5, f"{name}'s bar is mistimed"
+
+
 def check_timing(design, tiles, listing):
-    rows = re.findall(r"^(p\d+) +([\d.]+) s +([\d.]+) s +[\d.]+ ms$", listing, re.M)
-    drawn = {name: float(time) for name, time, _ in rows}
+    rows = re.findall(r"^(p\d+) +([\d.]+) s +([\d.]+) s +([\d.]+) ms$", listing, re.M)
+    drawn = {name: float(time) for name, time, _, _ in rows}
     assert set(drawn) == design.finales()
     ends = {tile.path: tile.falls for tile in tiles if tile.path in drawn}
-    assert all(abs(ends[name] - float(time)) < 6e-4 for name, _, time in rows)
+    for name, _, time, early_by in rows:
+        assert abs(ends[name] - float(time)) < 6e-4
+        assert -0.01 < float(early_by) - 1000 * (max(ends.values()) - ends[name]) < 0.11
     assert abs(max(ends.values()) - max(drawn.values())) < 6e-4, "the last finale was delayed"
 
     gap, verdict = re.search(r"Timing gap: ([\d.]+) ms, (\w+)", listing).groups()
@@ -360,6 +393,8 @@ def check(design):
     tiles = [Tile(rects["tile" + row[0]], row) for row in rows]
     check_tiles(design, tiles)
     check_steps(design, tiles, listing)
+    check_colors(design, tiles, listing)
+    check_finales(tiles, listing, picture)
     return check_timing(design, tiles, listing)
 
 

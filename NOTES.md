@@ -16,16 +16,20 @@
 5. Zigzags go only on branches that would arrive early.
 6. If the finales don't land together, I'm told by how much.
 7. Tiles are only spaced within the range of gaps that I measured.
+8. Slowing a branch never makes it land after the latest one as drawn.
+9. The times in the setup list are the ones at which the picture's tiles fall.
 
 ## Other rules
 - The latest branch sets the time. Paths start at the fastest measured gap, and all start wider only
   if the stock is too small for that, or if it gives a smaller timing gap, or else borrows fewer
   tiles. "As drawn" is the arrival at that starting gap.
 - Where a narrow gap is slow, an early path is packed tighter before it gets a zigzag. If that
-  leaves too few tiles, the plan also tries the widest gap with zigzags, and takes the better.
+  leaves a timing gap or borrows tiles, the plan also tries the widest gap with zigzags, and takes
+  the better.
 - An early path gets one gap if that comes near enough, and otherwise a fast stretch and a slow one.
 - A delay that several finales need goes on the path that they share.
-- Spare tiles that can't close the gap are shared among the early branches.
+- Spare tiles that can't close the gap are shared among the early branches. The shares are
+  estimates, so a few tiles may be left.
 - A color that runs out borrows from the first in the file that has tiles to spare.
 - A fork is a wedge of rows of 2, 3 and so on, which stands beyond its path's last point and has
   that path's color.

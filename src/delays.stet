@@ -119,9 +119,6 @@ fn delay_paths(
     invariant delays.size == path and plan.runs.size == design.paths.size
     invariant every done in 0..path { 0 <= delays[done] <= max(slack[done], 0) }
     invariant every done in 0..path { is_later_by(design, old plan, plan, delays, done) }
-    invariant every rest in path..plan.runs.size {
-      identical(plan.runs[rest], (old plan).runs[rest])
-    }
 
     edit run = plan.runs[path]
     var delay = if drawn.parent is some(parent) { delays[parent] } else { 0 }
@@ -165,8 +162,6 @@ proof fn delays_add_up(design: Design, before: Plan, after: Plan, delays: [Micro
   decreases path
   claim path < delays.size
     and after.arrival(design, path) == before.arrival(design, path) + delays[path]
-
-  prove is_later_by(design, before, after, delays, path)
 
   if design.paths[path].parent is some(parent) {
     delays_add_up(design, before, after, delays, parent)

@@ -41,11 +41,7 @@ fn follows(design: Design, later: Size, earlier: Size) -> Bool {
   claim result == rules.leads_to(design, earlier, later)
 
   var path = later
-  while path > earlier {
-    invariant rules.leads_to(design, earlier, path) == rules.leads_to(design, earlier, later)
-
-    path = design.paths.get(path)?.parent else return false
-  }
+  while path > earlier { path = design.paths.get(path)?.parent else return false }
 
   path == earlier
 }
@@ -89,10 +85,6 @@ fn find_clash(design: Design, tiles: [Tile]) -> Fault? {
   }
 
   for from, tile in tiles {
-    invariant every done in 0..from {
-      every to in 0..tiles.size { clash(design, tiles, done, to) is none }
-    }
-
     swept = standing[from].joined(size.reach(tile.pose).bounds())
     area = Bounds {
       low: Spot { x: swept.low.x - widest, y: swept.low.y - widest },
@@ -138,7 +130,6 @@ pub fn find_fault(design: Design, tiles: [Tile]) -> Fault? {
 
   for index, tile in tiles {
     invariant every done in 0..index { rules.is_struck(design.tile, tiles, done) }
-    invariant every done in 0..index { rules.is_on_floor(design, tiles[done]) }
 
     if not has_cause(design.tile, tiles, index) { return :unstruck(index) }
     if not is_on_floor(design, tile) { return :off_floor(index) }

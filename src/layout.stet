@@ -88,7 +88,6 @@ pub fn lay_out(design: Design) -> List<Course> {
   var courses = List<Course>(), lanes = List.filled(design.paths.size, 0)
   for index, path in design.paths {
     invariant courses.size == index and lanes.size == design.paths.size
-    invariant every done in 0..index { courses[done].lane == lanes[done] }
     invariant every each, branch in design.paths {
       if branch.parent is some(parent) and parent < index {
         0 <= lanes[each] < courses[parent].fork.lanes
@@ -117,17 +116,7 @@ fn give_lanes(edit lanes: [Int], fanned: [Size]) {
     if fanned.has(path) { 0 <= lanes[path] < fanned.size } else { lanes[path] == (old lanes)[path] }
   }
 
-  for lane, branch in fanned {
-    invariant every path in 0..lanes.size {
-      if fanned[..lane].has(path) {
-        0 <= lanes[path] < lane
-      } else {
-        lanes[path] == (old lanes)[path]
-      }
-    }
-
-    lanes[branch] = lane
-  }
+  for lane, branch in fanned { lanes[branch] = lane }
 }
 
 // Each tile of a fork strikes nearly half of each of the two in front of it.

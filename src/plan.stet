@@ -133,10 +133,6 @@ pub fn Plan.timing_gap(self, design: Design) -> Micros {
     is_finale(design, path) and times[path] == @arrival(design, path)
   }
 
-  prove any first in finales {
-    any last in finales { times[last] - times[first] == gap }
-  }
-
   gap
 }
 

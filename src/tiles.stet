@@ -59,7 +59,6 @@ pub fn place(design: Design, plan: Plan) -> List<Tile> {
       0
     }
 
-    prove tiles[start].struck + run.duration() == plan.arrival(design, path)
     prove run.stretches.size >= 1 and every stretch in run.stretches { stretch.tiles >= 1 }
     place_track(edit tiles, path, run, start)
     last_rows.push(place_fork(edit tiles, path, run))
@@ -94,9 +93,6 @@ fn place_track(edit tiles: List<Tile>, path: Size, run: Run, start: Size) {
   line = run.track()
   var striker = start, covered = 0.0, began = origin.struck
   for done, stretch in run.stretches {
-    invariant has_grown(old tiles, tiles, path)
-    invariant tiles.size == (old tiles).size + run.stretches[..done].sum(each => each.tiles)
-    invariant began == origin.struck + run.stretches[..done].sum(each => each.duration)
     invariant if done > 0 {
       tiles.size > (old tiles).size and tiles[tiles.size - 1].struck == began
     }

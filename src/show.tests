@@ -36,3 +36,13 @@ test "a design that can't be built is refused, with the place" {
   )
   expect refusal(samples.with_lines(lines)).starts_with(message)
 }
+
+// The corner turns by 4 degrees, so tall teeth on either side of it lean toward each other.
+test "a sound design isn't refused for the planner's own zigzag" {
+  design = samples.with_lines("""
+    path trunk red 0,0 400,0
+    path far red after trunk 600,-300 33000,-300
+    path near red after trunk 940,150 1260,259
+    """)
+  expect refusal(design) == "built"
+}

@@ -1,4 +1,7 @@
+import ./inspection
+import ./plan
 import ./samples
+import ./tiles
 
 // Reserves a zigzag on the last path.
 fn teeth_for(lines: Str, extra: F64) -> List<Tooth> {
@@ -38,4 +41,28 @@ test "teeth keep away from another path" {
   teeth =
     teeth_for("path out red 0,0 2000,0 2000,200\npath back red after out 1800,300 0,300", 3000)
   expect added(teeth).is_near(3000, 1e-3) and teeth.all(tooth => tooth.side == :left)
+}
+
+// Reserves a zigzag on the last path, stands up the tiles, and inspects them.
+fn fault_with_zigzag(lines: Str, extra: F64) -> inspection.Fault? {
+  design = samples.with_lines(lines)
+  var planned = plan.as_drawn(design, layout.lay_out(design), 12)
+  edit last = planned.runs[design.paths.size - 1]
+  last.teeth = teeth_for(lines, extra)
+  last.stretches = [spacing.nearest(design, last.track().length, 12) else panic("it's long")]
+  inspection.find_fault(design, tiles.place(design, planned))
+}
+
+// The path runs along the floor's edge, so its teeth have to go on the inside of its corner. Each
+// straight holds one, from the narrowest to the widest.
+test "teeth keep out of each other's reach, whatever the corner and however tall they are" {
+  set_time_limit(120s)
+  turn = each(0.5, 1.0, 2.0, 4.0, 8.0, 30.0, 90.0, 140.0).to_radians()
+  (edge, sign) = each((20.0, 1.0), (19_980.0, -1.0))
+  (before, after) = each((340.0, 340.0), (340.0, 700.0), (700.0, 340.0))
+  extra = each(800.0, 8000.0, 30_000.0)
+  cut = 83 * (turn / 2).tan()
+  end = geometry.Pose { at: vec2(9000.0, edge), heading: turn * sign }.moved(cut + after).at
+  points = "{9000 - before - cut},{edge} 9000,{edge} {end.x},{end.y}"
+  expect fault_with_zigzag("floor 20000 20000\npath only red {points}", extra) is none
 }

@@ -81,11 +81,14 @@ fn Room.fits(self, path: Size, tooth: Tooth) -> Bool {
   line.stations(@step).all(along => @is_free(line.pose_at(along).at, path, from, to))
 }
 
+// A tooth's marks count their distance from its nearer foot, so that only its feet can pass for the
+// way in or out of another tooth.
 fn Room.occupy(edit self, path: Size, tooth: Tooth) {
   line = tooth.track()
-  for along in line.stations(@step) {
-    point = line.pose_at(along).at
-    @add(Mark { at: point, path, along: tooth.slot.along + tooth.slot.start.view_of(point).x })
+  half = tooth.slot.width / 2
+  for distance in line.stations(@step) {
+    into_slot = min(distance, half) + max(half - (line.length - distance), 0)
+    @add(Mark { at: line.pose_at(distance).at, path, along: tooth.slot.along + into_slot })
   }
 }
 

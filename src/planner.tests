@@ -92,3 +92,12 @@ test "with a short stock the latest path starts wider too, and that sets the tim
     and only.gap > 12
   expect adjusted.last_arrival(design) == adjusted.arrivals(design)[1]
 }
+
+test "an early branch that runs beside another zigzags into the open floor on its other side" {
+  design = samples.with_lines("""
+    path trunk red 0,0 400,0
+    path near red after trunk 700,-30 2500,-30
+    path far red after trunk 700,30 8000,30
+    """)
+  expect choose(design, layout.lay_out(design)).adjusted.timing_gap(design) <= 10_000
+}

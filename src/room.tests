@@ -66,3 +66,37 @@ test "teeth keep out of each other's reach, whatever the corner and however tall
   points = "{9000 - before - cut},{edge} 9000,{edge} {end.x},{end.y}"
   expect fault_with_zigzag("floor 20000 20000\npath only red {points}", extra) is none
 }
+
+// The last path is a straight of 2 m that faces this way, and another passes `apart` to its right.
+fn side_by_side(degrees: F64, apart: F64, is_oncoming: Bool) -> Text {
+  origin = geometry.Pose { at: vec2(0.0, 0.0), heading: degrees.to_radians() }
+  out = F64(500).copysign(apart)
+  neighbor = if is_oncoming {
+    [(2400.0, apart), (-400.0, apart), (-800.0, out), (-1300.0, out), (-1300.0, 0.0), (0.0, 0.0)]
+  } else {
+    [(-400.0, apart), (2400.0, apart), (2400.0, out), (-800.0, out), (-800.0, 0.0), (0.0, 0.0)]
+  }
+
+  points = neighbor.map(((ahead, right)) => origin.moved(ahead, right).at)
+  end = origin.moved(2000).at
+  "path neighbor red {points.map(at => "{at.x},{at.y}").join(" ")}\n"
+    + "path last red after neighbor {end.x},{end.y}"
+}
+
+type Degrees = Int where 0 <= it < 360
+type Apart = Int where 25 <= it <= 120
+type Extra = Int where 1 <= it <= 6000
+
+test "a zigzag never reaches a neighbor, and one that's 51 mm away leaves it the other side" (
+  degrees: Degrees,
+  apart: Apart,
+  side: Side,
+  is_oncoming: Bool,
+  extra: Extra,
+) {
+  lines = side_by_side(F64(degrees), F64(apart) * side.sign, is_oncoming)
+  expect fault_with_zigzag(lines, F64(extra)) is none
+  if apart >= 51 {
+    expect added(teeth_for(lines, F64(extra))).is_near(F64(extra), 1e-2)
+  }
+}

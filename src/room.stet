@@ -1,21 +1,27 @@
 // Finds room on the floor for a zigzag, clear of every path and of the zigzags before it.
 import vectors { vec2 }
-import ./design { Design, Floor }
-import ./geometry { Bounds, Point, spot_below }
+import ./design { Design, Floor, TileSize }
+import ./geometry { Bounds, Point, Pose, spot_below }
 import ./grid { Grid }
 import ./layout { Course }
 import ./spacing
 import ./track { Piece, Track }
 import ./zigzag { Side, Slot, Tooth }
 
-// A point that tiles will stand near. On a path's track it's `along` that, and in a fork it's not.
-data Mark { at: Point, path: Size, along: F64? }
+// A pose that tiles will stand near. On a path's track it's `along` that, and in a fork it's not.
+data Mark { pose: Pose, path: Size, along: F64? }
+
+// The side of a straight that teeth stand on.
+data Flank { line: Pose, side: Side }
 
 // Tracks are marked, and teeth are tried, at points `step` apart. A mark takes the floor within
-// `berth` of it.
+// `berth` of it. A tooth takes the floor within `overhang` on the far side of its straight, where
+// its tiles fall as it bends back.
 pub type Room {
   marks: Grid<Mark>,
+  tile: TileSize,
   berth: F64,
+  overhang: F64,
   floor: Floor?,
   edge_margin: F64,
   step: F64,
@@ -31,25 +37,29 @@ const easy_extra = 2.5
 const negligible = 0.001
 
 pub fn Room.around(design: Design, courses: [Course]) -> Room {
-  clearance = design.tile.clearance()
+  tile = design.tile
+  clearance = tile.clearance()
   step = clearance / 5
+  radius = layout.bend_radius(design)
   var room = Room {
     marks: Grid.new<Mark>(spacing.whole((clearance + step).ceil())),
+    tile,
     berth: clearance + step,
+    overhang: (radius + tile.width / 2).hypot(tile.height + tile.thickness / 2) - radius + step,
     floor: design.floor,
-    edge_margin: design.tile.thickness.hypot(design.tile.width) / 2 + step / 10,
+    edge_margin: tile.thickness.hypot(tile.width) / 2 + step / 10,
     step,
-    radius: layout.bend_radius(design),
+    radius,
   }
 
   for path, course in courses {
     for along in course.track.stations(step) {
-      room.add(Mark { at: course.track.pose_at(along).at, path, along })
+      room.add(Mark { pose: course.track.pose_at(along), path, along })
     }
 
     for row in 1..=course.fork.added_rows() {
       for lane in 0..=row {
-        room.add(Mark { at: course.fork.pose(row, lane).at, path, along: none })
+        room.add(Mark { pose: course.fork.pose(row, lane), path, along: none })
       }
     }
   }
@@ -57,19 +67,28 @@ pub fn Room.around(design: Design, courses: [Course]) -> Room {
   room
 }
 
-fn Room.add(edit self, mark: Mark) { @marks.add(spot_below(mark.at), mark) }
+fn Room.add(edit self, mark: Mark) { @marks.add(spot_below(mark.pose.at), mark) }
+
+// Whether a tile at this mark, standing or fallen, is too far behind the straight to meet a tooth.
+fn Room.is_behind(self, mark: Mark, flank: Flank) -> Bool {
+  [@tile.footprint(mark.pose), @tile.reach(mark.pose)].all(covered => {
+    covered.corners().all(corner => flank.line.view_of(corner).y * flank.side.sign < -@overhang)
+  })
+}
 
 // Whether a tile could stand at `point`, as a part of `path` between the distances `from` and `to`.
-// The part of the path that leads in and out of there isn't in its way.
-fn Room.is_free(self, point: Point, path: Size, from: F64, to: F64) -> Bool {
+// The part of the path that leads in and out of there isn't in its way, and nor is what's behind
+// its `flank`, if it keeps to one.
+fn Room.is_free(self, point: Point, path: Size, from: F64, to: F64, flank: Flank?) -> Bool {
   if @floor is some(floor) and not floor.holds(point, @edge_margin) { return false }
   lead = 1.1 * @radius
   area = Bounds.around(point - vec2(@berth, @berth), point + vec2(@berth, @berth))
   blocker = @marks.find_in(area, mark => {
-    (mark.at - point).length_squared() <= @berth * @berth
+    (mark.pose.at - point).length_squared() <= @berth * @berth
       and not (mark.path == path
         and mark.along is some(along)
         and from - lead <= along <= to + lead)
+      and not (flank is some(kept) and @is_behind(mark, kept))
   })
 
   blocker is none
@@ -78,7 +97,8 @@ fn Room.is_free(self, point: Point, path: Size, from: F64, to: F64) -> Bool {
 fn Room.fits(self, path: Size, tooth: Tooth) -> Bool {
   line = tooth.track()
   (from, to) = (tooth.slot.along, tooth.slot.along + tooth.slot.width)
-  line.stations(@step).all(along => @is_free(line.pose_at(along).at, path, from, to))
+  flank = Flank { line: tooth.slot.start, side: tooth.side }
+  line.stations(@step).all(along => @is_free(line.pose_at(along).at, path, from, to, flank))
 }
 
 // A tooth's marks count their distance from its nearer foot, so that only its feet can pass for the
@@ -88,34 +108,42 @@ fn Room.occupy(edit self, path: Size, tooth: Tooth) {
   half = tooth.slot.width / 2
   for distance in line.stations(@step) {
     into_slot = min(distance, half) + max(half - (line.length - distance), 0)
-    @add(Mark { at: line.pose_at(distance).at, path, along: tooth.slot.along + into_slot })
+    @add(Mark { pose: line.pose_at(distance), path, along: tooth.slot.along + into_slot })
   }
 }
 
-// The parts of a straight, as distances into it, that have nothing else close by.
-fn Room.free_spans(self, path: Size, straight: Piece) -> List<(F64, F64)> {
-  var line = Track.new(straight.start), spans = List<(F64, F64)>(), from: F64? = none
+// The parts of a straight, as distances into it, that are long enough for a tooth and have nothing
+// close by on an open side. Each of those is tried on what's left, and none stands for both.
+fn Room.free_spans(self, path: Size, straight: Piece, open_sides: [Side?]) -> List<(F64, F64)> {
+  var line = Track.new(straight.start), spans = List<(F64, F64)>()
   line.add(straight.length)
-  for distance in line.stations(@step) {
-    along = straight.along + distance
-    if not @is_free(line.pose_at(distance).at, path, along, along) {
-      from = none
-    } else if from is some(start) {
-      spans[spans.size - 1] = (start, distance)
-    } else {
-      from = distance
-      spans.push((distance, distance))
+  stations = line.stations(@step)
+  var is_taken = List.filled(stations.size, false)
+  for open in open_sides {
+    flank = open.map(side => Flank { line: straight.start, side })
+    var first = 0
+    for end in 0..=stations.size {
+      if stations.get(end) is some(distance) and not is_taken[end] {
+        along = straight.along + distance
+        if @is_free(line.pose_at(distance).at, path, along, along, flank) { continue }
+      }
+
+      if end > first and stations[end - 1] - stations[first] >= narrowest_slot * @radius {
+        spans.push((stations[first], stations[end - 1]))
+        is_taken[first..end].fill(true)
+      }
+
+      first = end + 1
     }
   }
 
   spans
 }
 
-fn Room.slots(self, path: Size, drawn: Track) -> List<Slot> {
+fn Room.slots(self, path: Size, drawn: Track, open_sides: [Side?]) -> List<Slot> {
   var slots = List<Slot>()
   for straight in drawn.pieces.filter(piece => piece.is_straight()) {
-    for (from, to) in @free_spans(path, straight) {
-      if to - from < narrowest_slot * @radius { continue }
+    for (from, to) in @free_spans(path, straight, open_sides) {
       count = max(1, spacing.whole(((to - from) / (usual_slot * @radius)).floor()))
       width = (to - from) / F64(count)
       for index in 0..count {
@@ -174,12 +202,25 @@ fn Room.capacities(self, path: Size, slots: [Slot], side: Side, extra: F64) -> L
   }
 }
 
+// Where a zigzag could go, and how much each of its slots could add.
+data Survey { slots: List<Slot>, side: Side, capacities: List<F64> }
+
+fn Room.survey(self, path: Size, take slots: List<Slot>, extra: F64) -> Survey {
+  side = @open_side(path, slots)
+  capacities = @capacities(path, slots, side, extra)
+  Survey { slots, side, capacities }
+}
+
 // Returns teeth for a path, in order, that add `extra` to its length or as much as there's room
 // for. Later zigzags keep clear of them.
 pub fn Room.reserve(edit self, path: Size, drawn: Track, extra: F64) -> List<Tooth> {
-  slots = @slots(path, drawn)
-  side = @open_side(path, slots)
-  capacities = @capacities(path, slots, side, extra)
+  // Teeth stand back to back with a neighbor only if they have to.
+  var survey = @survey(path, @slots(path, drawn, [none]), extra)
+  if survey.capacities.sum() < extra - negligible {
+    survey = @survey(path, @slots(path, drawn, [none, :left, :right]), extra)
+  }
+
+  Survey { slots, side, capacities } = take survey
 
   // Use as few of the roomiest slots as will do with easy teeth, and keep the rest in reserve.
   var order =

@@ -101,3 +101,23 @@ test "an early branch that runs beside another zigzags into the open floor on it
     """)
   expect choose(design, layout.lay_out(design)).adjusted.timing_gap(design) <= 10_000
 }
+
+test "a stock that's just what a larger one would use finishes together" {
+  design = design_file.parse("""
+    tile 48 24 7.5
+    tolerance 1
+    stock red 438
+    speed 27 687
+    speed 33 795
+    speed 34 644
+    path p0 red 100,2000 600,2000
+    path p1 red after p0 1500,500 2216,488 3469,554
+    path p2 red after p1 4369,250
+    path p3 red after p1 4369,750
+    path p4 red after p0 1500,1500 2994,1640
+    path p5 red after p0 1500,2500 2264,2641 2793,2322
+    path p6 red after p0 1500,3500 2852,3554
+    """)
+  adjusted = choose(design, layout.lay_out(design)).adjusted
+  expect adjusted.timing_gap(design) <= 1000 and adjusted.tile_count() <= 438
+}

@@ -376,16 +376,23 @@ def check_refusal(design, message):
     return "refused"
 
 
-def check(design):
+def run(design):
+    """Returns how the program ended, and its picture if it made one."""
     with tempfile.TemporaryDirectory(dir=".") as folder:
         with open(f"{folder}/design.txt", "w") as file:
             file.write(design.text())
         done = subprocess.run([os.environ["PROGRAM"], "design.txt", "out.svg", "--tiles"],
                               capture_output=True, text=True, cwd=folder)
         if done.returncode == 1:
-            return check_refusal(design, done.stderr)
+            return done, None
         assert done.returncode == 0, done.stderr
-        picture = xml.parse(f"{folder}/out.svg")
+        return done, xml.parse(f"{folder}/out.svg")
+
+
+def check(design):
+    done, picture = run(design)
+    if picture is None:
+        return check_refusal(design, done.stderr)
     listing, table = done.stdout.rsplit("\n\n", 1)
     rects = {each.get("id"): each for each in picture.iter() if each.get("id")}
     rows = [line.split() for line in table.splitlines()[1:]]
@@ -408,6 +415,20 @@ def check_seed(kind, seed):
         raise AssertionError(f"{kind.__name__}, seed {seed}:\n{design.text()}") from error
 
 
+def check_exact_stock(seed):
+    """If she gets just the tiles that a plan from an ample stock uses, they're enough."""
+    design = Fan(random.Random(seed))
+    design.stock = dict.fromkeys(SHADES, 100_000)
+    ample = run(design)[0].stdout
+    if "within the tolerance" not in ample:
+        return False
+    design.stock = {color: int(re.search(rf"^{color} +(\d+)", ample, re.M)[1]) for color in SHADES}
+    exact = run(design)[0].stdout
+    assert "within the tolerance" in exact, f"seed {seed} has a gap:\n{design.text()}"
+    assert "has run out" not in exact, f"seed {seed} borrows:\n{design.text()}"
+    return True
+
+
 def main(count):
     with multiprocessing.Pool(4) as pool:
         for kind in (Fan, TurnedFan, Star, LeanStar):
@@ -415,6 +436,7 @@ def main(count):
             outcomes = collections.Counter(pool.starmap(check_seed, seeds))
             print(kind.__name__, dict(outcomes))
             assert outcomes["within with zigzags"] >= count / 4
+        assert sum(pool.map(check_exact_stock, range(3 * count))) >= count
 
 
 if __name__ == "__main__":

@@ -9,11 +9,27 @@ import ./zigzag
 // sparingly is to do without that.
 pub type Spending = freely | sparingly
 
+// How many tiles the whole plan may take.
+data Budget { tiles: Int, spending: Spending }
+
 type Means = respacing | zigzags(Room)
+
+// Tiles are rationed by estimates, and before the later paths have given theirs back, so rationing
+// can spoil a plan that would have fitted. The first try has as many again on credit.
+pub fn adjust(design: Design, drawn: Plan, spending: Spending = :freely) -> Plan {
+  claim differs_only_where_early(drawn, result, drawn.early_paths(design))
+  claim keeps_courses(design, drawn, result)
+  claim is_delayed_up_to(design, drawn, result, drawn.last_arrival(design))
+
+  owned = design.tiles_owned()
+  on_credit = adjust_within(design, drawn, Budget { tiles: 2 * owned, spending })
+  if on_credit.tile_count() <= owned { return on_credit }
+  adjust_within(design, drawn, Budget { tiles: owned, spending })
+}
 
 // Spacing is tried on every path before any gets a zigzag, since it takes no room, and often frees
 // the tiles that a zigzag needs.
-pub fn adjust(design: Design, drawn: Plan, spending: Spending = :freely) -> Plan {
+fn adjust_within(design: Design, drawn: Plan, budget: Budget) -> Plan {
   claim differs_only_where_early(drawn, result, drawn.early_paths(design))
   claim keeps_courses(design, drawn, result)
   claim is_delayed_up_to(design, drawn, result, drawn.last_arrival(design))
@@ -21,12 +37,12 @@ pub fn adjust(design: Design, drawn: Plan, spending: Spending = :freely) -> Plan
   early = drawn.early_paths(design)
   target = drawn.last_arrival(design)
   var adjusted = drawn
-  delay_paths(design, edit adjusted, early, target, :respacing, spending)
+  delay_paths(design, edit adjusted, early, target, :respacing, budget)
   if adjusted.timing_gap(design) <= design.tolerance { return adjusted }
 
   room = Room.around(design, drawn.runs.map(run => run.course))
-  affordable = affordable_target(design, adjusted, target, spending)
-  delay_paths(design, edit adjusted, early, affordable, :zigzags(room), spending)
+  affordable = affordable_target(design, adjusted, target, budget)
+  delay_paths(design, edit adjusted, early, affordable, :zigzags(room), budget)
   adjusted
 }
 
@@ -53,14 +69,14 @@ pub fn tiles_to_reach(design: Design, plan: Plan, target: Micros, spending: Spen
 
 // The latest time, up to `target`, that the spare tiles can bring all the early branches to. If
 // the first branch took all it wanted, the next might get none, and the gap would be no smaller.
-fn affordable_target(design: Design, plan: Plan, target: Micros, spending: Spending) -> Micros {
+fn affordable_target(design: Design, plan: Plan, target: Micros, budget: Budget) -> Micros {
   claim result <= target
 
-  spare_tiles = design.tiles_owned() - plan.tile_count()
+  spare_tiles = budget.tiles - plan.tile_count()
   var low = min(0, target), high = target
   while low < high {
     middle = (low + high + 1) / 2
-    if tiles_to_reach(design, plan, middle, spending) <= spare_tiles {
+    if tiles_to_reach(design, plan, middle, budget.spending) <= spare_tiles {
       low = middle
     } else {
       high = middle - 1
@@ -105,7 +121,7 @@ fn delay_paths(
   early: [Bool],
   target: Micros,
   take means: Means,
-  spending: Spending,
+  budget: Budget,
 ) {
   require early.size == plan.runs.size
   claim differs_only_where_early(old plan, plan, early)
@@ -113,7 +129,7 @@ fn delay_paths(
   claim is_delayed_up_to(design, old plan, plan, target)
 
   slack = plan.slack(design, target)
-  var spare_tiles = design.tiles_owned() - plan.tile_count()
+  var spare_tiles = budget.tiles - plan.tile_count()
   var delays = List<Micros>()  // How much later than before each path now ends.
   for path, drawn in design.paths {
     invariant delays.size == path and plan.runs.size == design.paths.size
@@ -125,7 +141,7 @@ fn delay_paths(
     early_by = slack[path] - delay
     if early[path] and early_by > design.tolerance {
       time = run.track_time() + early_by
-      allowed = Allowance { time, tiles: means.most_tiles(spending, run, time, spare_tiles) }
+      allowed = Allowance { time, tiles: means.most_tiles(budget.spending, run, time, spare_tiles) }
       if means.slow(design, path, run, allowed) is some(slowed)
           and slowed.track_time() > run.track_time() {
         delay += slowed.track_time() - run.track_time()

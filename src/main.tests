@@ -129,3 +129,23 @@ test "a color that's short even at the widest gap is borrowed, and the list says
     expect list.contains("  red: tiles 14-20\n  teal: tiles 21-28, since red has run out\n")
   })
 }
+
+// `shared` is 40 ms early and `right` another 40 ms, and neither alone is over the tolerance.
+test "a gap that builds up over two paths takes some tiles to close" with scenarios {
+  text = """
+    tolerance 50
+    speed 12 900
+    speed 32 900
+    stock red 100
+    path trunk red 0,0 400,0
+    path far red after trunk 700,300 700,566
+    path shared red after trunk 600,-200 600,-300
+    path left red after shared 500,-550
+    path right red after shared 700,-510
+    """
+  with_design(text, () => {
+    list = run_command("in out.svg").stdout
+    expect list.lines().first_where(line => line.starts_with("Closing"))
+      == "Closing it takes about 2 more tiles, and the stock has 48 left."
+  })
+}

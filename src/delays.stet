@@ -48,6 +48,14 @@ fn adjust_within(design: Design, drawn: Plan, budget: Budget) -> Plan {
 
 // About how many more tiles it would take for no finale to land before `target`.
 pub fn tiles_to_reach(design: Design, plan: Plan, target: Micros, spending: Spending) -> Int {
+  // At the same spacing, a gap that's over the tolerance can't be closed for nothing.
+  claim if spending == :sparingly
+      and design.tolerance >= 0
+      and plan.runs.all(run => run.track_tiles() >= 1 and run.track_time() >= 1)
+      and plan.slack(design, target).any(slack => slack > design.tolerance) {
+    result >= 1
+  }
+
   step_time = spacing.micros(spacing.thriftiest(design).step_time(design.tile.thickness))
   delays = plan.slack(design, target).map(slack => max(slack, 0))
   var tiles = 0

@@ -49,20 +49,28 @@ fn adjust_within(design: Design, drawn: Plan, budget: Budget) -> Plan {
 // About how many more tiles it would take for no finale to land before `target`.
 pub fn tiles_to_reach(design: Design, plan: Plan, target: Micros, spending: Spending) -> Int {
   // At the same spacing, a gap that's over the tolerance can't be closed for nothing.
-  claim if spending == :sparingly
-      and design.tolerance >= 0
-      and plan.runs.all(run => run.track_tiles() >= 1 and run.track_time() >= 1)
-      and plan.slack(design, target).any(slack => slack > design.tolerance) {
+  spec is_priced = spending == :sparingly
+    and design.tolerance >= 0
+    and plan.runs.all(run => run.track_tiles() >= 1 and run.track_time() >= 1)
+  claim if is_priced and plan.slack(design, target).any(slack => slack > design.tolerance) {
     result >= 1
   }
 
   step_time = spacing.micros(spacing.thriftiest(design).step_time(design.tile.thickness))
-  delays = plan.slack(design, target).map(slack => max(slack, 0))
+  slack = plan.slack(design, target)
   var tiles = 0
+  var delays = List<Micros>()  // How much later each path would end.
   for path, run in plan.runs {
-    own = delays[path] - if design.paths[path].parent is some(parent) { delays[parent] } else { 0 }
-    if own > design.tolerance {
-      time = run.track_time() + own
+    invariant delays.size == path and tiles >= 0
+    invariant if is_priced {
+      tiles >= 1 or every done in 0..path { delays[done] == 0 and slack[done] <= design.tolerance }
+    }
+
+    var delay = if design.paths[path].parent is some(parent) { delays[parent] } else { 0 }
+    early_by = slack[path] - delay
+    if early_by > design.tolerance {
+      delay += early_by
+      time = run.track_time() + early_by
       needed = match spending {
         :freely => time.ceil_div(step_time)
         :sparingly => run.tiles_lasting(time)
@@ -70,6 +78,8 @@ pub fn tiles_to_reach(design: Design, plan: Plan, target: Micros, spending: Spen
 
       tiles += max(needed - run.track_tiles(), 0)
     }
+
+    delays.push(delay)
   }
 
   tiles

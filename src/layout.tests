@@ -34,3 +34,13 @@ test "a branch that aims too near its fork is refused" {
     samples.with_lines("path a red 0,0 500,0\npath b red after a 500,60")
   ) fails NoRoomToBend { path: 1, .. }
 }
+
+test "a branch can leave its lane straight ahead, and then turn away from its sister" {
+  (lane, out) = each((13.5, 400), (-13.5, -400))
+  design = samples.with_lines("""
+    path trunk red 0,0 400,0
+    path turning red after trunk 500,{lane} 900,{out}
+    path straight red after trunk 2000,{-lane}
+    """)
+  expect lay_out(design) succeeds
+}

@@ -44,3 +44,28 @@ test "a branch can leave its lane straight ahead, and then turn away from its si
     """)
   expect lay_out(design) succeeds
 }
+
+// The length of a branch from one of a fork's lanes, by way of a point that's `off` to the right of
+// that lane. Its sisters fan out on either side. With a `sign` of -1, it's all mirrored.
+fn branch_length(lanes: Int, lane: Int, ahead: Int, off: Int, turn: Int, sign: F64) -> F64? {
+  x = 400 + 20 * (lanes - 1) + ahead
+  y = 27 * F64(lane) - 13.5 * F64(lanes - 1) + F64(off)
+  var lines = "path trunk red 0,0 400,0\n"
+  lines.add("path branch red after trunk {x},{y * sign} {x + 500},{(y + F64(turn)) * sign}\n")
+  for sister in 0..lanes {
+    if sister != lane {
+      lines.add("path s{sister} red after trunk 900,{F64(2000 * (sister - lane)) * sign}\n")
+    }
+  }
+
+  courses = lay_out(samples.with_lines(lines)) catch NoRoomToBend(_) { return none }
+  courses[1].track.length
+}
+
+test "a fork and its mirror image are laid out alike, or both refused" {
+  (lanes, lane) = each((2, 0), (3, 0), (3, 1), (4, 0), (4, 1))
+  (ahead, off, turn) = (each(40, 80, 150, 400), each(-5, 0, 5), each(-400, 0, 400))
+  drawn = branch_length(lanes, lane, ahead, off, turn, 1)
+  mirrored = branch_length(lanes, lane, ahead, off, turn, -1)
+  expect (drawn else -1.0).is_near(mirrored else -1.0, 1e-6)
+}

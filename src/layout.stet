@@ -148,10 +148,13 @@ fn trace_path(
 
   // Lanes peel off from the outside in. Each runs straight until the ones that it will turn toward
   // have left, since otherwise it would bend into their way.
-  turns_left = branch.start.view_of(points[0]).y < 0
-  lanes_in_the_way = if turns_left { lane } else { fork.added_rows() - lane }
-  branch.add(F64(lanes_in_the_way) * design.tile.clearance())
-  branch.turn_toward(points[0], radius)
+  if not branch.points_at(points[0]) {
+    turns_left = branch.start.view_of(points[0]).y < 0
+    lanes_in_the_way = if turns_left { lane } else { fork.added_rows() - lane }
+    branch.add(F64(lanes_in_the_way) * design.tile.clearance())
+    branch.turn_toward(points[0], radius)
+  }
+
   branch.follow(points, radius)
   branch
 }

@@ -48,12 +48,17 @@ pub fn Track.bend(edit self, turn: F64, radius: F64) {
   if turn.abs() > no_turn { @add(turn.abs() * radius, turn) }
 }
 
+pub fn Track.points_at(self, target: Point) -> Bool {
+  seen = @end.view_of(target)
+  seen.x > 0 and seen.y.abs() <= seen.x * no_turn
+}
+
 // Bends until the track points straight at `target`.
 pub fn Track.turn_toward(edit self, target: Point, radius: F64) {
-  seen = @end.view_of(target)
-  if seen.x > 0 and seen.y.abs() <= seen.x * no_turn { return }
+  if @points_at(target) { return }
 
   // Mirrored if need be, the target is on the right, as is the center of the bend.
+  seen = @end.view_of(target)
   beyond_center = seen.y.abs() - radius
   from_center = seen.x.hypot(beyond_center)
   if from_center <= radius { fail TooTight { at: target } }

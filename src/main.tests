@@ -149,3 +149,12 @@ test "a gap that builds up over two paths takes some tiles to close" with scenar
       == "Closing it takes about 2 more tiles, and the stock has 48 left."
   })
 }
+
+test "the verdict agrees with its own figures, when the tolerance isn't in tenths" with scenarios {
+  text = twins.replace("tolerance 10", "tolerance 2.25").replace("1120,486.5", "560,486.5")
+  with_design(text.replace("1120,513.5", "561.5,513.5"), () => {
+    list = run_command("in out.svg").stdout
+    expect list.lines().first_where(line => line.starts_with("Timing gap"))
+      == "Timing gap: 2.3 ms, OVER the tolerance of 2.2 ms."
+  })
+}

@@ -1,3 +1,5 @@
+import ./wording
+
 const opening = "stock red 10\nspeed 12 1000\nspeed 32 600\npath trunk red 0,0 500,0\n"
 
 test "every kind of line is read" {
@@ -67,4 +69,15 @@ test "a file that lacks something is refused as a whole" {
     (opening + "speed 48 300", "a tile 48 mm tall can't reach across a gap of 48 mm"),
   )
   expect parse(text) fails Mistake(mistake) and mistake == Mistake { line: none, message }
+}
+
+type AskedMicros = Int where 1000 <= it <= 60_000_000
+
+test "the tolerance that's kept to is the one that's printed, and is never looser than hers" (
+  asked: AskedMicros,
+) {
+  kept = parse("{opening}tolerance {F64(asked) / 1000}").tolerance
+  expect asked - 100 < kept <= asked
+  expect wording.milliseconds(kept) == "{(F64(kept) / 1000).to_fixed(1)} ms"
+  expect wording.milliseconds(kept + 1) != wording.milliseconds(kept)
 }

@@ -38,6 +38,6 @@
 - A tile reaches as far as it's tall, across its own width.
 - Paths that are drawn too close together are refused with the place, and never moved. Ones that
   only graze may pass at one spacing and not at another.
-- A timing gap is rounded up to a tenth of a millisecond.
+- A timing gap is rounded up to a tenth of a millisecond, and the tolerance down to one.
 - Coordinates are within 1 km of 0,0, and a color has at most 10 million tiles. A tile is wider than
   it's thick and no wider than it's tall, and taller than any measured gap.

@@ -102,10 +102,12 @@ fn read_floor(words: [Str]) -> Floor {
   }
 }
 
+// This rounds down to a tenth of a millisecond, which is as finely as a timing gap is printed.
 fn read_tolerance(words: [Str]) -> Micros {
   [word] = words else fail usage("tolerance MILLISECONDS")
   milliseconds = read_number(word, "the tolerance", 1, 60_000)
-  (milliseconds * 1000).round().to_int() else panic("the range was checked")
+  micros = (milliseconds * 1000).round().to_int() else panic("the range was checked")
+  micros / 100 * 100
 }
 
 fn read_point(word: Str) -> Point {

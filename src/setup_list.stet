@@ -45,6 +45,11 @@ fn finale_table(show: Show) -> Text {
 
 pub fn verdict(show: Show) -> Text {
   claim result.starts_with("Timing gap: {wording.milliseconds(show.plan.timing_gap(show.design))}")
+  claim if show.plan.timing_gap(show.design) > show.design.tolerance {
+    result.starts_with(
+      "Timing gap: {wording.milliseconds(show.plan.timing_gap(show.design))}, OVER"
+    )
+  }
 
   gap = show.plan.timing_gap(show.design)
   comparison = if gap <= show.design.tolerance { "within" } else { "OVER" }

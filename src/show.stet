@@ -54,6 +54,9 @@ pub type Show {
 pub data Refusal { message: Text }
 
 pub fn build(design: Design) -> Show {
+  // A show's claims are about its own design, so that has to be hers.
+  claim if succeeds { identical(result.design, design) }
+
   chosen = planner.choose(design, layout.lay_out(design)) catch e {
     fail Refusal {
       message: match e {

@@ -7,6 +7,17 @@
 - **Is a curve as fast as a straight?** She measures speed by spacing alone, so the plan takes the
   speed along the middle of a curve, and through a fork, to be that of a straight with the same gap.
 - **When is a finale reached?** At the moment that the last tile of its branch is struck.
+- **Is the floor's edge a wall?** Tiles have to stand inside it, but may fall across it. If it's a
+  wall, a finale or a bend within a tile's height of it should be refused too.
+- **Should paths that only graze be refused always?** Only the chosen spacing is inspected, so the
+  same drawing can pass with one stock or tolerance and be refused with another. The alternatives
+  are to keep a margin at every spacing, or to try spacings until one passes.
+- **How hard should it search before it reports a gap?** It doesn't try the branches in another
+  order, move a tooth that's in the way, or use the floor that a neighbor's zigzag has bypassed.
+  Spacing alone comes in steps of a few milliseconds, which matters to a tight tolerance on a path
+  with no room for a zigzag.
+- **May the picture replace any file?** It replaces anything but the design itself, even another
+  design. The alternative is to insist on a name that ends in .svg.
 
 ## Rules that must always hold
 1. No two standing tiles overlap.
@@ -28,6 +39,7 @@
   the better.
 - An early path gets one gap if that comes near enough, and otherwise a fast stretch and a slow one.
 - A delay that several finales need goes on the path that they share.
+- A zigzag stands back to back with a neighbor only if the open straights aren't enough.
 - Spare tiles that can't close the gap are shared among the early branches. The shares are
   estimates, so a few tiles may be left.
 - A color that runs out borrows from the first in the file that has tiles to spare.

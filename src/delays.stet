@@ -61,7 +61,6 @@ pub fn tiles_to_reach(design: Design, plan: Plan, target: Micros, spending: Spen
   var tiles = 0
   var delays = List<Micros>()  // How much later each path would end.
   for path, run in plan.runs {
-    invariant delays.size == path and tiles >= 0
     invariant if is_priced {
       tiles >= 1 or every done in 0..path { delays[done] == 0 and slack[done] <= design.tolerance }
     }

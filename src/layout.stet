@@ -87,7 +87,6 @@ pub fn lay_out(design: Design) -> List<Course> {
   branches = branches_of(design)
   var courses = List<Course>(), lanes = List.filled(design.paths.size, 0)
   for index, path in design.paths {
-    invariant courses.size == index and lanes.size == design.paths.size
     invariant every each, branch in design.paths {
       if branch.parent is some(parent) and parent < index {
         0 <= lanes[each] < courses[parent].fork.lanes

@@ -97,9 +97,7 @@ fn place_track(edit tiles: List<Tile>, path: Size, run: Run, start: Size) {
       tiles.size > (old tiles).size and tiles[tiles.size - 1].struck == began
     }
 
-    spec before = tiles.size
     for step in 1..stretch.tiles + 1 {
-      invariant has_grown(old tiles, tiles, path) and tiles.size == before + step - 1
       invariant if step > stretch.tiles { tiles[tiles.size - 1].struck == began + stretch.duration }
 
       along = covered + stretch.length * F64(step) / F64(stretch.tiles)

@@ -1,5 +1,5 @@
 // These tests run the real main on a simulated machine.
-import server/scenarios { CommandResult, read_file, run_command }
+import server/scenarios { CommandResult, read_file, run_command, write_file }
 
 // The two branches are mirror images, so they arrive together as they're drawn.
 const twins = """
@@ -102,6 +102,19 @@ test "the picture is saved, but never over the design" with scenarios {
     }
 
     expect read_file("in") == twins
+  })
+}
+
+const wrong_name = CommandResult {
+  exit_code: 2,
+  stderr: "dominoes: the picture's name has to end in .svg\n",
+}
+
+test "a second design isn't taken for the picture" with scenarios {
+  with_design(twins, () => {
+    write_file("tree.txt", twins)
+    expect run_command("in tree.txt") == wrong_name
+    expect read_file("tree.txt") == twins
   })
 }
 

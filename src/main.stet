@@ -18,6 +18,17 @@ Options is cli.Cli {
   design as "DESIGN", picture as "PICTURE", tiles as "-t --tiles"
 }
 
+// A run writes no file but the picture that she named, which ends in .svg and isn't her design.
+claim never uses files except [files.read, io.save]
+
+claim before io.save(saved, _) {
+  any cli.read<Options>(_, _, _, _, _) returned options {
+    saved == options.picture.path()
+      and saved.display().lower_ascii().ends_with(".svg")
+      and io.is_same_file(options.design.path(), saved) returned false
+  }
+}
+
 data WouldOverwriteDesign {}
 
 fn report(exit_code: u8, message: Str) -> u8 {

@@ -1,5 +1,5 @@
 // These tests run the real main on a simulated machine.
-import server/scenarios { CommandResult, read_file, run_command, write_file }
+import server/scenarios { CommandResult, main_host, read_file, run_command, write_file }
 
 // The two branches are mirror images, so they arrive together as they're drawn.
 const twins = """
@@ -116,6 +116,43 @@ test "a second design isn't taken for the picture" with scenarios {
     expect run_command("in tree.txt") == wrong_name
     expect read_file("tree.txt") == twins
   })
+}
+
+table Ending | letters: Str | is_picture: Bool {
+  lower      | ".svg"       | true
+  upper      | ".SVG"       | true
+  mixed      | ".sVg"       | true
+  last       | ".txt.svg"   | true
+  design     | ".txt"       | false
+  raster     | ".png"       | false
+  not_last   | ".svg.txt"   | false
+  longer     | ".svgz"      | false
+  spaced     | ".svg "      | false
+  no_dot     | "svg"        | false
+  of_folder  | ".svg/tree"  | false
+}
+
+test "a picture is saved if its name ends in .svg, and no other file is touched" with scenarios {
+  ending = each(Ending.all)
+  name = each("", "out", "a.svg/dé") + ending.letters
+  before = each<Text?>(none, "hers")
+  with_design(twins, () => {
+    main_host().edit_disk(disk => { disk.folders["a.svg"] = true })
+    if before is some(text) { write_file(name, text) }
+    done = run_command("in '{name}'")
+    if ending.is_picture {
+      expect done.exit_code == 0 and read_file(name) is some(svg) and svg.starts_with("<svg")
+    } else {
+      expect done == wrong_name and read_file(name) == before
+    }
+
+    expect read_file("in") == twins
+  })
+}
+
+test "a wrong name is refused before the design is looked at" with scenarios {
+  (design, picture) = (each("in", "missing"), each("out.svg.txt", "in", "-", "''"))
+  with_design("tile 1", () => { expect run_command("{design} {picture}") == wrong_name })
 }
 
 test "a timing gap that remains is reported, with what it would take to close" with scenarios {

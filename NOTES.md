@@ -16,8 +16,6 @@
   order, move a tooth that's in the way, or use the floor that a neighbor's zigzag has bypassed.
   Spacing alone comes in steps of a few milliseconds, which matters to a tight tolerance on a path
   with no room for a zigzag.
-- **May the picture replace any file?** It replaces anything but the design itself, even another
-  design. The alternative is to insist on a name that ends in .svg.
 
 ## Rules that must always hold
 1. No two standing tiles overlap.
@@ -29,6 +27,8 @@
 7. Tiles are only spaced within the range of gaps that I measured.
 8. Slowing a branch never makes it land after the latest one as drawn.
 9. The times in the setup list are the ones at which the picture's tiles fall.
+10. A run never changes a file but the picture that I named, and that name ends in .svg. The design
+    itself is never replaced, even if its own name does.
 
 ## Other rules
 - The latest branch sets the time. Paths start at the fastest measured gap, and all start wider only

@@ -7,7 +7,7 @@ import ./setup_list
 import ./show
 
 // Plans a domino display whose branches finish together. It saves an animated SVG of DESIGN as
-// PICTURE, and prints the setup list.
+// PICTURE, whose name has to end in .svg, and prints the setup list.
 data Options {
   design: cli.File,
   picture: cli.File,
@@ -29,7 +29,12 @@ claim before io.save(saved, _) {
   }
 }
 
+data WrongPictureName {}
 data WouldOverwriteDesign {}
+
+const wrong_picture_name = "the picture's name has to end in .svg"
+
+fn ends_in_svg(name: Str) -> Bool { name.lower_ascii().ends_with(".svg") }
 
 fn report(exit_code: u8, message: Str) -> u8 {
   io.report(exit_code, "dominoes: {system.unquoted_line(message)}")
@@ -38,6 +43,7 @@ fn report(exit_code: u8, message: Str) -> u8 {
 fn run(options: Options) {
   claim before io.save(_, _) { show.build returned _ }
 
+  if not ends_in_svg(options.picture.path().display()) { fail WrongPictureName {} }
   planned = show.build(design_file.parse(io.read_text(options.design.path())))
   if io.is_same_file(options.design.path(), options.picture.path()) { fail WouldOverwriteDesign {} }
   io.save(options.picture.path(), picture.draw(planned))
@@ -48,12 +54,18 @@ fn run(options: Options) {
 }
 
 fn main() -> u8 {
-  options = cli.read<Options>("dominoes") catch e { return cli.report(e) }
+  options = cli.read<Options>("dominoes") catch e {
+    // These are "-" and the empty name, which cli won't take for any file.
+    if e.reason is :no_path and "{e.name}" == "PICTURE" { return report(2, wrong_picture_name) }
+    return cli.report(e)
+  }
+
   run(options) catch e {
     return match e {
       design_file.Mistake { line: some(line), message } => report(1, "line {line}: {message}")
       design_file.Mistake(mistake) => report(1, mistake.message)
       show.Refusal(refusal) => report(1, refusal.message)
+      WrongPictureName(_) => report(2, wrong_picture_name)
       WouldOverwriteDesign(_) => report(2, "the picture would overwrite the design")
       io.Error(reason) => report(2, "{reason}")
     }

@@ -96,12 +96,13 @@ test "the picture is saved, but never over the design" with scenarios {
   with_design(twins, () => {
     expect run_command("in out.svg").exit_code == 0
     expect read_file("out.svg") is some(svg) and svg.count("<rect id=\"tile") == 83
-    expect run_command("in ./in") == CommandResult {
+    write_file("in.svg", twins)
+    expect run_command("in.svg ./in.svg") == CommandResult {
       exit_code: 2,
       stderr: "dominoes: the picture would overwrite the design\n",
     }
 
-    expect read_file("in") == twins
+    expect read_file("in") == twins and read_file("in.svg") == twins
   })
 }
 

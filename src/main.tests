@@ -1,4 +1,5 @@
 // These tests run the real main on a simulated machine.
+import file_details
 import server/scenarios { CommandResult, main_host, read_file, run_command, write_file }
 
 // The two branches are mirror images, so they arrive together as they're drawn.
@@ -154,6 +155,26 @@ test "a picture is saved if its name ends in .svg, and no other file is touched"
 test "a wrong name is refused before the design is looked at" with scenarios {
   (design, picture) = (each("in", "missing"), each("out.svg.txt", "in", "-", "''"))
   with_design("tile 1", () => { expect run_command("{design} {picture}") == wrong_name })
+}
+
+fn make_link(at: Path, target: Path) {
+  main_host().run_function(() => {
+    file_details.make_symlink(target, at) catch e { panic("the link couldn't be made: {e}") }
+  })
+}
+
+const wrong_link = CommandResult {
+  exit_code: 2,
+  stderr: "dominoes: the picture's name has to end in .svg, and so does the file that it links to\n",
+}
+
+test "a second design isn't replaced through a link that ends in .svg" with scenarios {
+  with_design(twins, () => {
+    write_file("tree.txt", twins)
+    make_link("out.svg", "tree.txt")
+    expect run_command("in out.svg") == wrong_link
+    expect read_file("tree.txt") == twins
+  })
 }
 
 test "a timing gap that remains is reported, with what it would take to close" with scenarios {

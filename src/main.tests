@@ -157,9 +157,11 @@ test "a wrong name is refused before the design is looked at" with scenarios {
   with_design("tile 1", () => { expect run_command("{design} {picture}") == wrong_name })
 }
 
-fn make_link(at: Path, target: Path) {
+fn make_link(at: Str, target: Str) {
   main_host().run_function(() => {
-    file_details.make_symlink(target, at) catch e { panic("the link couldn't be made: {e}") }
+    file_details.make_symlink(system.any_path(target), system.any_path(at)) catch e {
+      panic("the link couldn't be made: {e}")
+    }
   })
 }
 
@@ -174,6 +176,23 @@ test "a second design isn't replaced through a link that ends in .svg" with scen
     make_link("out.svg", "tree.txt")
     expect run_command("in out.svg") == wrong_link
     expect read_file("tree.txt") == twins
+  })
+}
+
+test "through any links, the only file that's replaced is one that ends in .svg" with scenarios {
+  ending = each(Ending.all)
+  target = "hers{ending.letters}"
+  between = each<Text?>(none, "between.svg", "between.txt")
+  with_design(twins, () => {
+    write_file(target, "hers")
+    if between is some(link) { make_link(link, target) }
+    make_link("out.svg", between else target)
+    done = run_command("in out.svg")
+    if ending.is_picture {
+      expect done.exit_code == 0 and read_file(target) is some(svg) and svg.starts_with("<svg")
+    } else {
+      expect done == wrong_link and read_file(target) == "hers"
+    }
   })
 }
 

@@ -16,6 +16,9 @@
   order, move a tooth that's in the way, or use the floor that a neighbor's zigzag has bypassed.
   Spacing alone comes in steps of a few milliseconds, which matters to a tight tolerance on a path
   with no room for a zigzag.
+- **May the picture's name be a link?** It's followed, but refused if it leads to an existing file
+  whose name doesn't end in .svg, since that could be a design. A link to a missing file makes that
+  file, whatever its name. The alternative is to refuse every link.
 
 ## Rules that must always hold
 1. No two standing tiles overlap.

@@ -29,10 +29,11 @@ claim before io.save(saved, _) {
   }
 }
 
-data WrongPictureName {}
-data WouldOverwriteDesign {}
-
-const wrong_picture_name = "the picture's name has to end in .svg"
+table WrongPicture | message: Str {
+  not_svg          | "the picture's name has to end in .svg"
+  bad_link         | "the picture's name has to end in .svg, and so does the file that it links to"
+  is_design        | "the picture would overwrite the design"
+}
 
 fn ends_in_svg(name: Str) -> Bool { name.lower_ascii().ends_with(".svg") }
 
@@ -43,10 +44,17 @@ fn report(exit_code: u8, message: Str) -> u8 {
 fn run(options: Options) {
   claim before io.save(_, _) { show.build returned _ }
 
-  if not ends_in_svg(options.picture.path().display()) { fail WrongPictureName {} }
-  planned = show.build(design_file.parse(io.read_text(options.design.path())))
-  if io.is_same_file(options.design.path(), options.picture.path()) { fail WouldOverwriteDesign {} }
-  io.save(options.picture.path(), picture.draw(planned))
+  (source, target) = (options.design.path(), options.picture.path())
+  if not ends_in_svg(target.display()) { fail WrongPicture.not_svg }
+  planned = show.build(design_file.parse(io.read_text(source)))
+  if io.is_same_file(source, target) { fail WrongPicture.is_design }
+
+  // A save follows links, so the file that it would replace may have another name.
+  if io.stat(target) is not none and not ends_in_svg(io.real_path(target)) {
+    fail WrongPicture.bad_link
+  }
+
+  io.save(target, picture.draw(planned))
   io.with_stdout(add => {
     add(setup_list.write(planned))
     if options.tiles { add("\n{setup_list.tile_table(planned)}") }
@@ -56,7 +64,10 @@ fn run(options: Options) {
 fn main() -> u8 {
   options = cli.read<Options>("dominoes") catch e {
     // These are "-" and the empty name, which cli won't take for any file.
-    if e.reason is :no_path and "{e.name}" == "PICTURE" { return report(2, wrong_picture_name) }
+    if e.reason is :no_path and "{e.name}" == "PICTURE" {
+      return report(2, WrongPicture.not_svg.message)
+    }
+
     return cli.report(e)
   }
 
@@ -65,8 +76,7 @@ fn main() -> u8 {
       design_file.Mistake { line: some(line), message } => report(1, "line {line}: {message}")
       design_file.Mistake(mistake) => report(1, mistake.message)
       show.Refusal(refusal) => report(1, refusal.message)
-      WrongPictureName(_) => report(2, wrong_picture_name)
-      WouldOverwriteDesign(_) => report(2, "the picture would overwrite the design")
+      WrongPicture(wrong) => report(2, wrong.message)
       io.Error(reason) => report(2, "{reason}")
     }
   }

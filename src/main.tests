@@ -196,6 +196,14 @@ test "through any links, the only file that's replaced is one that ends in .svg"
   })
 }
 
+test "a link may lead to a picture that hasn't been made yet" with scenarios {
+  with_design(twins, () => {
+    make_link("out.svg", "new.svg")
+    expect run_command("in out.svg").exit_code == 0
+    expect read_file("new.svg") is some(svg) and svg.starts_with("<svg")
+  })
+}
+
 test "a timing gap that remains is reported, with what it would take to close" with scenarios {
   with_design(twins.replace("1120,486.5", "720,486.5"), () => {
     done = run_command("in out.svg")

@@ -257,3 +257,31 @@ test "the verdict agrees with its own figures, when the tolerance isn't in tenth
       == "Timing gap: 2.3 ms, OVER the tolerance of 2.2 ms."
   })
 }
+
+const one_line = """
+  stock red 200
+  speed 12 1000
+  speed 32 500
+  path a red 0,0 400,0
+  path b red after a 1000,0
+  """
+
+test "a branch that repeats its start gives the same list and picture" with scenarios {
+  (plain, repeated, count) = each(
+    (one_line, one_line.replace("after a", "after a 400,0"), 51),
+    (
+      twins,
+      twins
+        .replace("red after trunk", "red after trunk 500,500")
+        .replace("teal after trunk", "teal after trunk 500.0,500"),
+      83,
+    ),
+  )
+  with_design(plain, () => {
+    write_file("repeated", repeated)
+    done = run_command("in plain.svg --tiles")
+    expect done.exit_code == 0 and done.stdout.starts_with("{count} tiles")
+    expect run_command("repeated repeated.svg --tiles") == done
+    expect read_file("repeated.svg") == read_file("plain.svg")
+  })
+}

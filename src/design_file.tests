@@ -81,3 +81,54 @@ test "the tolerance that's kept to is the one that's printed, and is never loose
   expect wording.milliseconds(kept) == "{(F64(kept) / 1000).to_fixed(1)} ms"
   expect wording.milliseconds(kept + 1) != wording.milliseconds(kept)
 }
+
+// In thousandths of a millimeter, so that points are often the same, and otherwise very near.
+type Coordinate = Int where -1 <= it <= 1
+type Spelling = plain | padded | exponent | signed
+
+fn spell(coordinate: Coordinate, spelling: Spelling) -> Text {
+  number = F64(coordinate) / 1000
+  match spelling {
+    :plain => "{number}"
+    :padded => number.to_fixed(5)
+    :exponent => "{coordinate}e-3"
+    :signed => if coordinate > 0 { "+{number}" } else { "-{number.abs()}" }
+  }
+}
+
+fn mistake_in(text: Str) -> Mistake? {
+  _ = parse(text) catch mistake { return mistake }
+  none
+}
+
+// `repeat` is how the branch writes its start again, if it does.
+data Branch { parent: u8, repeat: Spelling?, points: List<(Coordinate, Coordinate)> }
+
+test "a design means the same whether or not its branches repeat their starts" (
+  branches: List<Branch>,
+) {
+  var plain = opening.replace("trunk red 0,0 500,0", "p0 red 500,0 0,0"), repeated = copy plain
+  var ends: List<(Coordinate, Coordinate)> = [(0, 0)]
+  for branch in branches {
+    parent = Int(branch.parent) % ends.size
+    start = ends[parent]
+    var route = [start] + branch.points
+    route.dedup()
+    beyond = route[1..].map(((x, y)) => vec2(F64(x) / 1000, F64(y) / 1000))
+    head = "path p{ends.size} red after p{parent}"
+    again = branch.repeat.map(way => "{spell(start.0, way)},{spell(start.1, way)}") else ""
+    tail = beyond.map(point => "{point.x},{point.y}").join(" ")
+    with_plain = "{plain}{head} {tail}\n"
+    with_repeated = "{repeated}{head} {again} {tail}\n"
+    if beyond.is_empty() {
+      expect mistake_in(with_plain)?.line == 4 + ends.size
+      expect mistake_in(with_repeated) == mistake_in(with_plain)
+      continue
+    }
+
+    expect parse(with_plain).paths[ends.size].points == beyond
+    expect parse(with_repeated) == parse(with_plain)
+    (plain, repeated) = (with_plain, with_repeated)
+    ends.push(route[route.size - 1])
+  }
+}

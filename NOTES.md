@@ -32,6 +32,8 @@
 9. The times in the setup list are the ones at which the picture's tiles fall.
 10. A run never changes a file but the picture that I named, and that name ends in .svg. The design
     itself is never replaced, even if its own name does.
+11. Repeating a path's start or leaving it out gives the same list and the same picture, or the same
+    refusal.
 
 ## Other rules
 - The latest branch sets the time. Paths start at the fastest measured gap, and all start wider only
@@ -46,6 +48,9 @@
 - Spare tiles that can't close the gap are shared among the early branches. The shares are
   estimates, so a few tiles may be left.
 - A color that runs out borrows from the first in the file that has tiles to spare.
+- A path repeats its start only if the numbers are equal, however they're written. A first point
+  that's only near the start is a point like any other. The same point twice in a row on one line
+  is a mistake, even if it's the start.
 - A fork is a wedge of rows of 2, 3 and so on, which stands beyond its path's last point and has
   that path's color.
 - Every bend has one radius, which comes from the tile and the measured gaps. It's 83 mm for the

@@ -177,10 +177,18 @@ fn Draft.add_path(edit self, words: [Str]) {
     fail BadLine { message: "only the first path is pushed, so this one needs `after PATH`" }
   }
 
-  points = words[if parent is none { 2 } else { 4 }..].map(word => read_point(word))
-  if points.is_empty() { fail usage("path NAME COLOR after PATH X,Y...") }
+  var points = words[if parent is none { 2 } else { 4 }..].map(word => read_point(word))
   if any index in 1..points.size { points[index] == points[index - 1] } {
     fail BadLine { message: "the same point comes twice in a row" }
+  }
+
+  // A branch starts from its parent's last point, whether or not she writes that again.
+  if parent is some(followed) and points.first() == @paths[followed].points.last() {
+    _ = points.remove(0)
+  }
+
+  if points.is_empty() {
+    fail usage("path NAME COLOR after PATH X,Y..., but {name} goes nowhere")
   }
 
   @paths.push(DrawnPath { name, color, parent, points })

@@ -51,9 +51,14 @@ test "a bad line is named, with what's wrong with it" {
     ("path a blue after trunk 1,1", "there's no stock line for blue above this one"),
     ("path a red after a 1,1", "there's no path named a above this one"),
     ("path a red 0,0 1,1", "only the first path is pushed, so this one needs `after PATH`"),
-    ("path a red after trunk", "expected path NAME COLOR after PATH X,Y..."),
+    ("path a red after trunk", "expected path NAME COLOR after PATH X,Y..., but a goes nowhere"),
+    (
+      "path a red after trunk 500,0",
+      "expected path NAME COLOR after PATH X,Y..., but a goes nowhere",
+    ),
     ("path a red after trunk 1 1", "expected a point such as 100,250, but found 1"),
     ("path a red after trunk 1,1 1,1", "the same point comes twice in a row"),
+    ("path a red after trunk 500,0 500,0 900,0", "the same point comes twice in a row"),
   )
   expect parse(opening + line) fails Mistake(mistake) and mistake == Mistake { line: 5, message }
 }

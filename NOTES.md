@@ -1,21 +1,6 @@
 # Notes
 
 ## Open questions about the spec
-- **What if one color runs out while others are left?** The spec only forbids using more than she
-  owns. The plan borrows from another color and says so, and is refused only when the whole stock
-  is too small.
-- **Is a curve as fast as a straight?** She measures speed by spacing alone, so the plan takes the
-  speed along the middle of a curve, and through a fork, to be that of a straight with the same gap.
-- **When is a finale reached?** At the moment that the last tile of its branch is struck.
-- **Is the floor's edge a wall?** Tiles have to stand inside it, but may fall across it. If it's a
-  wall, a finale or a bend within a tile's height of it should be refused too.
-- **Should paths that only graze be refused always?** Only the chosen spacing is inspected, so the
-  same drawing can pass with one stock or tolerance and be refused with another. The alternatives
-  are to keep a margin at every spacing, or to try spacings until one passes.
-- **How hard should it search before it reports a gap?** It doesn't try the branches in another
-  order, move a tooth that's in the way, or use the floor that a neighbor's zigzag has bypassed.
-  Spacing alone comes in steps of a few milliseconds, which matters to a tight tolerance on a path
-  with no room for a zigzag.
 - **May the picture's name be a link?** It's followed, but refused if it leads to an existing file
   whose name doesn't end in .svg, since that could be a design. A link to a missing file makes that
   file, whatever its name. The alternative is to refuse every link.
@@ -36,6 +21,7 @@
     refusal.
 
 ## Other rules
+- A finale is reached when its last tile is struck.
 - The latest branch sets the time. Paths start at the fastest measured gap, and all start wider only
   if the stock is too small for that, or if it gives a smaller timing gap, or else borrows fewer
   tiles. "As drawn" is the arrival at that starting gap.
@@ -47,7 +33,12 @@
 - A zigzag stands back to back with a neighbor only if the open straights aren't enough.
 - Spare tiles that can't close the gap are shared among the early branches. The shares are
   estimates, so a few tiles may be left.
-- A color that runs out borrows from the first in the file that has tiles to spare.
+- The search may stop short, and "about N more tiles" is an estimate, so long as every gap that's
+  left is reported. It doesn't try the branches in another order, move a tooth that's in the way, or
+  use the floor that a neighbor's zigzag has bypassed. Spacing alone comes in steps of a few
+  milliseconds.
+- A color that runs out borrows from the first in the file that has tiles to spare, and the list
+  says so. A design is refused for its stock only when the whole of it is too small.
 - A path repeats its start only if the numbers are equal, however they're written. A first point
   that's only near the start is a point like any other. The same point twice in a row on one line
   is a mistake, even if it's the start.
@@ -57,7 +48,7 @@
   usual tile with gaps of 10 to 32 mm. A corner with no room for it is refused.
 - A tile reaches as far as it's tall, across its own width.
 - Paths that are drawn too close together are refused with the place, and never moved. Ones that
-  only graze may pass at one spacing and not at another.
+  only graze are judged at the spacing that's chosen, so they may pass at one and not at another.
 - A timing gap is rounded up to a tenth of a millisecond, and the tolerance down to one.
 - Coordinates are within 1 km of 0,0, and a color has at most 10 million tiles. A tile is wider than
   it's thick and no wider than it's tall, and taller than any measured gap.

@@ -1,9 +1,10 @@
 # Notes
 
 ## Open questions about the spec
-- **May the picture's name be a link?** It's followed, but refused if it leads to an existing file
-  whose name doesn't end in .svg, since that could be a design. A link to a missing file makes that
-  file, whatever its name. The alternative is to refuse every link.
+- **May a zigzag's path end with an extra closing gap, if nothing else lands it in time?** With only
+  a 32 mm spacer, at 80 ms a tile, the fewest closing gaps miss 20 ms of every 80, however long the
+  zigzag is. So as a last resort the run stops a little sooner, and the fewest equal gaps close
+  what's then left. The alternative is to report a timing gap, though there's room and stock.
 
 ## Rules that must always hold
 1. No two standing tiles overlap.
@@ -19,8 +20,12 @@
     itself is never replaced, even if its own name does.
 11. Repeating a path's start or leaving it out gives the same list and the same picture, or the same
     refusal.
+12. With spacers, every gap but those that close a path is exactly one of my spacers, and the list's
+    times are those that its spacers and closing gaps give. All the rules above hold with them too.
 
 ## Other rules
+- The picture's name may be a link. It's followed, but refused if it leads to an existing file whose
+  name doesn't end in .svg. A link to a missing file makes that file, whatever its name.
 - A finale is reached when its last tile is struck.
 - The latest branch sets the time. Paths start at the fastest measured gap, and all start wider only
   if the stock is too small for that, or if it gives a smaller timing gap, or else borrows fewer
@@ -52,3 +57,18 @@
 - A timing gap is rounded up to a tenth of a millisecond, and the tolerance down to one.
 - Coordinates are within 1 km of 0,0, and a color has at most 10 million tiles. A tile is wider than
   it's thick and no wider than it's tall, and taller than any measured gap.
+
+## Other rules, with spacers
+- The `spacers` line gives one to eight different gaps, within the range that I measured. Anything
+  else, or a second such line, is a mistake on that line.
+- A path uses at most three spacers, each in one run, from fastest to slowest. Fork rows use the
+  fastest. Of two that are equally fast, the wider comes first.
+- A path's last tile stands on its last point. Unless its last run ends exactly there, it ends with
+  a closing gap within the measured range, or else with the fewest equal ones that any count of that
+  run's spacer leaves.
+- As drawn, every path has the same spacer, as many times as leaves its closing gap nearest to that
+  spacer, the wider gap on a tie. It's the fastest, or the next wider one that serves.
+- A design is refused for its stock only if that's too small for the paths as drawn with the widest
+  spacer, and the refusal gives that count.
+- An early path is slowed by other spacers, and gets a zigzag only if it's then still early by more
+  than the tolerance.

@@ -1,6 +1,6 @@
 // What the builder asks for. Lengths are in millimeters.
 import ./geometry { Point, Pose, Rectangle }
-import ./speeds { Speeds }
+import ./speeds { Measurement, Speeds }
 
 pub type Micros = Int
 
@@ -36,15 +36,19 @@ pub fn Floor.holds(self, point: Point, margin: F64 = 0) -> Bool {
   margin <= point.x <= @width - margin and margin <= point.y <= @depth - margin
 }
 
-// `tolerance` is how far apart the finales may land and still count as together.
+// `tolerance` is how far apart the finales may land and still count as together. `spacers` has
+// the gaps that she can set, from fastest to slowest, and is empty if she can set any.
 pub data Design {
   tile: TileSize,
   floor: Floor?,
   tolerance: Micros,
   stock: List<Stock>,
   speeds: Speeds,
+  spacers: List<Measurement>,
   paths: List<DrawnPath>,
-} where every index, path in paths { (path.parent else -1) < index }
+}
+  where (every index, path in paths { (path.parent else -1) < index })
+    and every spacer in spacers { speeds.at(spacer.gap) == spacer.speed }
 
 pub fn Design.tiles_owned(self) -> Int { @stock.sum(color => color.owned) }
 

@@ -10,6 +10,7 @@ pub data Mistake { line: Int?, message: Text }
 data BadLine { message: Text }
 
 const max_coordinate: F64 = 1_000_000
+const max_spacers = 8
 const usual_tile = TileSize { height: 48, width: 24, thickness: 8 }
 const usual_tolerance: Micros = 10_000
 
@@ -27,11 +28,15 @@ table KnownColor | rgb: u32 {
   black          | 0x24262b
 }
 
+// Her speeds may come later in the file, so these gaps are checked against them at the end.
+data SpacersLine { line: Int, gaps: List<F64> }
+
 // The lines that have been read so far.
 type Draft {
   tile: TileSize? = none,
   floor: Floor? = none,
   tolerance: Micros? = none,
+  spacers: SpacersLine? = none,
   stock: List<Stock> = [],
   measurements: List<Measurement> = [],
   paths: List<DrawnPath> = [],
@@ -41,15 +46,15 @@ pub fn parse(text: Str) -> Design {
   var draft = Draft {}
   for index, line in text.trim_prefix("\u{feff}").lines() {
     (content, _) = line.cut('#')
-    draft.read_line(content.words().list()) catch e {
+    draft.read_line(index + 1, content.words().list()) catch e {
       fail Mistake { line: index + 1, message: e.message }
     }
   }
 
-  draft.finish() catch e { fail Mistake { line: none, message: e.message } }
+  draft.finish() catch BadLine(e) { fail Mistake { line: none, message: e.message } }
 }
 
-fn Draft.read_line(edit self, words: [Str]) {
+fn Draft.read_line(edit self, line: Int, words: [Str]) {
   keyword = words.first() else return
   rest = words[1..]
   if words.any(word => word.chars.any(letter => letter.is_unsafe_to_print())) {
@@ -60,11 +65,12 @@ fn Draft.read_line(edit self, words: [Str]) {
     "tile" => set_once(edit @tile, read_tile(rest), keyword)
     "floor" => set_once(edit @floor, read_floor(rest), keyword)
     "tolerance" => set_once(edit @tolerance, read_tolerance(rest), keyword)
+    "spacers" => set_once(edit @spacers, SpacersLine { line, gaps: read_spacers(rest) }, keyword)
     "stock" => @add_stock(rest)
     "speed" => @add_speed(rest)
     "path" => @add_path(rest)
     else => fail BadLine {
-      message: "expected tile, floor, tolerance, stock, speed or path, but found {keyword}",
+      message: "expected tile, floor, tolerance, stock, speed, spacers or path, but found {keyword}",
     }
   }
 }
@@ -108,6 +114,40 @@ fn read_tolerance(words: [Str]) -> Micros {
   milliseconds = read_number(word, "the tolerance", 1, 60_000)
   micros = (milliseconds * 1000).round().to_int() else panic("the range was checked")
   micros / 100 * 100
+}
+
+fn read_spacers(words: [Str]) -> List<F64> {
+  if not (1 <= words.size <= max_spacers) {
+    fail usage("spacers GAP..., with 1 to {max_spacers} gaps")
+  }
+
+  var gaps = List<F64>()
+  for word in words {
+    gap = read_number(word, "a spacer", 1, 1000)
+    if gaps.has(gap) {
+      fail BadLine { message: "there's already a spacer of {word}" }
+    }
+
+    gaps.push(gap)
+  }
+
+  gaps
+}
+
+// Each spacer with its speed, from fastest to slowest, and the wider first on a tie.
+fn SpacersLine.timed(self, speeds: Speeds) -> List<Measurement> {
+  spacers = @gaps.map(gap => {
+    speed = speeds.at(gap) else fail Mistake {
+      line: @line,
+      message: "a spacer has to be within the measured gaps, from {speeds.narrowest_gap()} to "
+        + "{speeds.widest_gap()}, but is {gap}",
+    }
+
+    Measurement { gap, speed }
+  })
+
+  // The speeds are interpolated, so two that tie can differ by a rounding error.
+  spacers.sorted_by(spacer => (-spacer.speed.round_to(6), -spacer.gap))
 }
 
 fn read_point(word: Str) -> Point {
@@ -212,5 +252,6 @@ fn Draft.finish(self) -> Design {
   }
 
   tolerance = @tolerance else usual_tolerance
-  Design { tile, floor: @floor, tolerance, stock: @stock, speeds, paths: @paths }
+  spacers = if @spacers is some(given) { given.timed(speeds) } else { [] }
+  Design { tile, floor: @floor, tolerance, stock: @stock, speeds, spacers, paths: @paths }
 }

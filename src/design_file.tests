@@ -36,12 +36,19 @@ test "the tile, the floor and the tolerance may be left out" {
 
 test "a bad line is named, with what's wrong with it" {
   (line, message) = each(
-    ("paths", "expected tile, floor, tolerance, stock, speed or path, but found paths"),
+    ("paths", "expected tile, floor, tolerance, stock, speed, spacers or path, but found paths"),
     ("tile 48 24", "expected tile HEIGHT WIDTH THICKNESS"),
     ("tile 24 48 8", "a tile has to be wider than it's thick, and no wider than it's tall"),
     ("floor nan 5", "the floor's width has to be a number from 1 to 1000000, but is nan"),
     ("speed 20 0", "a speed has to be a number from 10 to 100000, but is 0"),
     ("speed 12.0 900", "there's already a speed for a gap of 12.0"),
+    ("spacers", "expected spacers GAP..., with 1 to 8 gaps"),
+    ("spacers 12 13 14 15 16 17 18 19 20", "expected spacers GAP..., with 1 to 8 gaps"),
+    ("spacers 12 wide", "a spacer has to be a number from 1 to 1000, but is wide"),
+    ("spacers nan", "a spacer has to be a number from 1 to 1000, but is nan"),
+    ("spacers 12 20 12.0", "there's already a spacer of 12.0"),
+    ("spacers 11.99", "a spacer has to be within the measured gaps, from 12 to 32, but is 11.99"),
+    ("spacers 12 34", "a spacer has to be within the measured gaps, from 12 to 32, but is 34"),
     ("stock red 5", "there's already a stock of red"),
     ("stock blue -1", "a count has to be a whole number from 0 to 10000000"),
     ("stock teal 5", "teal needs six hex digits after its count, such as 40c0b0"),
@@ -65,6 +72,25 @@ test "a bad line is named, with what's wrong with it" {
 
 test "a setting is given only once" {
   expect parse("floor 9 9\nfloor 9 9") fails Mistake { line: some(2), .. }
+  expect parse("spacers 12\nspacers 20") fails Mistake { line: some(2), .. }
+}
+
+test "spacers may come before the speeds that they're checked against" {
+  expect parse("spacers 32 12 22\n{opening}").spacers == [
+    Measurement { gap: 12, speed: 1000 },
+    Measurement { gap: 22, speed: 800 },
+    Measurement { gap: 32, speed: 600 },
+  ]
+  expect parse("\nspacers 12 34\n{opening}") fails Mistake { line: some(2), .. }
+  expect parse("{opening}spacers 12 13 14 15 16 17 18 19").spacers.size == 8
+  expect parse(opening).spacers.is_empty()
+}
+
+test "of two spacers that are equally fast, the wider comes first" {
+  off = F64(each(1..100)) / 10
+  design =
+    parse("{opening.replace("32 600", "32 1000")}speed 22 1333\nspacers {22 - off} {22 + off}")
+  expect design.spacers[0].gap > design.spacers[1].gap
 }
 
 test "a file that lacks something is refused as a whole" {

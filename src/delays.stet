@@ -119,6 +119,7 @@ fn Means.slow(edit self, design: Design, path: Size, run: Run, allowed: Allowanc
     identical(slowed.course, run.course) and slowed.is_measured(design)
   }
 
+  if design.has_spacers() { return none }
   drawn = run.course.track
   var teeth = run.teeth
   if edit self is :zigzags(room) {

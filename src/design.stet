@@ -50,6 +50,11 @@ pub data Design {
   where (every index, path in paths { (path.parent else -1) < index })
     and every spacer in spacers { speeds.at(spacer.gap) == spacer.speed }
 
+pub fn Design.has_spacers(self) -> Bool { not @spacers.is_empty() }
+
+// The quickest way that she has to space tiles.
+pub fn Design.fastest(self) -> Measurement { @spacers.first() else @speeds.fastest() }
+
 pub fn Design.tiles_owned(self) -> Int { @stock.sum(color => color.owned) }
 
 // Each path's parent. These alone give the shape of the display's tree.

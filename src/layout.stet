@@ -12,12 +12,20 @@ pub fn Fork.added_rows(self) -> Int { max(@lanes - 1, 0) }
 pub fn Fork.added_tiles(self) -> Int { @added_rows() * (@added_rows() + 3) / 2 }
 pub fn Fork.duration(self) -> Micros { @added_rows() * @row_time }
 
-// Its rows are one of her measured gaps apart, and fall at the speed that she measured there.
+// Its rows are her first spacer apart, or one of her measured gaps if she has none, and fall at the
+// speed that she measured there.
 pub spec fn Fork.is_measured(self, design: Design) -> Bool {
   opaque
 
-  any measured in design.speeds.measurements {
-    identical(@row_step, measured.gap + design.tile.thickness)
+  gaps = if design.spacers.is_empty() {
+    design.speeds.measurements[..]
+  } else {
+    design.spacers[..1]
+  }
+
+  any measured in gaps {
+    design.speeds.cover(measured.gap)
+      and identical(@row_step, measured.gap + design.tile.thickness)
       and (@row_step / measured.speed * 1e6).round().to_int() is some(time)
       and @row_time == time
   }
@@ -122,7 +130,7 @@ fn give_lanes(edit lanes: [Int], fanned: [Size]) {
 fn fork_at(design: Design, apex: Pose, lanes: Int) -> Fork {
   claim result.is_measured(design) and result.lanes == lanes
 
-  fastest = design.speeds.fastest()
+  fastest = design.fastest()
   row_step = fastest.gap + design.tile.thickness
   row_time = spacing.micros(row_step / fastest.speed)
   Fork { apex, lanes, row_step, lane_step: design.tile.width * 1.125, row_time }

@@ -1,6 +1,7 @@
 // A plan says where each path runs and how its tiles are spaced.
 import ./design { Design, Micros }
 import ./layout { Course }
+import ./spacers
 import ./spacing { Stretch }
 import ./timing
 import ./track { Track }
@@ -38,12 +39,19 @@ pub spec fn Plan.follows(self, design: Design, courses: [Course]) -> Bool {
   }
 }
 
-// Every path is evenly spaced, as near to this one gap as its length allows.
+// Spaces a length as near to `gap` as it allows. If she has spacers, that's one of them.
+pub fn starting_stretches(design: Design, length: F64, gap: F64) -> List<Stretch>? {
+  claim if result is some(stretches) { spacing.are_measured(design, stretches, length) }
+
+  if design.has_spacers() { return spacers.nearest(design, length, gap) }
+  [try spacing.nearest(design, length, gap)]
+}
+
+// Every path is spaced as near to this one gap as its length allows.
 pub spec fn Plan.starts_at(self, design: Design, gap: F64) -> Bool {
   every run in @runs {
-    run.stretches is [only]
-      and spacing.nearest(design, run.course.track.length, gap) is some(nearest)
-      and identical(only, nearest)
+    starting_stretches(design, run.course.track.length, gap) is some(nearest)
+      and identical(run.stretches, nearest)
   }
 }
 
@@ -63,8 +71,8 @@ pub fn as_drawn(design: Design, courses: [Course], gap: F64) -> Plan {
   var runs = List<Run>()
   for path, course in courses {
     length = course.track.length
-    stretch = spacing.nearest(design, length, gap) else fail TooShort { path, length }
-    runs.push(Run { course, stretches: [stretch] })
+    stretches = starting_stretches(design, length, gap) else fail TooShort { path, length }
+    runs.push(Run { course, stretches })
   }
 
   Plan { runs }

@@ -13,17 +13,25 @@ const widenings = 8
 
 // The gaps to try for the paths as they're drawn, from the fastest out to the widest.
 fn base_gaps(design: Design) -> List<F64> {
-  fastest = design.speeds.fastest().gap
+  fastest = design.fastest().gap
+  if design.has_spacers() {
+    return design.spacers.map(spacer => spacer.gap).filter(gap => gap >= fastest).sorted()
+  }
+
   range = design.speeds.widest_gap() - fastest
   var gaps = List.filled_by(widenings + 1, step => fastest + range * F64(step) / F64(widenings))
   gaps.dedup()
   gaps
 }
 
+fn widest_gap(design: Design) -> F64 {
+  design.spacers.map(spacer => spacer.gap).max() else design.speeds.widest_gap()
+}
+
 // The last resort is the plan that takes the fewest tiles.
 fn attempts(design: Design) -> List<(F64, Spending)> {
   var all = base_gaps(design).map(gap => (gap, Spending.freely))
-  all.push((design.speeds.widest_gap(), :sparingly))
+  all.push((widest_gap(design), :sparingly))
   all
 }
 
@@ -63,7 +71,7 @@ pub fn choose(design: Design, courses: [Course]) -> Choice {
     any gap: F64 { result.drawn.starts_at(design, gap) }
   }
 
-  needed = plan.as_drawn(design, courses, design.speeds.widest_gap()).tile_count()
+  needed = plan.as_drawn(design, courses, widest_gap(design)).tile_count()
   if needed > design.tiles_owned() { fail TooFewTiles { needed } }
 
   var choices = List<Choice>()

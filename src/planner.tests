@@ -121,3 +121,19 @@ test "a stock that's just what a larger one would use finishes together" {
   adjusted = choose(design, layout.lay_out(design)).adjusted
   expect adjusted.timing_gap(design) <= 1000 and adjusted.tile_count() <= 438
 }
+
+test "paths start with the fastest spacer or a wider one, and forks keep the fastest" {
+  (stock, gap) = each((1000, 22.0), (60, 22.0), (59, 32.0))
+  design = design_file.parse("""
+    speed 12 800
+    speed 22 1000
+    speed 32 900
+    spacers 12 22 32
+    stock red {stock}
+    path trunk red 0,0 510,0
+    path north red after trunk 1140,-13.5
+    path south red after trunk 1140,13.5
+    """)
+  runs = choose(design, layout.lay_out(design)).adjusted.runs
+  expect runs.all(run => run.stretches[0].gap == gap) and runs[0].course.fork.row_step == 30
+}

@@ -1,9 +1,11 @@
 // The text that the builder works from. Tiles are numbered from 1, a path at a time.
 import unicode
 import ./delays
+import ./design { Design }
 import ./layout
 import ./room
 import ./show { Show }
+import ./spacing { Stretch }
 import ./timing
 import ./wording
 import ./zigzag { Tooth }
@@ -15,6 +17,7 @@ pub fn write(show: Show) -> Text {
   var text = "{show.tiles.size} tiles of {size.height} x {size.width} x {size.thickness} mm. "
   text.add("Places are x,y in mm, and gaps are face to face.\n\n")
   text.add("{finale_table(show)}\n{verdict(show)}\n{advice(show)}\n{stock_table(show)}")
+  if show.design.has_spacers() { text.add("\n{spacer_table(show)}") }
 
   var first = 0
   for path in 0..show.plan.runs.size {
@@ -77,6 +80,43 @@ fn stock_table(show: Show) -> Text {
   unicode.format_table(rows, [:left, :right, :right])
 }
 
+// Counts every tile but the first, by the gap before it.
+fn spacer_table(show: Show) -> Text {
+  spacers = show.design.spacers
+  var counts = List.filled(spacers.size, 0), closing = 0
+  for run in show.plan.runs {
+    counts[0] += run.course.fork.added_tiles()
+    for stretch in run.stretches {
+      if stretch.spacer is some(spacer) {
+        counts[spacer] += stretch.tiles
+      } else {
+        closing += stretch.tiles
+      }
+    }
+  }
+
+  var rows: List<List<Text>> = [["Spacer", "Tiles"]]
+  for spacer in List
+      .filled_by(spacers.size, index => index)
+      .sorted_by(index => spacers[index].gap) {
+    rows.push([wording.gap(spacers[spacer].gap), "{counts[spacer]}"])
+  }
+
+  rows.push(["closing", "{closing}"])
+  unicode.format_table(rows, [:left, :right])
+}
+
+fn stretch_gap(design: Design, stretch: Stretch) -> Text {
+  gap = wording.gap(stretch.gap)
+  if stretch.spacer is not none { return "spacer {gap}" }
+  if design.has_spacers() { "closing gap {gap}" } else { "gap {gap}" }
+}
+
+fn fork_gap(design: Design, fork: layout.Fork) -> Text {
+  if design.has_spacers() { return "spacer {wording.gap(design.fastest().gap)}" }
+  "gap {wording.gap(fork.row_step - design.tile.thickness)}"
+}
+
 // Names the tiles at the positions from `first` up to `end`.
 fn numbers(first: Int, end: Int) -> Text {
   if end == first + 1 { "tile {end}" } else { "tiles {first + 1}-{end}" }
@@ -97,16 +137,15 @@ fn path_steps(show: Show, path: Size, first: Size) -> Text {
   for tooth in run.teeth { text.add("  {describe_tooth(tooth)}\n") }
   for stretch in run.stretches {
     end = next + stretch.tiles
-    text.add("  {numbers(next, end)}: gap {stretch.gap.to_fixed(2)} mm, ")
+    text.add("  {numbers(next, end)}: {stretch_gap(show.design, stretch)}, ")
     text.add("to {wording.point(show.tiles[end - 1].pose.at)}\n")
     next = end
   }
 
   fork = run.course.fork
   for row in 1..=fork.added_rows() {
-    gap = fork.row_step - show.design.tile.thickness
     side_gap = fork.lane_step - show.design.tile.width
-    text.add("  {numbers(next, next + row + 1)}: fork row, gap {gap.to_fixed(2)} mm, ")
+    text.add("  {numbers(next, next + row + 1)}: fork row, {fork_gap(show.design, fork)}, ")
     text.add("side by side {wording.number(side_gap, 1)} mm apart\n")
     next += row + 1
   }

@@ -64,8 +64,9 @@ pub fn build(design: Design) -> Show {
           + "{wording.point(bend.reason.at)}: a bend needs a radius of {bend.radius.ceil()} mm"
         plan.TooShort(short) => "path {design.paths[short.path].name} is "
           + "{short.length.to_fixed(1)} mm long, which none of the measured gaps divides evenly"
-        planner.TooFewTiles(few) => "the paths take {few.needed} tiles even at the widest gap, "
-          + "and the stock has {design.tiles_owned()}"
+        planner.TooFewTiles(few) => "the paths take {few.needed} tiles even "
+          + (if design.has_spacers() { "with the widest spacer" } else { "at the widest gap" })
+          + ", and the stock has {design.tiles_owned()}"
       },
     }
   }

@@ -4,10 +4,12 @@ import ./speeds { Measurement }
 
 // Evenly spaced tiles. The first is one step past the start, and the last is on the end.
 // `duration` runs from the strike on the tile at the start to the strike on the last one.
-pub data Stretch { tiles: Int, length: F64, gap: F64, duration: Micros }
+// `spacer` is the one that sets the gap, as a position in the design's spacers. If she has spacers,
+// only the gaps that close a path are without one.
+pub data Stretch { tiles: Int, length: F64, gap: F64, duration: Micros, spacer: Size? = none }
 
 // A gap this close to a measured one, in millimeters, differs only by a rounding error.
-const rounding = 1e-7
+pub const rounding = 1e-7
 
 pub fn micros(seconds: F64) -> Micros { whole((seconds * 1e6).round()) }
 pub fn seconds(time: Micros) -> F64 { F64(time) / 1e6 }
@@ -27,29 +29,67 @@ pub spec fn Stretch.is_measured(self, design: Design) -> Bool {
     and @duration == time
 }
 
-// One or two stretches that are spaced as she measured, and together are this long.
-pub spec fn are_measured(design: Design, stretches: [Stretch], length: F64) -> Bool {
-  stretches.all(stretch => stretch.is_measured(design)) and match stretches {
-    [only] => identical(only.length, length)
-    [first, second] => identical(second.length, length - first.length)
-    else => false
+// With spacers, there are at most three, each in one stretch and in the design's order, and only
+// the last stretch may have a gap that isn't exactly one of them. Without, there are two gaps at
+// most.
+pub spec fn are_settable(design: Design, stretches: [Stretch]) -> Bool {
+  if design.spacers.is_empty() { return stretches.size <= 2 }
+  every index, stretch in stretches {
+    if stretch.spacer is some(spacer) {
+      index < 3
+        and spacer < design.spacers.size
+        and identical(stretch.gap, design.spacers[spacer].gap)
+        and (index == 0 or (stretches[index - 1].spacer is some(faster) and faster < spacer))
+    } else {
+      index == stretches.size - 1
+    }
   }
+}
+
+// Stretches that she can set, are spaced as she measured, and together are this long.
+pub spec fn are_measured(design: Design, stretches: [Stretch], length: F64) -> Bool {
+  stretches.all(stretch => stretch.is_measured(design))
+    and are_settable(design, stretches)
+    and match stretches {
+      [only] => identical(only.length, length)
+      [first, second] => identical(second.length, length - first.length)
+      [a, b, last] => identical(last.length, length - a.length - b.length)
+      [a, b, c, last] => identical(last.length, length - a.length - b.length - c.length)
+      else => false
+    }
 }
 
 // Returns none if the gap would be one that she hasn't measured around.
 pub fn even(design: Design, length: F64, tiles: Int) -> Stretch? {
   claim if result is some(stretch) { stretch.tiles == tiles and identical(stretch.length, length) }
-  claim if result is some(stretch) { stretch.is_measured(design) }
+  claim if result is some(stretch) { stretch.is_measured(design) and stretch.spacer is none }
+
+  exact = length / F64(tiles) - design.tile.thickness
+  at_gap(
+    design,
+    length,
+    tiles,
+    exact.clamp(design.speeds.narrowest_gap(), design.speeds.widest_gap()),
+  )
+}
+
+// The same, but none unless that many tiles leave this gap.
+pub fn at_gap(design: Design, length: F64, tiles: Int, gap: F64) -> Stretch? {
+  claim if result is some(stretch) {
+    stretch.tiles == tiles and identical(stretch.length, length) and identical(stretch.gap, gap)
+  }
+
+  claim if result is some(stretch) { stretch.is_measured(design) and stretch.spacer is none }
 
   if tiles < 1 { return none }
   exact = length / F64(tiles) - design.tile.thickness
-  gap = exact.clamp(design.speeds.narrowest_gap(), design.speeds.widest_gap())
   if not ((gap - exact).abs() <= rounding) { return none }
   Stretch { tiles, length, gap, duration: micros(length / (try design.speeds.at(gap))) }
 }
 
 // The even spacing whose gap is nearest to `gap`, or none if no measured gap divides the length.
 pub fn nearest(design: Design, length: F64, gap: F64) -> Stretch? {
+  proved require not design.has_spacers()
   claim if result is some(stretch) { are_measured(design, [stretch], length) }
 
   fewer = tiles_at_gap(design, length, gap)
@@ -71,6 +111,7 @@ pub fn Allowance.covers(self, stretches: [Stretch]) -> Bool {
 // Spaces a length to take as nearly the allowed time as it can, and no more. Returns none if every
 // spacing takes too long or too many tiles.
 pub fn fill_time(design: Design, length: F64, allowed: Allowance) -> List<Stretch>? {
+  proved require not design.has_spacers()
   claim if result is some(stretches) { allowed.covers(stretches) }
   claim if result is some(stretches) { are_measured(design, stretches, length) }
 
@@ -100,6 +141,7 @@ fn tiles_at_gap(design: Design, length: F64, gap: F64) -> Int {
 }
 
 fn even_spacings(design: Design, length: F64) -> List<List<Stretch>> {
+  proved require not design.has_spacers()
   claim every stretches in result { are_measured(design, stretches, length) }
 
   var found = List<List<Stretch>>()
@@ -113,6 +155,7 @@ fn even_spacings(design: Design, length: F64) -> List<List<Stretch>> {
 // One tile more or less can move an even spacing's time by more than the tolerance. These fall in
 // between: they start at the fastest gap, and finish near the slowest.
 fn split_spacings(design: Design, length: F64) -> List<List<Stretch>> {
+  proved require not design.has_spacers()
   claim every stretches in result { are_measured(design, stretches, length) }
 
   fast_gap = design.speeds.fastest().gap

@@ -7,6 +7,7 @@ import ./spacing
 pub fn number(value: F64, places: Int) -> Text { "{value.round_to(places) + 0.0}" }
 
 pub fn point(at: Point) -> Text { "{number(at.x, 0)},{number(at.y, 0)}" }
+pub fn gap(millimeters: F64) -> Text { "{millimeters.to_fixed(2)} mm" }
 pub fn seconds(time: Micros) -> Text { "{spacing.seconds(time).to_fixed(3)} s" }
 
 // This rounds up to a tenth, so that a timing gap never looks smaller than it is.

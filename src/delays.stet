@@ -2,6 +2,7 @@
 import ./design { Design, Micros }
 import ./plan { Plan, Run, differs_only_where_early, is_delayed_up_to, keeps_courses }
 import ./room { Room }
+import ./spacers
 import ./spacing { Allowance }
 import ./zigzag
 
@@ -119,8 +120,15 @@ fn Means.slow(edit self, design: Design, path: Size, run: Run, allowed: Allowanc
     identical(slowed.course, run.course) and slowed.is_measured(design)
   }
 
-  if design.has_spacers() { return none }
   drawn = run.course.track
+  if design.has_spacers() {
+    if self is :zigzags(_) { return none }
+    return Run {
+      course: run.course,
+      stretches: try spacers.fill_time(design, drawn.length, allowed),
+    }
+  }
+
   var teeth = run.teeth
   if edit self is :zigzags(room) {
     wanted = try spacing.length_to_fill(design, drawn.length, allowed)

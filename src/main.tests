@@ -467,3 +467,53 @@ test "a design with spacers is refused for its stock, or for their line" with sc
       == CommandResult { exit_code: 1, stderr: "dominoes: {message}\n" }
   })
 }
+
+test "an early path is slowed by a second spacer" with scenarios {
+  text = """
+    stock red 200
+    speed 12 1000
+    speed 32 500
+    spacers 12 32
+    path trunk red 100,500 500,500
+    path north red after trunk 1130,486.5
+    path south red after trunk 928,513.5
+    """
+  expect_list(text, """
+    68 tiles of 48 x 24 x 8 mm. Places are x,y in mm, and gaps are face to face.
+
+    Finale  As drawn  Arrives  Early by
+    north    1.040 s  1.040 s    0.0 ms
+    south    0.835 s  1.035 s    5.0 ms
+
+    Timing gap: 5.0 ms, within the tolerance of 10.0 ms.
+
+    Color  Used  Owned
+    red      68    200
+
+    Spacer    Tiles
+    12.00 mm     60
+    32.00 mm      5
+    closing       2
+
+    Path trunk
+      tile 1: push this one, at 100,500
+      tiles 2-21: spacer 12.00 mm, to 500,500
+      tiles 22-23: fork row, spacer 12.00 mm, side by side 3 mm apart
+      tile 23 is struck at 0.420 s
+      red: tiles 1-23
+
+    Path north, from tile 22 of trunk
+      tiles 24-52: spacer 12.00 mm, to 1100,487
+      tile 53: closing gap 22.00 mm, to 1130,487
+      tile 53 is struck at 1.040 s
+      red: tiles 24-53
+
+    Path south, from tile 23 of trunk
+      tiles 54-62: spacer 12.00 mm, to 700,514
+      tiles 63-67: spacer 32.00 mm, to 900,514
+      tile 68: closing gap 20.00 mm, to 928,514
+      tile 68 is struck at 1.035 s
+      red: tiles 54-68
+
+    """)
+}

@@ -1,6 +1,6 @@
 // Spaces a length with the spacers that she owns, and closes it with whatever gap is left.
-import ./design { Design }
-import ./spacing { Stretch, are_measured, rounding, whole }
+import ./design { Design, Micros }
+import ./spacing { Allowance, Stretch, are_measured, rounding, total_tiles, total_time, whole }
 
 // Tiles that are set with one spacer, which is a position in the design's spacers.
 data Batch { spacer: Size, tiles: Int }
@@ -21,6 +21,19 @@ spec fn Mix.is_in_order(self, design: Design) -> Bool {
 // From one tile's center to the next one's.
 fn step(design: Design, spacer: Size) -> F64 { design.spacers[spacer].gap + design.tile.thickness }
 
+fn step_time(design: Design, spacer: Size) -> F64 {
+  design.spacers[spacer].step_time(design.tile.thickness)
+}
+
+// The most that a closing gap can span, and the most seconds that it can take.
+fn longest_step(design: Design) -> F64 { design.speeds.widest_gap() + design.tile.thickness }
+
+fn longest_time(design: Design) -> F64 {
+  design.speeds.measurements.map(each => each.step_time(design.tile.thickness)).max()
+    else panic("there are measurements")
+}
+
+fn Batch.seconds(self, design: Design) -> F64 { F64(@tiles) * step_time(design, @spacer) }
 fn Batch.length(self, design: Design) -> F64 { F64(@tiles) * step(design, @spacer) }
 
 // Returns none unless the batch is that long, but for a rounding error.
@@ -38,8 +51,7 @@ fn Batch.over(self, design: Design, length: F64) -> Stretch? {
 
 // The fewest equal gaps that span this length, if they're within those that she measured.
 fn close(design: Design, length: F64) -> Stretch? {
-  longest_step = design.speeds.widest_gap() + design.tile.thickness
-  spacing.even(design, length, whole(((length - rounding) / longest_step).ceil()))
+  spacing.even(design, length, whole(((length - rounding) / longest_step(design)).ceil()))
 }
 
 // Sets the lead and then `tiles` with the last spacer, and closes what's left of the length.
@@ -66,9 +78,14 @@ fn Mix.lay(self, design: Design, length: F64, tiles: Int) -> List<Stretch>? {
   stretches + [closing]
 }
 
+// What's left of a length after the lead.
+fn Mix.left(self, design: Design, length: F64) -> F64 {
+  length - @lead.sum(batch => batch.length(design))
+}
+
 // The counts of the last spacer that leave the fewest closing gaps.
 fn Mix.last_counts(self, design: Design, length: F64) -> List<Int> {
-  left = length - @lead.sum(batch => batch.length(design))
+  left = @left(design, length)
   last_step = step(design, @last)
   var counts = List<Int>(), fewest: Int? = none
   for tiles in reverse 0..whole((left / last_step).floor()) + 1 {
@@ -94,4 +111,164 @@ pub fn nearest(design: Design, length: F64, gap: F64) -> List<Stretch>? {
       last_gap = laid[laid.size - 1].gap
       ((last_gap - gap).abs().round_to(6), -last_gap)
     })
+}
+
+// How long a length would take, if the last spacer's speed held to the end.
+fn Mix.seconds(self, design: Design, length: F64) -> F64 {
+  @lead.sum(batch => batch.seconds(design)) + @left(design, length) / design.spacers[@last].speed
+}
+
+// Whether it would land within the tolerance of `time`, or later, given the slowest closing gap.
+fn Mix.can_last(self, design: Design, length: F64, time: Micros) -> Bool {
+  lag = 1 / design.speeds.slowest().speed - 1 / design.spacers[@last].speed
+  spacing.micros(@seconds(design, length) + longest_step(design) * lag) >= time - design.tolerance
+}
+
+// Counts are tried at most this far on either side of an estimate, and a middle spacer up to this
+// many times. So a long path is as quick to search as a short one.
+const leeway = 64
+
+// The least and the most tiles of a fast spacer to try before this mix, for the length to take all
+// that's allowed. A closing gap has its own length and speed, so there's no one answer.
+fn Mix.fast_counts(
+  self,
+  design: Design,
+  fast: Size,
+  length: F64,
+  allowed: Allowance,
+) -> (Int, Int) {
+  left = @left(design, length)
+  (fast_step, last_step) = (step(design, fast), step(design, @last))
+  seconds = @seconds(design, length)
+  tiles = F64(@lead.sum(batch => batch.tiles)) + left / last_step
+
+  // What each fast tile saves.
+  seconds_saved = fast_step / design.spacers[@last].speed - step_time(design, fast)
+  tiles_saved = fast_step / last_step - 1
+
+  most = max(left / fast_step, 0)
+  var about = 0.0
+  if seconds_saved > 0 {
+    about = max(about, (seconds - spacing.seconds(allowed.time)) / seconds_saved)
+  }
+
+  if tiles_saved > 0 {
+    about = max(about, (tiles - F64(allowed.tiles)) / tiles_saved)
+  }
+
+  about = min(about, most)
+
+  // As many fast tiles as it takes to make up for any closing gap.
+  for_time = longest_time(design) / seconds_saved.abs()
+  for_tiles = longest_step(design) / last_step / tiles_saved.abs()
+  spread = min(max(for_time, for_tiles) + 1, F64(leeway))
+  (whole(max(about - spread, 1).floor()), whole(min(about + spread, most).ceil()))
+}
+
+// Each faster spacer before `mix`, about as many times as would fill the allowance.
+fn Mix.with_fast_starts(self, design: Design, length: F64, allowed: Allowance) -> List<Mix> {
+  proved require @is_in_order(design) and @lead.size <= 1
+  claim every mix in result { mix.is_in_order(design) }
+
+  var mixes = List<Mix>()
+  for fast in 0..(@lead.first()?.spacer else @last) {
+    (least, most) = @fast_counts(design, fast, length, allowed)
+    for tiles in least..=most {
+      mixes.push(Mix { lead: [Batch { spacer: fast, tiles }] + @lead, last: @last })
+    }
+  }
+
+  mixes
+}
+
+fn mixes_of_one_or_two(design: Design, length: F64, allowed: Allowance) -> List<Mix> {
+  claim every mix in result { mix.is_in_order(design) }
+
+  var mixes = List<Mix>()
+  for last in 0..design.spacers.size {
+    mixes.push(Mix { last })
+    mixes.append(Mix { last }.with_fast_starts(design, length, allowed))
+  }
+
+  mixes
+}
+
+// A third spacer is only worth setting if the path then lands in time.
+fn mixes_of_three(design: Design, length: F64, allowed: Allowance, middle_tiles: Int) -> List<Mix> {
+  claim every mix in result { mix.is_in_order(design) }
+
+  var mixes = List<Mix>()
+  for last in 0..design.spacers.size {
+    for middle in 0..last {
+      slower = Mix { lead: [Batch { spacer: middle, tiles: middle_tiles }], last }
+      if slower.can_last(design, length, allowed.time) {
+        mixes.append(slower.with_fast_starts(design, length, allowed))
+      }
+    }
+  }
+
+  mixes.filter(mix => mix.can_last(design, length, allowed.time))
+}
+
+fn closing_gaps(stretches: [Stretch]) -> Int {
+  stretches.sum(stretch => if stretch.spacer is none { stretch.tiles } else { 0 })
+}
+
+// Less is better. Landing within the tolerance comes first, then needing no second closing gap,
+// and then landing within half of it.
+fn shortcomings(design: Design, stretches: [Stretch], allowed: Allowance) -> (Micros, Int, Micros) {
+  early_by = allowed.time - total_time(stretches)
+  (
+    max(early_by - design.tolerance, 0),
+    max(closing_gaps(stretches), 1),
+    max(early_by - design.tolerance / 2, 0),
+  )
+}
+
+// The best way to lay one of these mixes that's allowed, unless `so_far` is as good.
+fn best_of(
+  design: Design,
+  length: F64,
+  allowed: Allowance,
+  mixes: [Mix],
+  take so_far: List<Stretch>?,
+) -> List<Stretch>? {
+  proved require every mix in mixes { mix.is_in_order(design) }
+  proved require if so_far is some(laid) {
+    allowed.covers(laid) and are_measured(design, laid, length)
+  }
+
+  claim if result is some(laid) { allowed.covers(laid) and are_measured(design, laid, length) }
+
+  var found = List<List<Stretch>>()
+  if take so_far is some(laid) { found.push(laid) }
+  for mix in mixes {
+    for tiles in mix.last_counts(design, length) {
+      laid = mix.lay(design, length, tiles) else continue
+
+      // Closing gaps don't stand in for the last spacer, unless one step is the whole path.
+      is_used = laid.any(stretch => stretch.spacer == mix.last) or total_tiles(laid) == 1
+      if is_used and allowed.covers(laid) { found.push(laid) }
+    }
+  }
+
+  found.min_by(laid => {
+    (shortcomings(design, laid, allowed), laid.size, total_tiles(laid), closing_gaps(laid))
+  })
+}
+
+// Spaces a length to take as nearly the allowed time as it can, and no more. Returns none if every
+// spacing takes too long or too many tiles.
+pub fn fill_time(design: Design, length: F64, allowed: Allowance) -> List<Stretch>? {
+  claim if result is some(laid) { allowed.covers(laid) and are_measured(design, laid, length) }
+
+  var best = best_of(design, length, allowed, mixes_of_one_or_two(design, length, allowed), none)
+
+  for middle_tiles in 1..=leeway {
+    if best is some(laid) and allowed.time - total_time(laid) <= design.tolerance { break }
+    best =
+      best_of(design, length, allowed, mixes_of_three(design, length, allowed, middle_tiles), best)
+  }
+
+  best
 }

@@ -1,5 +1,7 @@
+import random
 import ./design_file
 import ./samples
+import ./speeds { Measurement }
 
 fn owning(gaps: Str, speed_lines: Str = samples.speed_lines) -> Design {
   design_file.parse("{speed_lines}spacers {gaps}\nstock red 1\npath only red 0,0 1000,0")
@@ -81,4 +83,75 @@ test "a path as drawn is the best of all that the ticket's words allow" (
       spacing.total_tiles(stretches.filter(each => each.spacer is none)),
     )
   )
+}
+
+test "a length is slowed with as few spacers as will do, and within its tiles" {
+  (gaps, milliseconds, tiles, expected) = each(
+    ("12 22 32", 1604, 99, "40 x 22"),
+    ("12 22 32", 9000, 99, "30 x 32"),
+    ("12 32", 1600, 99, "40 x 12, 10 x 32"),
+    ("12 32", 1600, 49, "nothing"),
+    ("12 32", 1199, 99, "nothing"),
+    ("12", 9000, 99, "58 x 12, closing 1 x 32"),
+  )
+  allowed = Allowance { time: milliseconds * 1000, tiles }
+  expect describe(fill_time(owning(gaps), 1200, allowed)) == expected
+}
+
+test "a narrow spacer that's slow comes last, and is used as far as the tiles go" {
+  design = owning("12 32", "speed 12 500\nspeed 32 1000\n")
+  expect describe(fill_time(design, 4000, Allowance { time: 9_000_000, tiles: 150 }))
+    == "50 x 32, 100 x 12"
+}
+
+// Two to four spacers, with speeds that follow no pattern.
+fn random_design(edit rng: random.Rng) -> Design {
+  var gaps = List.filled_by(25, index => index + 10)
+  rng.shuffle(edit gaps)
+  measured = gaps[..rng.between(2, 4)].sorted()
+  within = gaps.filter(gap => measured[0] <= gap <= measured[measured.size - 1])
+  speed_lines = measured.map(gap => "speed {gap} {rng.between(500, 1100)}\n").join("")
+  owned = within.first_items(rng.between(2, 4)).map(gap => "{gap}").join(" ")
+  owning(owned, "{speed_lines}tolerance {if rng.below(2) == 0 { 2 } else { 10 }}\n")
+}
+
+// The time and the tiles of every way to set a length with up to three spacers and one closing gap.
+fn every_way(design: Design, left: F64, from: Size = 0, spacers_left: Int = 3) -> List<(F64, Int)> {
+  var ways = List<(F64, Int)>()
+  if design.speeds.at(left - 8) is some(speed) { ways.push((left / speed, 1)) }
+  if spacers_left == 0 { return ways }
+  for index in from..design.spacers.size {
+    Measurement { gap, speed } = design.spacers[index]
+    for tiles in 1..=whole((left / (gap + 8)).floor()) {
+      length = F64(tiles) * (gap + 8)
+      for (seconds, more) in every_way(design, left - length, index + 1, spacers_left - 1) {
+        ways.push((length / speed + seconds, tiles + more))
+      }
+    }
+  }
+
+  ways
+}
+
+test "if any counts of her spacers land a path within the tolerance, such counts are found" {
+  set_time_limit(120s)
+  var with_three = 0
+
+  // The last three need a third spacer where two come nowhere near.
+  for seed in List.filled_by(6000, index => index) + [22_501, 34_300, 36_305] {
+    var rng = random.new(seed)
+    design = random_design(edit rng)
+    length = 30 + 1500 * rng.float()
+    (seconds, tiles) = rng.choice(every_way(design, length)) else continue
+    allowed = Allowance {
+      time: spacing.micros(seconds) + rng.between(5, design.tolerance - 5),
+      tiles: tiles + rng.below(2) * 1000,
+    }
+
+    laid = fill_time(design, length, allowed) else []
+    expect allowed.covers(laid) and allowed.time - total_time(laid) <= design.tolerance
+    if laid.count(stretch => stretch.spacer is not none) == 3 { with_three += 1 }
+  }
+
+  expect with_three >= 10
 }

@@ -120,15 +120,8 @@ fn Means.slow(edit self, design: Design, path: Size, run: Run, allowed: Allowanc
     identical(slowed.course, run.course) and slowed.is_measured(design)
   }
 
+  if design.has_spacers() { return @slow_with_spacers(design, path, run, allowed) }
   drawn = run.course.track
-  if design.has_spacers() {
-    if self is :zigzags(_) { return none }
-    return Run {
-      course: run.course,
-      stretches: try spacers.fill_time(design, drawn.length, allowed),
-    }
-  }
-
   var teeth = run.teeth
   if edit self is :zigzags(room) {
     wanted = try spacing.length_to_fill(design, drawn.length, allowed)
@@ -137,6 +130,31 @@ fn Means.slow(edit self, design: Design, path: Size, run: Run, allowed: Allowanc
 
   length = zigzag.with_teeth(drawn, teeth).length
   Run { ..run, teeth, stretches: try spacing.fill_time(design, length, allowed) }
+}
+
+fn Means.slow_with_spacers(
+  edit self,
+  design: Design,
+  path: Size,
+  run: Run,
+  allowed: Allowance,
+) -> Run? {
+  claim if result is some(slowed) { allowed.covers(slowed.stretches) }
+  claim if result is some(slowed) {
+    identical(slowed.course, run.course) and slowed.is_measured(design)
+  }
+
+  drawn = run.course.track
+  if edit self is :zigzags(room) {
+    detour = try spacers.plan_detour(design, drawn.length, allowed)
+    teeth = room.reserve(path, drawn, detour.length - drawn.length)
+    length = zigzag.with_teeth(drawn, teeth).length
+    stretches =
+      detour.over(design, length, allowed) else try spacers.fill_time(design, length, allowed)
+    return Run { course: run.course, teeth, stretches }
+  }
+
+  Run { course: run.course, stretches: try spacers.fill_time(design, drawn.length, allowed) }
 }
 
 // Slows each early path that would still land before `target` by more than the tolerance, from the

@@ -123,3 +123,39 @@ test "a zigzag never gets in the way of any tile" {
 
   expect detoured >= 40
 }
+
+test "with spacers, only a branch that they can't slow enough gets a zigzag" {
+  (gaps, detoured) =
+    each(("12 20 32", [false, false, false, true]), ("12", [false, false, true, true]))
+  design = samples.with_lines("spacers {gaps}\n{samples.three_branches}")
+  (drawn, adjusted) = drawn_and_adjusted(design)
+  expect adjusted.timing_gap(design) <= 10_000
+  expect adjusted.last_arrival(design) == drawn.last_arrival(design)
+  expect adjusted.runs.map(run => not run.teeth.is_empty()) == detoured
+  expect inspection.find_fault(design, tiles.place(design, adjusted)) is none
+}
+
+test "with one spacer and no room, closing gaps aren't multiplied to slow a branch" {
+  design = samples.with_lines("""
+    spacers 12
+    path trunk red 0,0 400,0
+    path near red after trunk 620,-13.5
+    path far red after trunk 2020,13.5
+    """)
+  (_, adjusted) = drawn_and_adjusted(design)
+  expect adjusted.runs[1].stretches.map(each => (each.tiles, each.gap)) == [(8, 12.0), (1, 32.0)]
+  expect adjusted.arrivals(design) == [420_000, 660_000, 2_020_000]
+}
+
+// Two millimeters take 4 ms at this spacer, so these go twice through all that a step can leave.
+test "with one wide spacer, the finales land together however long the latest is" {
+  design = samples.with_lines("""
+    spacers 32
+    tolerance {each(1, 10)}
+    path trunk red 0,0 400,0
+    path near red after trunk 900,-600 2000,-600
+    path far red after trunk {3000 + 2 * each(0..40)},13.5
+    """)
+  drawn = plan.as_drawn(design, layout.lay_out(design), 32)
+  expect adjust(design, drawn).timing_gap(design) <= design.tolerance
+}

@@ -34,7 +34,7 @@ const usual_slot = 4.5
 const easy_extra = 2.5
 
 // Lengths that differ by less than this many millimeters count as the same.
-const negligible = 0.001
+pub const negligible = 0.001
 
 pub fn Room.around(design: Design, courses: [Course]) -> Room {
   tile = design.tile

@@ -1,22 +1,22 @@
 // Spaces a length with the spacers that she owns, and closes it with whatever gap is left.
+part detours
+
 import ./design { Design, Micros }
+import ./room
 import ./spacing { Allowance, Stretch, are_measured, rounding, total_tiles, total_time, whole }
 
 // Tiles that are set with one spacer, which is a position in the design's spacers.
 data Batch { spacer: Size, tiles: Int }
 
-// The batches that a path begins with, and the spacer that it goes on with until it's closed.
-data Mix { lead: List<Batch> = [], last: Size }
-
-// It has at most three of her spacers, from fastest to slowest.
-spec fn Mix.is_in_order(self, design: Design) -> Bool {
-  @last < design.spacers.size and match @lead {
+// The batches that a path begins with, and the spacer that it goes on with until it's closed. There
+// are at most three spacers, from fastest to slowest.
+type Mix { lead: List<Batch> = [], last: Size }
+  claim match @lead {
     [] => true
     [fast] => fast.spacer < @last
     [fast, middle] => fast.spacer < middle.spacer < @last
     else => false
   }
-}
 
 // From one tile's center to the next one's.
 fn step(design: Design, spacer: Size) -> F64 { design.spacers[spacer].gap + design.tile.thickness }
@@ -56,7 +56,6 @@ fn close(design: Design, length: F64) -> Stretch? {
 
 // Sets the lead and then `tiles` with the last spacer, and closes what's left of the length.
 fn Mix.lay(self, design: Design, length: F64, tiles: Int) -> List<Stretch>? {
-  proved require @is_in_order(design)
   claim if result is some(stretches) { are_measured(design, stretches, length) }
 
   var stretches = List<Stretch>(), left = length
@@ -158,17 +157,18 @@ fn Mix.fast_counts(
 
   about = min(about, most)
 
-  // As many fast tiles as it takes to make up for any closing gap.
+  // As many fast tiles as it takes to make up for any closing gap, even on a detour, where they
+  // replace slow ones one for one.
   for_time = longest_time(design) / seconds_saved.abs()
   for_tiles = longest_step(design) / last_step / tiles_saved.abs()
-  spread = min(max(for_time, for_tiles) + 1, F64(leeway))
+  for_detour = longest_time(design) / (step_time(design, @last) - step_time(design, fast)).abs()
+  spread = min(max(max(for_time, for_tiles), for_detour) + 1, F64(leeway))
   (whole(max(about - spread, 1).floor()), whole(min(about + spread, most).ceil()))
 }
 
 // Each faster spacer before `mix`, about as many times as would fill the allowance.
 fn Mix.with_fast_starts(self, design: Design, length: F64, allowed: Allowance) -> List<Mix> {
-  proved require @is_in_order(design) and @lead.size <= 1
-  claim every mix in result { mix.is_in_order(design) }
+  proved require @lead.size <= 1
 
   var mixes = List<Mix>()
   for fast in 0..(@lead.first()?.spacer else @last) {
@@ -182,8 +182,6 @@ fn Mix.with_fast_starts(self, design: Design, length: F64, allowed: Allowance) -
 }
 
 fn mixes_of_one_or_two(design: Design, length: F64, allowed: Allowance) -> List<Mix> {
-  claim every mix in result { mix.is_in_order(design) }
-
   var mixes = List<Mix>()
   for last in 0..design.spacers.size {
     mixes.push(Mix { last })
@@ -195,8 +193,6 @@ fn mixes_of_one_or_two(design: Design, length: F64, allowed: Allowance) -> List<
 
 // A third spacer is only worth setting if the path then lands in time.
 fn mixes_of_three(design: Design, length: F64, allowed: Allowance, middle_tiles: Int) -> List<Mix> {
-  claim every mix in result { mix.is_in_order(design) }
-
   var mixes = List<Mix>()
   for last in 0..design.spacers.size {
     for middle in 0..last {
@@ -233,7 +229,6 @@ fn best_of(
   mixes: [Mix],
   take so_far: List<Stretch>?,
 ) -> List<Stretch>? {
-  proved require every mix in mixes { mix.is_in_order(design) }
   proved require if so_far is some(laid) {
     allowed.covers(laid) and are_measured(design, laid, length)
   }

@@ -155,3 +155,92 @@ test "if any counts of her spacers land a path within the tolerance, such counts
 
   expect with_three >= 10
 }
+
+// The stretches of the detour that's planned for a path of 1 m.
+fn detour_for(design: Design, milliseconds: Int, tiles: Int = 9999) -> List<Stretch>? {
+  allowed = Allowance { time: milliseconds * 1000, tiles }
+  detour = try plan_detour(design, 1000, allowed)
+  detour.over(design, detour.length, allowed)
+}
+
+test "a detour is as short as the time allows, and no longer than the tiles do" {
+  (gaps, milliseconds, tiles, expected) = each(
+    ("12 32", 4040, 99, "50 x 32, closing 1 x 21.98"),
+    ("12 32", 4010, 99, "1 x 12, 49 x 32, closing 1 x 30.17"),
+    ("12", 4010, 999, "197 x 12, closing 1 x 30.17"),
+    ("12 32", 4040, 30, "30 x 32"),
+    ("12", 4010, 60, "59 x 12, closing 1 x 32"),
+    ("12 32", 4040, 25, "nothing"),
+  )
+  expect describe(detour_for(owning(gaps), milliseconds, tiles)) == expected
+}
+
+test "a time between two that her spacers give takes only a slight detour" {
+  laid = detour_for(owning("12 32"), 1420) else panic("there's stock")
+  expect 1000 < laid.sum(stretch => stretch.length) < 1020 and total_time(laid) >= 1_415_000
+}
+
+// One closing gap takes 20 to 80 ms, and two that no one gap could replace take 40 to 80.
+test "a run stops short only if nothing else lands within the tolerance" {
+  (milliseconds, expected) = each(
+    (4005, "50 x 32"),
+    (4015, "49 x 32, closing 2 x 24.56"),
+    (4028, "50 x 32, closing 1 x 16.68"),
+  )
+  expect describe(detour_for(owning("32"), milliseconds)) == expected
+}
+
+// Whether any counts of two spacers and one closing gap, over 1 m in all, land within the
+// tolerance.
+fn can_land(design: Design, time: Micros) -> Bool {
+  var ways = List<(F64, F64)>()
+  for first in design.spacers {
+    for second in design.spacers {
+      for a in 0..=whole((spacing.seconds(time) / first.step_time(8)).floor()) {
+        left = spacing.seconds(time) - F64(a) * first.step_time(8)
+        most = whole((left / second.step_time(8)).floor())
+        for b in max(most - 4, 0)..=most {
+          length = F64(a) * (first.gap + 8) + F64(b) * (second.gap + 8)
+          ways.push((length, left - F64(b) * second.step_time(8)))
+        }
+      }
+    }
+  }
+
+  any tenths in 100..=340 {
+    step = F64(tenths) / 10 + 8
+    design.speeds.at(step - 8) is some(speed) and ways.any(((length, left)) => {
+      length + step > 1000.1
+        and 100 <= spacing.micros(left - step / speed) <= design.tolerance - 100
+    })
+  }
+}
+
+// Where wider gaps are faster, every gap may take much the same time, and then no length will do.
+test "a detour lands within the tolerance, even with one spacer, unless her speeds rule that out" {
+  set_time_limit(120s)
+  var landed = 0
+  for seed in 0..2000 {
+    var rng = random.new(seed)
+    drawn = random_design(edit rng)
+    owned = drawn.spacers.first_items(if seed % 2 == 0 { 1 } else { 4 })
+    design = Design { ..drawn, spacers: owned, tolerance: 1000 }
+    start = nearest(design, 1000, design.fastest().gap) else continue
+    milliseconds = total_time(start) / 1000 + rng.between(3, 1000)
+    allowed = Allowance { time: milliseconds * 1000, tiles: 9999 }
+    if allowed.time - total_time(fill_time(design, 1000, allowed) else []) <= 1000 { continue }
+    if allowed.time - total_time(detour_for(design, milliseconds) else []) <= 1000 {
+      landed += 1
+    } else {
+      expect not design.speeds.measurements.map(each => -each.speed).is_sorted()
+      expect not can_land(design, allowed.time)
+    }
+  }
+
+  expect landed >= 1500
+}
+
+test "a detour is found where every spacer takes much the same time" {
+  design = owning("14 17 21 32", "speed 14 643\nspeed 17 665\nspeed 32 1072\ntolerance 1\n")
+  expect 1_283_000 <= total_time(detour_for(design, 1284) else []) <= 1_284_000
+}

@@ -172,14 +172,15 @@ fn split_spacings(design: Design, length: F64) -> List<List<Stretch>> {
   found
 }
 
-// The measurement at which each tile takes longest, and so gives the most delay.
+// The spacer, or else the measurement, at which each tile takes longest, and so gives the most
+// delay.
 pub fn thriftiest(design: Design) -> Measurement {
-  design.speeds.measurements.max_by(each => each.step_time(design.tile.thickness))
-    else panic("there are measurements")
+  gaps = if design.has_spacers() { design.spacers[..] } else { design.speeds.measurements[..] }
+  gaps.max_by(each => each.step_time(design.tile.thickness)) else panic("there are measurements")
 }
 
 // A detour aims this far short of its time, so that rounding can't take it over.
-const safety_margin: Micros = 50
+pub const safety_margin: Micros = 50
 
 // The shortest length over `drawn_length` that can be evenly spaced to take the allowed time. If
 // there are too few tiles for that, it's the length that they take longest over.

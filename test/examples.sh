@@ -1,5 +1,6 @@
 #!/bin/sh
-# The examples finish together, and so does a display as wide as the coordinates allow.
+# The examples finish together, and so does a display as wide as the coordinates allow, with and
+# without spacers.
 set -eu
 
 cat > wide.txt <<END
@@ -13,7 +14,12 @@ path middle red after trunk -900000,0
 path short red after trunk -998000,5000 -990000,5000
 END
 
-for design in "$(dirname "$0")"/../examples/*.txt wide.txt; do
+examples=$(dirname "$0")/../examples
+{ cat "$examples/club.txt"; echo spacers 14 20 32; } > club_spacers.txt
+{ cat "$examples/tree.txt"; echo spacers 12 20 30; } > tree_spacers.txt
+{ cat wide.txt; echo spacers 10 12 14 17 20 24 28 32; } > wide_spacers.txt
+
+for design in "$examples"/*.txt wide.txt *_spacers.txt; do
   "$PROGRAM" "$design" out.svg > list
   grep -q '^Timing gap: .* within' list || { echo "$design doesn't finish together"; exit 1; }
   [ "$(grep -c '<rect id="tile' out.svg)" = "$(head -n 1 list | cut -d ' ' -f 1)" ]

@@ -1,0 +1,90 @@
+// Chooses how long a zigzag makes a path that's set with spacers. The spacers take most of the
+// time, and the length is whatever then leaves a closing gap that takes the rest.
+part of spacers
+
+// A length, and a way to space it. `tiles` are set with the mix's last spacer.
+pub type Detour { pub readonly length: F64, mix: Mix, tiles: Int }
+
+// Its stretches on a track of this length. Returns none if there wasn't room for all of it.
+pub fn Detour.over(self, design: Design, length: F64, allowed: Allowance) -> List<Stretch>? {
+  claim if result is some(laid) { allowed.covers(laid) and are_measured(design, laid, length) }
+
+  if (length - @length).abs() > room.negligible { return none }
+  laid = try @mix.lay(design, length, @tiles)
+  if allowed.covers(laid) { laid } else { none }
+}
+
+// The detours with this many closing gaps that take about the allowed time, or all the tiles.
+fn Mix.detours(self, design: Design, closings: Int, allowed: Allowance) -> List<Detour> {
+  thickness = design.tile.thickness
+  last_time = step_time(design, @last)
+  lead_time = @lead.sum(batch => batch.seconds(design))
+  lead_length = @lead.sum(batch => batch.length(design))
+  left = spacing.seconds(allowed.time - spacing.safety_margin) - lead_time
+  slack = spacing.seconds(design.tolerance - 2 * spacing.safety_margin)
+
+  in_stock = allowed.tiles - @lead.sum(batch => batch.tiles) - closings
+  most = min(whole((left / last_time).floor()), in_stock)
+  least = whole(((left - slack - F64(closings) * longest_time(design)) / last_time).floor())
+
+  var found = List<Detour>()
+  for tiles in max(min(least, most), 1)..=most {
+    // Where no gap takes just the time that's left, one at the tolerance or a measured one may do.
+    time = left - F64(tiles) * last_time
+    gaps = design.speeds.gaps_taking(time / F64(closings), thickness)
+      + design.speeds.gaps_taking((time - slack) / F64(closings), thickness)
+      + design.speeds.measurements.map(each => each.gap)
+    for gap in gaps {
+      length = lead_length + F64(tiles) * step(design, @last) + F64(closings) * (gap + thickness)
+      found.push(Detour { length, mix: self, tiles })
+    }
+  }
+
+  found
+}
+
+// How a detour compares with others, field by field. Less is better. One that `stops_short` has
+// more closing gaps than another count of its last spacer would leave.
+data Rank { beyond_tolerance: Micros, stops_short: Bool, closings: Int, beyond_half: Micros }
+
+Rank is Ordered
+
+// Returns none if the detour won't do at all.
+fn Detour.rank(self, design: Design, allowed: Allowance) -> Rank? {
+  laid = try @over(design, @length, allowed)
+  (beyond_tolerance, closings, beyond_half) = shortcomings(design, laid, allowed)
+  stops_short = closings > 1 and not @mix.last_counts(design, @length).has(@tiles)
+
+  // That's only for a time that falls between those that the spacer gives, and not to save tiles.
+  has_tiles = F64(allowed.tiles) * step_time(design, @mix.last) >= spacing.seconds(allowed.time)
+  if stops_short and not (beyond_tolerance == 0 and has_tiles) { return none }
+  Rank { beyond_tolerance, stops_short, closings, beyond_half }
+}
+
+// The shortest detour over `drawn_length` that takes the allowed time. If there are too few tiles
+// for that, it's the one that they take longest over.
+pub fn plan_detour(design: Design, drawn_length: F64, allowed: Allowance) -> Detour? {
+  // With this many closing gaps, their total can be anything across a whole step.
+  range = design.speeds.widest_gap() - design.speeds.narrowest_gap()
+  to_span_a_step = whole(min(longest_step(design) / range, F64(allowed.tiles)).ceil())
+
+  var mixes = mixes_of_one_or_two(design, drawn_length, allowed), best: (Rank, Detour)? = none
+  for closings in 1..=to_span_a_step + leeway {
+    for detour in mixes.flat_map(mix => mix.detours(design, closings, allowed)) {
+      if detour.length <= drawn_length + 10 * room.negligible { continue }
+      rank = detour.rank(design, allowed) else continue
+      if best is some((leader, chosen)) and (leader, chosen.length) <= (rank, detour.length) {
+        continue
+      }
+
+      best = (rank, detour)
+    }
+
+    if best is some((rank, _)) and rank.beyond_tolerance == 0 and not rank.stops_short { break }
+
+    // More closing gaps are only worth the search with one spacer.
+    mixes.retain(mix => mix.lead.is_empty())
+  }
+
+  best?.1
+}

@@ -24,11 +24,12 @@ SHADES = {"red": "#e5383b", "blue": "#3a86ff", "green": "#3cb960"}
 class Design:
     """Each kind of design chooses its own speeds, and draws its own paths."""
 
-    def __init__(self, rng):
+    def __init__(self, rng, has_spacers=False):
         self.height, self.width, self.thickness = rng.choice(
             [(48, 24, 8), (48, 24, 7.5), (30, 15, 3), (40, 38, 10), (60, 12, 6)])
         gaps = rng.sample(range(self.height // 6, self.height * 3 // 4), rng.randint(2, 5))
         self.speeds = sorted(self.measure(rng, gaps))
+        self.spacers = self.choose_spacers(rng) if has_spacers else []
         self.stock = {color: rng.choice([0, 150, 400, 3000]) for color in SHADES}
         self.tolerance = rng.choice([1, 10, 10, 50])
         self.floor = None
@@ -46,6 +47,12 @@ class Design:
             lambda gap: 900,
             lambda gap: rng.randint(400, 1400)])
         return [(gap, curve(gap)) for gap in gaps]
+
+    def choose_spacers(self, rng):
+        """One to eight, in any order, in halves of a millimeter and often at a measured gap."""
+        halves = range(2 * self.speeds[0][0], 2 * self.speeds[-1][0] + 1)
+        gaps = [half / 2 for half in halves] + 4 * [gap for gap, _ in self.speeds]
+        return list(dict.fromkeys(rng.choices(gaps, k=rng.choice([1, 1, 2, 3, 3, 5, 8]))))
 
     def add_path(self, parent, color, points):
         name = f"p{len(self.parents)}"
@@ -72,6 +79,7 @@ class Design:
         lines += ["floor %d %d" % self.floor] if self.floor else []
         lines += ["stock %s %d" % each for each in self.stock.items()]
         lines += ["speed %d %d" % each for each in self.speeds]
+        lines += ["spacers " + " ".join(map(str, self.spacers))] if self.spacers else []
         for name, parent in self.parents.items():
             after = f" after {parent}" if parent else ""
             points = " ".join("%.0f,%.0f" % point for point in self.points[name])
@@ -86,7 +94,8 @@ class Design:
         parent = self.parents[name]
         points = (self.points[parent][-1:] if parent else []) + self.points[name]
         length = sum(map(math.dist, points, points[1:]))
-        return math.ceil(length / (self.speeds[-1][0] + self.thickness)) + 12
+        widest = max(self.spacers, default=self.speeds[-1][0])
+        return math.ceil(length / (widest + self.thickness)) + 12
 
     def is_on_floor(self, x, y):
         return not self.floor or (0 <= x <= self.floor[0] and 0 <= y <= self.floor[1])
@@ -231,7 +240,8 @@ def check_tiles(design, tiles):
 
 def check_steps(design, tiles, listing):
     """Each tile stands and falls as the gap in the setup list and her speeds say it should."""
-    steps = re.findall(r"tiles? (\d+)(?:-(\d+))?: (fork row, )?gap ([\d.]+)", listing)
+    steps = re.findall(r"tiles? (\d+)(?:-(\d+))?: (fork row, )?(?:gap|spacer|closing gap) ([\d.]+)",
+                       listing)
     assert sum(int(last or first) - int(first) + 1 for first, last, _, _ in steps) == len(tiles) - 1
     for first, last, is_fork, gap in steps:
         step = float(gap) + design.thickness
@@ -246,6 +256,35 @@ def check_steps(design, tiles, listing):
             # On a bend, the chord is up to 1.1% shorter than the arc.
             apart = math.dist((tile.x, tile.y), (striker.x, striker.y))
             assert is_fork or step * 0.989 - 0.02 < apart < step + 0.02
+
+
+def check_spacers(design, tiles, listing):
+    """She can set every path as it's written, and the table says which spacers that takes."""
+    by_speed = sorted(design.spacers, key=lambda gap: (-round(design.speed(gap), 6), -gap))
+    counts = dict.fromkeys([f"{gap:.2f} mm" for gap in sorted(design.spacers)] + ["closing"], 0)
+    for name, points in design.points.items():
+        steps = []
+        for first, last, kind, gap in re.findall(
+                r"tiles? (\d+)(?:-(\d+))?: ([a-z, ]+) ([\d.]+) mm", steps_of(listing, name)):
+            count, gap = int(last or first) - int(first) + 1, float(gap)
+            counts["closing" if kind == "closing gap" else f"{gap:.2f} mm"] += count
+            if kind == "fork row, spacer":
+                assert gap == by_speed[0], "a fork doesn't have the fastest spacer"
+            else:
+                steps.append((kind, count, gap))
+                end = tiles[int(last or first) - 1]
+        assert math.dist((end.x, end.y), [round(each) for each in points[-1]]) < 0.02
+        if steps[-1][0] == "closing gap":
+            _, count, gap = steps.pop()
+            longest = design.speeds[-1][0] + design.thickness
+            assert (count - 1) * longest < count * (gap + 0.005 + design.thickness), "fewer would do"
+        gaps = [gap for _, _, gap in steps]
+        assert all(kind == "spacer" for kind, _, _ in steps) and len(steps) <= 3
+        assert gaps == [gap for gap in by_speed if gap in gaps], f"{name}'s spacers are wrong"
+    table = re.search(r"\n\nSpacer +Tiles\n(.*?)\n\n", listing, re.S)[1]
+    rows = [row.rsplit(None, 1) for row in table.splitlines()]
+    assert rows == [[gap, str(count)] for gap, count in counts.items()]
+    assert sum(counts.values()) == len(tiles) - 1
 
 
 def check_colors(design, tiles, listing):
@@ -300,9 +339,13 @@ def check_timing(design, tiles, listing):
     return "within with zigzags" if detoured else "within"
 
 
+def steps_of(listing, name):
+    return re.search(rf"^Path {name}\b.*(?:\n  .*)*", listing, re.M)[0]
+
+
 def teeth_of(listing, name):
     """Where each tooth of a path's zigzag starts, comes to its tip and ends."""
-    steps = re.search(rf"^Path {name}\b.*(?:\n  .*)*", listing, re.M)[0]
+    steps = steps_of(listing, name)
     return [[complex(*map(float, point.split(","))) for point in tooth]
             for tooth in re.findall(r"zigzag: from (\S+) out to (\S+) and back to (\S+),", steps)]
 
@@ -369,7 +412,8 @@ def check_refusal(design, message):
         length = float(uneven[1])
         assert math.ceil((length + 0.05) / longest) > (length - 0.05) / shortest, message
     else:
-        few = re.search(r"take (\d+) tiles even at the widest gap, and the stock has", message)
+        widest = "with the widest spacer" if design.spacers else "at the widest gap"
+        few = re.search(rf"take (\d+) tiles even {widest}, and the stock has", message)
         assert few, message
         enough = sum(design.most_tiles(name) for name in design.parents)
         assert sum(design.stock.values()) < int(few[1]) <= enough, message
@@ -400,13 +444,15 @@ def check(design):
     tiles = [Tile(rects["tile" + row[0]], row) for row in rows]
     check_tiles(design, tiles)
     check_steps(design, tiles, listing)
+    if design.spacers:
+        check_spacers(design, tiles, listing)
     check_colors(design, tiles, listing)
     check_finales(tiles, listing, picture)
     return check_timing(design, tiles, listing)
 
 
-def check_seed(kind, seed):
-    design = kind(random.Random(seed))
+def check_seed(kind, seed, has_spacers):
+    design = kind(random.Random(seed), has_spacers)
     try:
         outcome = check(design)
         assert kind is not LeanStar or not outcome.startswith("short"), "it had room and stock"
@@ -415,9 +461,9 @@ def check_seed(kind, seed):
         raise AssertionError(f"{kind.__name__}, seed {seed}:\n{design.text()}") from error
 
 
-def check_exact_stock(seed):
+def check_exact_stock(seed, has_spacers):
     """If she gets just the tiles that a plan from an ample stock uses, they're enough."""
-    design = Fan(random.Random(seed))
+    design = Fan(random.Random(seed), has_spacers)
     design.stock = dict.fromkeys(SHADES, 100_000)
     ample = run(design)[0].stdout
     if "within the tolerance" not in ample:
@@ -431,12 +477,14 @@ def check_exact_stock(seed):
 
 def main(count):
     with multiprocessing.Pool(4) as pool:
-        for kind in (Fan, TurnedFan, Star, LeanStar):
-            seeds = [(kind, seed) for seed in range(count)]
-            outcomes = collections.Counter(pool.starmap(check_seed, seeds))
-            print(kind.__name__, dict(outcomes))
-            assert outcomes["within with zigzags"] >= count / 4
-        assert sum(pool.map(check_exact_stock, range(3 * count))) >= count
+        for has_spacers in (False, True):
+            for kind in (Fan, TurnedFan, Star, LeanStar):
+                seeds = [(kind, seed, has_spacers) for seed in range(count)]
+                outcomes = collections.Counter(pool.starmap(check_seed, seeds))
+                print(kind.__name__, "with spacers" if has_spacers else "", dict(outcomes))
+                assert outcomes["within with zigzags"] >= count / 4
+            seeds = [(seed, has_spacers) for seed in range(3 * count)]
+            assert sum(pool.starmap(check_exact_stock, seeds)) >= count
 
 
 if __name__ == "__main__":

@@ -27,13 +27,27 @@ fn Mix.detours(self, design: Design, closings: Int, allowed: Allowance) -> List<
   most = min(whole((left / last_time).floor()), in_stock)
   least = whole(((left - slack - F64(closings) * longest_time(design)) / last_time).floor())
 
+  // A zigzag's length is never exact, so the gaps keep clear of those that she didn't measure, and
+  // of those that fewer could close.
+  fewer_span = F64(closings - 1) * longest_step(design) / F64(closings) - thickness
+  narrowest = max(design.speeds.narrowest_gap(), fewer_span) + room.negligible
+  widest = design.speeds.widest_gap() - room.negligible
+
   var found = List<Detour>()
   for tiles in max(min(least, most), 1)..=most {
     // Where no gap takes just the time that's left, one at the tolerance or a measured one may do.
     time = left - F64(tiles) * last_time
-    gaps = design.speeds.gaps_taking(time / F64(closings), thickness)
+    wanted = design.speeds.gaps_taking(time / F64(closings), thickness)
       + design.speeds.gaps_taking((time - slack) / F64(closings), thickness)
       + design.speeds.measurements.map(each => each.gap)
+    var gaps = wanted.map(gap => min(max(gap, narrowest), widest))
+
+    // Where one is all but the last spacer, the path ends exactly on that.
+    spacer = design.spacers[@last].gap
+    if closings == 1 {
+      gaps = gaps.filter(gap => (gap - spacer).abs() > 2 * room.negligible) + [spacer]
+    }
+
     for gap in gaps {
       length = lead_length + F64(tiles) * step(design, @last) + F64(closings) * (gap + thickness)
       found.push(Detour { length, mix: self, tiles })

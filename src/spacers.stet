@@ -64,17 +64,20 @@ fn Mix.lay(self, design: Design, length: F64, tiles: Int) -> List<Stretch>? {
     left -= batch.length(design)
   }
 
-  last = Batch { spacer: @last, tiles }
-  closing = try close(design, if tiles > 0 { left - last.length(design) } else { left })
-
   // A closing gap that's just the last spacer is set with it.
-  exact = Batch { ..last, tiles: tiles + closing.tiles }
-  if (left - exact.length(design)).abs() <= rounding {
-    return stretches + [try exact.over(design, left)]
+  exact = Batch { spacer: @last, tiles: tiles + 1 }
+  if (left - exact.length(design)).abs() <= room.negligible
+      and exact.over(design, left) is some(all) {
+    return stretches + [all]
   }
 
-  if tiles > 0 { stretches.push(try last.over(design, last.length(design))) }
-  stretches + [closing]
+  if tiles > 0 {
+    last = Batch { spacer: @last, tiles }
+    stretches.push(try last.over(design, last.length(design)))
+    left -= last.length(design)
+  }
+
+  stretches + [try close(design, left)]
 }
 
 // What's left of a length after the lead.

@@ -244,3 +244,11 @@ test "a detour is found where every spacer takes much the same time" {
   design = owning("14 17 21 32", "speed 14 643\nspeed 17 665\nspeed 32 1072\ntolerance 1\n")
   expect 1_283_000 <= total_time(detour_for(design, 1284) else []) <= 1_284_000
 }
+
+test "a detour still lands in time if its zigzag comes out a hair long or short" {
+  design = owning(each("12", "32", "12 32"))
+  allowed = Allowance { time: 1000 * each(4000..4080), tiles: 999 }
+  detour = plan_detour(design, 1000, allowed) else panic("there's stock")
+  laid = detour.over(design, detour.length + each(-1e-6, 1e-6), allowed) else []
+  expect allowed.time - total_time(laid) <= design.tolerance
+}

@@ -120,6 +120,16 @@ fn Mix.seconds(self, design: Design, length: F64) -> F64 {
   @lead.sum(batch => batch.seconds(design)) + @left(design, length) / design.spacers[@last].speed
 }
 
+// How many tiles a length would take, if the last spacer's step held to the end.
+fn Mix.tiles(self, design: Design, length: F64) -> F64 {
+  F64(@lead.sum(batch => batch.tiles)) + @left(design, length) / step(design, @last)
+}
+
+// Whether it would take no more than this many tiles, given the widest closing gap.
+fn Mix.can_fit(self, design: Design, length: F64, tiles: Int) -> Bool {
+  @tiles(design, length - longest_step(design)) + 1 <= F64(tiles) + rounding
+}
+
 // Whether it would land within the tolerance of `time`, or later, given the slowest closing gap.
 fn Mix.can_last(self, design: Design, length: F64, time: Micros) -> Bool {
   lag = 1 / design.speeds.slowest().speed - 1 / design.spacers[@last].speed
@@ -142,7 +152,7 @@ fn Mix.fast_counts(
   left = @left(design, length)
   (fast_step, last_step) = (step(design, fast), step(design, @last))
   seconds = @seconds(design, length)
-  tiles = F64(@lead.sum(batch => batch.tiles)) + left / last_step
+  tiles = @tiles(design, length)
 
   // What each fast tile saves.
   seconds_saved = fast_step / design.spacers[@last].speed - step_time(design, fast)
@@ -206,7 +216,9 @@ fn mixes_of_three(design: Design, length: F64, allowed: Allowance, middle_tiles:
     }
   }
 
-  mixes.filter(mix => mix.can_last(design, length, allowed.time))
+  mixes.filter(
+    mix => mix.can_fit(design, length, allowed.tiles) and mix.can_last(design, length, allowed.time)
+  )
 }
 
 fn closing_gaps(stretches: [Stretch]) -> Int {

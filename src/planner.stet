@@ -76,6 +76,8 @@ pub fn choose(design: Design, courses: [Course]) -> Choice {
 
   var choices = List<Choice>()
   for (gap, spending) in attempts(design) {
+    invariant every choice in choices { choice.adjusted.follows(design, courses) }
+
     drawn = plan.as_drawn(design, courses, gap)
     adjusted = delays.adjust(design, drawn, spending)
     if adjusted.tile_count() > design.tiles_owned() { continue }

@@ -29,6 +29,14 @@ pub type Show {
   claim every run in @plan.runs {
     run.is_measured(@design) and run.course.fork.is_measured(@design)
   }
+  // She's never asked for a gap that she has no spacer for, except at the end of a path.
+  claim if @design.has_spacers() {
+    every run in @plan.runs {
+      every index in 0..run.stretches.size - 1 {
+        @design.spacers.any(spacer => identical(spacer.gap, run.stretches[index].gap))
+      }
+    }
+  }
   claim every path in 0..@design.paths.size {
     @drawn.arrival(@design, path) <= @plan.arrival(@design, path) <= @drawn.last_arrival(@design)
   }

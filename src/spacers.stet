@@ -36,13 +36,17 @@ fn longest_time(design: Design) -> F64 {
 fn Batch.seconds(self, design: Design) -> F64 { F64(@tiles) * step_time(design, @spacer) }
 fn Batch.length(self, design: Design) -> F64 { F64(@tiles) * step(design, @spacer) }
 
+spec fn is_set_with(design: Design, stretch: Stretch, spacer: Size) -> Bool {
+  stretch.is_measured(design)
+    and stretch.spacer == spacer
+    and spacer < design.spacers.size
+    and identical(stretch.gap, design.spacers[spacer].gap)
+}
+
 // Returns none unless the batch is that long, but for a rounding error.
 fn Batch.over(self, design: Design, length: F64) -> Stretch? {
   claim if result is some(stretch) {
-    stretch.is_measured(design)
-      and identical(stretch.length, length)
-      and stretch.spacer == @spacer
-      and identical(stretch.gap, design.spacers[@spacer].gap)
+    is_set_with(design, stretch, @spacer) and identical(stretch.length, length)
   }
 
   stretch = try spacing.at_gap(design, length, @tiles, design.spacers[@spacer].gap)
@@ -51,7 +55,20 @@ fn Batch.over(self, design: Design, length: F64) -> Stretch? {
 
 // The fewest equal gaps that span this length, if they're within those that she measured.
 fn close(design: Design, length: F64) -> Stretch? {
+  claim if result is some(stretch) {
+    stretch.is_measured(design) and identical(stretch.length, length) and stretch.spacer is none
+  }
+
   spacing.even(design, length, whole(((length - rounding) / longest_step(design)).ceil()))
+}
+
+// What's left of a length after a lead, which has at most two stretches.
+spec fn left_after(lead: [Stretch], length: F64) -> F64 {
+  match lead {
+    [fast] => length - fast.length
+    [fast, middle] => length - fast.length - middle.length
+    else => length
+  }
 }
 
 // Sets the lead and then `tiles` with the last spacer, and closes what's left of the length.
@@ -59,7 +76,12 @@ fn Mix.lay(self, design: Design, length: F64, tiles: Int) -> List<Stretch>? {
   claim if result is some(stretches) { are_measured(design, stretches, length) }
 
   var stretches = List<Stretch>(), left = length
-  for batch in @lead {
+  for done, batch in @lead {
+    invariant stretches.size == done and identical(left, left_after(stretches, length))
+    invariant every index, stretch in stretches {
+      is_set_with(design, stretch, @lead[index].spacer)
+    }
+
     stretches.push(try batch.over(design, batch.length(design)))
     left -= batch.length(design)
   }
@@ -253,7 +275,11 @@ fn best_of(
   var found = List<List<Stretch>>()
   if take so_far is some(laid) { found.push(laid) }
   for mix in mixes {
+    invariant every laid in found { allowed.covers(laid) and are_measured(design, laid, length) }
+
     for tiles in mix.last_counts(design, length) {
+      invariant every laid in found { allowed.covers(laid) and are_measured(design, laid, length) }
+
       laid = mix.lay(design, length, tiles) else continue
 
       // Closing gaps don't stand in for the last spacer, unless one step is the whole path.

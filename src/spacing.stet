@@ -48,6 +48,8 @@ pub spec fn are_settable(design: Design, stretches: [Stretch]) -> Bool {
 
 // Stretches that she can set, are spaced as she measured, and together are this long.
 pub spec fn are_measured(design: Design, stretches: [Stretch], length: F64) -> Bool {
+  opaque
+
   stretches.all(stretch => stretch.is_measured(design))
     and are_settable(design, stretches)
     and match stretches {

@@ -178,6 +178,8 @@ fn delay_paths(
   for path, drawn in design.paths {
     invariant delays.size == path and plan.runs.size == design.paths.size
     invariant every done in 0..path { 0 <= delays[done] <= max(slack[done], 0) }
+
+    // This is what delays_add_up needs, below.
     invariant every done in 0..path { is_later_by(design, old plan, plan, delays, done) }
 
     edit run = plan.runs[path]

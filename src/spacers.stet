@@ -278,8 +278,6 @@ fn best_of(
     invariant every laid in found { allowed.covers(laid) and are_measured(design, laid, length) }
 
     for tiles in mix.last_counts(design, length) {
-      invariant every laid in found { allowed.covers(laid) and are_measured(design, laid, length) }
-
       laid = mix.lay(design, length, tiles) else continue
 
       // Closing gaps don't stand in for the last spacer, unless one step is the whole path.

@@ -1,10 +1,11 @@
 // Holds back the early branches until the latest one arrives.
 import ./design { Design, Micros }
+import ./layout { Course }
 import ./plan { Plan, Run, differs_only_where_early, is_delayed_up_to, keeps_courses }
 import ./room { Room }
-import ./spacers
+import ./spacers { Detour }
 import ./spacing { Allowance }
-import ./zigzag
+import ./zigzag { Tooth }
 
 // Where a narrow gap is slow, it delays a path in less room, but with more tiles. To spend them
 // sparingly is to do without that.
@@ -144,17 +145,40 @@ fn Means.slow_with_spacers(
     identical(slowed.course, run.course) and slowed.is_measured(design)
   }
 
-  drawn = run.course.track
-  if edit self is :zigzags(room) {
-    detour = try spacers.plan_detour(design, drawn.length, allowed)
-    teeth = room.reserve(path, drawn, detour.length - drawn.length)
-    length = zigzag.with_teeth(drawn, teeth).length
-    stretches =
-      detour.over(design, length, allowed) else try spacers.fill_time(design, length, allowed)
-    return Run { course: run.course, teeth, stretches }
-  }
+  course = run.course
+  drawn = course.track
+  :zigzags(room) = edit self else return respaced(design, course, [], allowed)
+  wanted = try spacers.plan_detour(design, drawn.length, allowed)
+  teeth = room.reserve(path, drawn, wanted.length - drawn.length)
+  if detoured(design, course, teeth, wanted, allowed) is some(slowed) { return slowed }
 
-  Run { course: run.course, stretches: try spacers.fill_time(design, drawn.length, allowed) }
+  // The room fell short. With spacers a longer track needn't be slower, and may be too slow, so it
+  // can be better not to use all that there is.
+  in_full = respaced(design, course, teeth, allowed)
+  if teeth.is_empty() { return in_full }
+  longest = zigzag.with_teeth(drawn, teeth).length
+  shorter = spacers.plan_detour(design, drawn.length, allowed, longest) else return in_full
+  lower_teeth = zigzag.lowered(teeth, shorter.length - drawn.length)
+  in_part = detoured(design, course, lower_teeth, shorter, allowed) else return in_full
+  if in_full is some(full) and full.track_time() > in_part.track_time() { full } else { in_part }
+}
+
+// A run with these teeth, and whichever spacers best fill the allowance.
+fn respaced(design: Design, course: Course, teeth: List<Tooth>, allowed: Allowance) -> Run? {
+  length = zigzag.with_teeth(course.track, teeth).length
+  Run { course, teeth, stretches: try spacers.fill_time(design, length, allowed) }
+}
+
+// The same with the detour's own spacers, if the teeth make it just as long as that.
+fn detoured(
+  design: Design,
+  course: Course,
+  teeth: List<Tooth>,
+  detour: Detour,
+  allowed: Allowance,
+) -> Run? {
+  length = zigzag.with_teeth(course.track, teeth).length
+  Run { course, teeth, stretches: try detour.over(design, length, allowed) }
 }
 
 // Slows each early path that would still land before `target` by more than the tolerance, from the

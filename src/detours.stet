@@ -14,8 +14,15 @@ pub fn Detour.over(self, design: Design, length: F64, allowed: Allowance) -> Lis
   if allowed.covers(laid) { laid } else { none }
 }
 
-// The detours with this many closing gaps that take about the allowed time, or all the tiles.
-fn Mix.detours(self, design: Design, closings: Int, allowed: Allowance) -> List<Detour> {
+// The detours with this many closing gaps that take about the allowed time, or all the tiles,
+// or all the room.
+fn Mix.detours(
+  self,
+  design: Design,
+  closings: Int,
+  allowed: Allowance,
+  longest: F64,
+) -> List<Detour> {
   thickness = design.tile.thickness
   last_time = step_time(design, @last)
   lead_time = @lead.sum(batch => batch.seconds(design))
@@ -24,8 +31,11 @@ fn Mix.detours(self, design: Design, closings: Int, allowed: Allowance) -> List<
   slack = spacing.seconds(design.tolerance - 2 * spacing.safety_margin)
 
   in_stock = allowed.tiles - @lead.sum(batch => batch.tiles) - closings
-  most = min(whole((left / last_time).floor()), in_stock)
-  least = whole(((left - slack - F64(closings) * longest_time(design)) / last_time).floor())
+  span = longest - lead_length
+  most = min(whole(min(left / last_time, span / step(design, @last)).floor()), in_stock)
+  for_time = (left - slack - F64(closings) * longest_time(design)) / last_time
+  for_room = (span - F64(closings) * longest_step(design)) / step(design, @last)
+  least = whole(min(for_time, for_room).floor())
 
   // A zigzag's length is never exact, so the gaps keep clear of those that she didn't measure, and
   // of those that fewer could close.
@@ -50,7 +60,7 @@ fn Mix.detours(self, design: Design, closings: Int, allowed: Allowance) -> List<
 
     for gap in gaps {
       length = lead_length + F64(tiles) * step(design, @last) + F64(closings) * (gap + thickness)
-      found.push(Detour { length, mix: self, tiles })
+      if length <= longest { found.push(Detour { length, mix: self, tiles }) }
     }
   }
 
@@ -64,29 +74,38 @@ data Rank { beyond_tolerance: Micros, stops_short: Bool, closings: Int, beyond_h
 Rank is Ordered
 
 // Returns none if the detour won't do at all.
-fn Detour.rank(self, design: Design, allowed: Allowance) -> Rank? {
+fn Detour.rank(self, design: Design, allowed: Allowance, longest: F64) -> Rank? {
   laid = try @over(design, @length, allowed)
   (beyond_tolerance, closings, beyond_half) = shortcomings(design, laid, allowed)
   stops_short = closings > 1 and not @mix.last_counts(design, @length).has(@tiles)
 
-  // That's only for a time that falls between those that the spacer gives, and not to save tiles.
+  // That's only for a time that falls between those that the spacer gives, and not to save tiles
+  // or room.
   has_tiles = F64(allowed.tiles) * step_time(design, @mix.last) >= spacing.seconds(allowed.time)
-  if stops_short and not (beyond_tolerance == 0 and has_tiles) { return none }
+  if stops_short and not (beyond_tolerance == 0 and has_tiles and longest == F64.infinity()) {
+    return none
+  }
+
   Rank { beyond_tolerance, stops_short, closings, beyond_half }
 }
 
 // The shortest detour over `drawn_length` that takes the allowed time. If there are too few tiles
-// for that, it's the one that they take longest over.
-pub fn plan_detour(design: Design, drawn_length: F64, allowed: Allowance) -> Detour? {
+// for that, or it would be over `longest`, it's the one that takes the most time.
+pub fn plan_detour(
+  design: Design,
+  drawn_length: F64,
+  allowed: Allowance,
+  longest: F64 = F64.infinity(),
+) -> Detour? {
   // With this many closing gaps, their total can be anything across a whole step.
   range = design.speeds.widest_gap() - design.speeds.narrowest_gap()
   to_span_a_step = whole(min(longest_step(design) / range, F64(allowed.tiles)).ceil())
 
   var mixes = mixes_of_one_or_two(design, drawn_length, allowed), best: (Rank, Detour)? = none
   for closings in 1..=to_span_a_step + leeway {
-    for detour in mixes.flat_map(mix => mix.detours(design, closings, allowed)) {
+    for detour in mixes.flat_map(mix => mix.detours(design, closings, allowed, longest)) {
       if detour.length <= drawn_length + 10 * room.negligible { continue }
-      rank = detour.rank(design, allowed) else continue
+      rank = detour.rank(design, allowed, longest) else continue
       if best is some((leader, chosen)) and (leader, chosen.length) <= (rank, detour.length) {
         continue
       }

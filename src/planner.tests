@@ -137,3 +137,23 @@ test "paths start with the fastest spacer or a wider one, and forks keep the fas
   runs = choose(design, layout.lay_out(design)).adjusted.runs
   expect runs.all(run => run.stretches[0].gap == gap) and runs[0].course.fork.row_step == 30
 }
+
+// There's room for 16 mm less than p3 asks for, and at just that length its one spacer is too slow.
+test "a zigzag that's a little short of room is lowered to a length that suits the spacer" {
+  design = design_file.parse("""
+    tile 40 38 10
+    floor 3609 4473
+    stock red 6000
+    speed 13 880
+    speed 29 1200
+    spacers 13.5
+    path p0 red 3109,3951 2743,3610
+    path p1 red after p0 1176,3973
+    path p2 red after p0 2084,2997
+    path p3 red after p2 1199,2628
+    path p4 red after p2 1653,2140 1403,1775 500,1183
+    path p5 red after p0 2993,2021 1865,1062 1178,500
+    """)
+  adjusted = choose(design, layout.lay_out(design)).adjusted
+  expect not adjusted.runs[3].teeth.is_empty() and adjusted.timing_gap(design) < 27_000
+}

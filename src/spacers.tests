@@ -252,3 +252,10 @@ test "a detour still lands in time if its zigzag comes out a hair long or short"
   laid = detour.over(design, detour.length + each(-1e-6, 1e-6), allowed) else []
   expect allowed.time - total_time(laid) <= design.tolerance
 }
+
+test "a detour that's short of room takes as long as it can in the room that there is" {
+  design = owning("12")
+  allowed = Allowance { time: 9_000_000, tiles: 999 }
+  detour = plan_detour(design, 1000, allowed, longest: 1505) else panic("there's stock")
+  expect describe(detour.over(design, detour.length, allowed)) == "73 x 12, closing 1 x 32"
+}

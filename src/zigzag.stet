@@ -34,6 +34,12 @@ fn Tooth.leg(self) -> F64 {
 // How much longer it is than the straight that it replaces.
 pub fn Tooth.extra(self) -> F64 { 4 * @slot.radius * @angle + 2 * @leg() - @slot.width }
 
+// The same teeth, cut down to add only `extra` together. Each keeps within the floor that it had.
+pub fn lowered(teeth: [Tooth], extra: F64) -> List<Tooth> {
+  share = extra / teeth.sum(tooth => tooth.extra())
+  teeth.map(tooth => Tooth.adding(tooth.slot, tooth.side, tooth.extra() * share))
+}
+
 fn Tooth.add_to(self, edit line: Track) {
   turn = @angle * @side.sign
   line.bend(turn, @slot.radius)

@@ -29,3 +29,10 @@ test "a tooth points to its side" {
   tip = line.pose_at(line.length / 2).at
   expect tip.x.is_near(180, 1e-6) and tip.y < -200
 }
+
+test "lowered teeth keep their slots, and share what they lose" {
+  slot = Slot { start: Pose { at: vec2(0.0, 0.0), heading: 0 }, along: 0, width: 360, radius: 80 }
+  teeth = lowered([Tooth.adding(slot, :left, 300), Tooth.adding(slot, :right, 100)], 360)
+  expect teeth.map(tooth => (tooth.slot, tooth.side, tooth.extra().round_to(6)))
+    == [(slot, :left, 270.0), (slot, :right, 90.0)]
+}

@@ -5,6 +5,10 @@
   a 32 mm spacer, at 80 ms a tile, the fewest closing gaps miss 20 ms of every 80, however long the
   zigzag is. So as a last resort the run stops a little sooner, and the fewest equal gaps close
   what's then left. The alternative is to report a timing gap, though there's room and stock.
+- **Is a timing gap acceptable where my speeds leave no way to close it?** With `speed 19 785`,
+  `speed 20 800` and `spacers 20`, every tile takes much the same time, so a path's time goes up a
+  tile at a time however long it is. A gap of less than one tile's time may be left, and is reported.
+  To close it, more gaps would have to be set without a spacer.
 
 ## Rules that must always hold
 1. No two standing tiles overlap.
@@ -59,16 +63,13 @@
   it's thick and no wider than it's tall, and taller than any measured gap.
 
 ## Other rules, with spacers
-- The `spacers` line gives one to eight different gaps, within the range that I measured. Anything
-  else, or a second such line, is a mistake on that line.
-- A path uses at most three spacers, each in one run, from fastest to slowest. Fork rows use the
-  fastest. Of two that are equally fast, the wider comes first.
-- A path's last tile stands on its last point. Unless its last run ends exactly there, it ends with
-  a closing gap within the measured range, or else with the fewest equal ones that any count of that
-  run's spacer leaves.
-- As drawn, every path has the same spacer, as many times as leaves its closing gap nearest to that
-  spacer, the wider gap on a tie. It's the fastest, or the next wider one that serves.
-- A design is refused for its stock only if that's too small for the paths as drawn with the widest
-  spacer, and the refusal gives that count.
-- An early path is slowed by other spacers, and gets a zigzag only if it's then still early by more
-  than the tolerance.
+- Of two spacers that are equally fast, the wider comes first, in a path as in a fork.
+- The closing gaps are the fewest that any count of the last run's spacer leaves, with the runs
+  before it as they are. The first open question has the one exception.
+- An early path gets a third spacer only if two don't land it within the tolerance, and several
+  closing gaps only if they land it nearer where one doesn't. It may be slowed just by a tile less
+  and a wider closing gap.
+- A zigzag may add only a few millimeters, where the time that's needed falls between those that the
+  spacers give.
+- A closing gap that's exactly the last run's spacer is part of that run.
+- Spacers are listed to a hundredth of a millimeter, and planned with as they're written.

@@ -66,9 +66,9 @@
 - Of two spacers that are equally fast, the wider comes first, in a path as in a fork.
 - The closing gaps are the fewest that any count of the last run's spacer leaves, with the runs
   before it as they are. The first open question has the one exception.
-- An early path gets a third spacer only if two don't land it within the tolerance, and several
-  closing gaps only if they land it nearer where one doesn't. It may be slowed just by a tile less
-  and a wider closing gap.
+- An early path gets a third spacer only if two don't land it within the tolerance. One closing gap
+  is preferred to several that would do as well. A path may be slowed just by a tile less and a
+  wider closing gap.
 - A zigzag may add only a few millimeters, where the time that's needed falls between those that the
   spacers give.
 - A closing gap that's exactly the last run's spacer is part of that run.

@@ -1,14 +1,9 @@
 # Notes
 
 ## Open questions about the spec
-- **May a zigzag's path end with an extra closing gap, if nothing else lands it in time?** With only
-  a 32 mm spacer, at 80 ms a tile, the fewest closing gaps miss 20 ms of every 80, however long the
-  zigzag is. So as a last resort the run stops a little sooner, and the fewest equal gaps close
-  what's then left. The alternative is to report a timing gap, though there's room and stock.
-- **Is a timing gap acceptable where my speeds leave no way to close it?** With `speed 19 785`,
-  `speed 20 800` and `spacers 20`, every tile takes much the same time, so a path's time goes up a
-  tile at a time however long it is. A gap of less than one tile's time may be left, and is reported.
-  To close it, more gaps would have to be set without a spacer.
+- **With spacers, may a path be fixed at a gap that isn't one of them?** The ticket doesn't say. It's
+  a mistake on the `fix` line, since rule 12 says that I'm never asked for such a gap. The
+  alternative is to take the nearest spacer.
 
 ## Rules that must always hold
 1. No two standing tiles overlap.
@@ -26,6 +21,9 @@
     refusal.
 12. With spacers, every gap but those that close a path is exactly one of my spacers, and the list's
     times are those that its spacers and closing gaps give. All the rules above hold with them too.
+13. A fixed path has no zigzag, and its spacing never depends on my stock or on when the other
+    branches arrive.
+14. A design without a `fix` line gives the same list and picture as before there were any.
 
 ## Other rules
 - The picture's name may be a link. It's followed, but refused if it leads to an existing file whose
@@ -33,7 +31,10 @@
 - A finale is reached when its last tile is struck.
 - The latest branch sets the time. Paths start at the fastest measured gap, and all start wider only
   if the stock is too small for that, or if it gives a smaller timing gap, or else borrows fewer
-  tiles. "As drawn" is the arrival at that starting gap.
+  tiles. "As drawn" is the arrival with each fixed path at its own gap, and the others at that
+  starting gap.
+- A fixed gap outside those that I measured is a mistake on its `fix` line, as rule 7 asks, wherever
+  the `speed` lines are.
 - Where a narrow gap is slow, an early path is packed tighter before it gets a zigzag. If that
   leaves a timing gap or borrows tiles, the plan also tries the widest gap with zigzags, and takes
   the better.
@@ -58,6 +59,7 @@
 - A tile reaches as far as it's tall, across its own width.
 - Paths that are drawn too close together are refused with the place, and never moved. Ones that
   only graze are judged at the spacing that's chosen, so they may pass at one and not at another.
+- Finales tie for earliest only if they arrive in the same microsecond.
 - A timing gap is rounded up to a tenth of a millisecond, and the tolerance down to one.
 - Coordinates are within 1 km of 0,0, and a color has at most 10 million tiles. A tile is wider than
   it's thick and no wider than it's tall, and taller than any measured gap.
@@ -65,7 +67,10 @@
 ## Other rules, with spacers
 - Of two spacers that are equally fast, the wider comes first, in a path as in a fork.
 - The closing gaps are the fewest that any count of the last run's spacer leaves, with the runs
-  before it as they are. The first open question has the one exception.
+  before it as they are. As a last resort, if nothing else lands it in time, a zigzag's path may have
+  extra ones: its run stops a little sooner, and the fewest equal gaps close what's then left.
+- A timing gap that my speeds can't close is acceptable if it's reported. Where every tile takes much
+  the same time, whatever its gap, less than one tile's time may be left despite room and stock.
 - An early path gets a third spacer only if two don't land it within the tolerance. One closing gap
   is preferred to several that would do as well. A path may be slowed just by a tile less and a
   wider closing gap.

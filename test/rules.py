@@ -174,6 +174,19 @@ class LeanStar(Star):
         self.stock = {"red": needed, "blue": 0, "green": 0}
 
 
+class Steady(Design):
+    """One design with room and stock, in which every tile takes much the same time."""
+
+    def draw(self, rng):
+        self.height, self.width, self.thickness = 40, 38, 10
+        self.speeds, self.spacers, self.tolerance = [(19, 785), (20, 800)], [20], 10
+        self.stock = {"red": 400}
+        trunk = self.add_path(None, "red", [(3972, 305), (3556, 582)])
+        self.add_path(trunk, "red", [(3362, 1914), (2598, 2309)])
+        far = self.add_path(trunk, "red", [(2252, 250), (1397, 845), (910, 953)])
+        self.add_path(far, "red", [(250, 1586)])
+
+
 def key_time(motion, frame):
     """When an animation reaches a frame, in seconds after the push. It waits a second for that."""
     return float(motion.get("keyTimes").split(";")[frame]) * float(motion.get("dur")[:-1]) - 1
@@ -275,6 +288,7 @@ def check_spacers(design, tiles, listing):
                 end = tiles[int(last or first) - 1]
         assert math.dist((end.x, end.y), [round(each) for each in points[-1]]) < 0.02
         if steps[-1][0] == "closing gap":
+            # They're the fewest for what they span. A zigzag's run may stop sooner, and leave more.
             _, count, gap = steps.pop()
             longest = design.speeds[-1][0] + design.thickness
             assert (count - 1) * longest < count * (gap + 0.005 + design.thickness), "fewer would do"
@@ -392,8 +406,28 @@ def spare_room(design, tiles, listing, name):
                     return start
 
 
+def can_take(design, seconds):
+    """Whether one or two spacers, and the fewest equal gaps for what's left, can land this late."""
+    def step_time(gap):
+        return (gap + design.thickness) / design.speed(gap)
+
+    measured = [gap for gap, _ in design.speeds]
+    # The plan keeps a tenth of a millisecond clear of either end, for rounding.
+    soonest, latest = seconds - design.tolerance / 1000 + 1e-4, seconds - 1e-4
+    for count in range(1, 65):
+        narrowest = max(measured[0], measured[-1] - (measured[-1] + design.thickness) / count)
+        closings = [count * step_time(max(gap, narrowest)) for gap in measured]
+        for first, last in itertools.product(map(step_time, design.spacers), repeat=2):
+            for lead in (tiles * first for tiles in range(int(seconds / first))):
+                tiles = (latest - min(closings) - lead) // last
+                if tiles >= 1 and lead + tiles * last + max(closings) >= soonest:
+                    return True
+    return False
+
+
 def check_shortfall(design, tiles, listing):
-    """A gap is left only if the tiles have run out, or the earliest finale has no more room."""
+    """A gap is left only if the tiles have run out, the earliest finale has no more room, or it's
+    less than a tile's time and her speeds can't close it."""
     ends = {tile.path: tile.falls for tile in tiles if tile.path in design.finales()}
     assert "about 0 more" not in listing, "the advice asks for nothing"
     # Each path's share is an estimate, and is rounded to whole tiles.
@@ -401,8 +435,15 @@ def check_shortfall(design, tiles, listing):
         return "stock"
     name = min(ends, key=ends.get)
     place = spare_room(design, tiles, listing, name)
-    assert place is None, f"{name} is early, with tiles to spare and room near {place}"
-    return "room"
+    if place is None:
+        return "room"
+    early_by = max(ends.values()) - ends[name]
+    own = [tile for tile in tiles if tile.path == name]
+    wanted = own[-1].falls - tiles[own[0].striker].falls + early_by
+    is_slight = early_by < max(tile.falls - tiles[tile.striker].falls for tile in own)
+    assert design.spacers and is_slight and not can_take(design, wanted), (
+        f"{name} is early, with tiles to spare and room near {place}")
+    return "speeds"
 
 
 def check_refusal(design, message):
@@ -485,6 +526,7 @@ def main(count):
                 assert outcomes["within with zigzags"] >= count / 4
             seeds = [(seed, has_spacers) for seed in range(3 * count)]
             assert sum(pool.starmap(check_exact_stock, seeds)) >= count
+    assert check_seed(Steady, 0, True) == "short of speeds"
 
 
 if __name__ == "__main__":

@@ -26,8 +26,16 @@ pub type Count = Int where 0 <= it <= max_stock
 pub data Stock { name: Text, owned: Count, rgb: u32 }
 
 // `color` is a position in the design's stock, and `parent` that of an earlier path, whose end this
-// one starts from. Only the first path has no parent.
-pub data DrawnPath { name: Text, color: Size, parent: Size?, points: List<Point> }
+// one starts from. Only the first path has no parent. `fixed_gap` is the one from its `fix` line.
+pub data DrawnPath {
+  name: Text,
+  color: Size,
+  parent: Size?,
+  points: List<Point>,
+  fixed_gap: F64? = none,
+}
+
+pub fn DrawnPath.is_fixed(self) -> Bool { @fixed_gap is not none }
 
 // The floor runs from 0,0 to this corner.
 pub data Floor { width: F64, depth: F64 }

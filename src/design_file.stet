@@ -28,8 +28,9 @@ table KnownColor | rgb: u32 {
   black          | 0x24262b
 }
 
-// Her speeds may come later in the file, so these gaps are checked against them at the end.
+// Her speeds and spacers may come later in the file, so these lines' gaps are checked at the end.
 data SpacersLine { line: Int, gaps: List<F64> }
+data FixLine { line: Int, gap: F64 }
 
 // The lines that have been read so far.
 type Draft {
@@ -40,6 +41,7 @@ type Draft {
   stock: List<Stock> = [],
   measurements: List<Measurement> = [],
   paths: List<DrawnPath> = [],
+  fixes: List<FixLine> = [],
 }
 
 pub fn parse(text: Str) -> Design {
@@ -69,8 +71,9 @@ fn Draft.read_line(edit self, line: Int, words: [Str]) {
     "stock" => @add_stock(rest)
     "speed" => @add_speed(rest)
     "path" => @add_path(rest)
+    "fix" => @fix_path(line, rest)
     else => fail BadLine {
-      message: "expected tile, floor, tolerance, stock, speed, spacers or path, but found {keyword}",
+      message: "expected tile, floor, tolerance, stock, speed, spacers, path or fix, but found {keyword}",
     }
   }
 }
@@ -137,12 +140,7 @@ fn read_spacers(words: [Str]) -> List<F64> {
 // Each spacer with its speed, from fastest to slowest, and the wider first on a tie.
 fn SpacersLine.timed(self, speeds: Speeds) -> List<Measurement> {
   spacers = @gaps.map(gap => {
-    speed = speeds.at(gap) else fail Mistake {
-      line: @line,
-      message: "a spacer has to be within the measured gaps, from {speeds.narrowest_gap()} to "
-        + "{speeds.widest_gap()}, but is {gap}",
-    }
-
+    speed = speeds.at(gap) else fail unmeasured(@line, "a spacer", gap, speeds)
     Measurement { gap, speed }
   })
 
@@ -234,6 +232,35 @@ fn Draft.add_path(edit self, words: [Str]) {
   @paths.push(DrawnPath { name, color, parent, points })
 }
 
+fn Draft.fix_path(edit self, line: Int, words: [Str]) {
+  [name, word] = words else fail usage("fix PATH GAP")
+  edit path = @paths.first_where(each => each.name == name)
+    else fail BadLine { message: "there's no path named {name} above this line" }
+  if path.is_fixed() {
+    fail BadLine { message: "there's already a fix line for {name}" }
+  }
+
+  gap = read_number(word, "a fixed gap", 1, 1000)
+  path.fixed_gap = gap
+  @fixes.push(FixLine { line, gap })
+}
+
+fn FixLine.check(self, speeds: Speeds, spacers: [Measurement]) {
+  if not spacers.is_empty() and not spacers.any(spacer => spacer.gap == @gap) {
+    fail Mistake { line: @line, message: "a fixed gap has to be one of the spacers, but is {@gap}" }
+  }
+
+  if speeds.at(@gap) is none { fail unmeasured(@line, "a fixed gap", @gap, speeds) }
+}
+
+fn unmeasured(line: Int, what: Str, gap: F64, speeds: Speeds) -> Mistake {
+  Mistake {
+    line,
+    message: "{what} has to be within the measured gaps, from {speeds.narrowest_gap()} to "
+      + "{speeds.widest_gap()}, but is {gap}",
+  }
+}
+
 fn usage(form: Str) -> BadLine { BadLine { message: "expected {form}" } }
 
 fn Draft.finish(self) -> Design {
@@ -253,5 +280,6 @@ fn Draft.finish(self) -> Design {
 
   tolerance = @tolerance else usual_tolerance
   spacers = if @spacers is some(given) { given.timed(speeds) } else { [] }
+  for fix in @fixes { fix.check(speeds, spacers) }
   Design { tile, floor: @floor, tolerance, stock: @stock, speeds, spacers, paths: @paths }
 }

@@ -36,7 +36,10 @@ test "the tile, the floor and the tolerance may be left out" {
 
 test "a bad line is named, with what's wrong with it" {
   (line, message) = each(
-    ("paths", "expected tile, floor, tolerance, stock, speed, spacers or path, but found paths"),
+    (
+      "paths",
+      "expected tile, floor, tolerance, stock, speed, spacers, path or fix, but found paths",
+    ),
     ("tile 48 24", "expected tile HEIGHT WIDTH THICKNESS"),
     ("tile 24 48 8", "a tile has to be wider than it's thick, and no wider than it's tall"),
     ("floor nan 5", "the floor's width has to be a number from 1 to 1000000, but is nan"),
@@ -66,6 +69,16 @@ test "a bad line is named, with what's wrong with it" {
     ("path a red after trunk 1 1", "expected a point such as 100,250, but found 1"),
     ("path a red after trunk 1,1 1,1", "the same point comes twice in a row"),
     ("path a red after trunk 500,0 500,0 900,0", "the same point comes twice in a row"),
+    ("fix trunk", "expected fix PATH GAP"),
+    ("fix trunk 20 22", "expected fix PATH GAP"),
+    ("fix north 20", "there's no path named north above this line"),
+    ("fix trunk wide", "a fixed gap has to be a number from 1 to 1000, but is wide"),
+    ("fix trunk nan", "a fixed gap has to be a number from 1 to 1000, but is nan"),
+    (
+      "fix trunk 11.9",
+      "a fixed gap has to be within the measured gaps, from 12 to 32, but is 11.9",
+    ),
+    ("fix trunk 33", "a fixed gap has to be within the measured gaps, from 12 to 32, but is 33"),
   )
   expect parse(opening + line) fails Mistake(mistake) and mistake == Mistake { line: 5, message }
 }
@@ -84,6 +97,22 @@ test "spacers may come before the speeds that they're checked against" {
   expect parse("\nspacers 12 34\n{opening}") fails Mistake { line: some(2), .. }
   expect parse("{opening}spacers 12 13 14 15 16 17 18 19").spacers.size == 8
   expect parse(opening).spacers.is_empty()
+}
+
+test "a path is fixed once, anywhere below its own line" {
+  text =
+    "{opening}path a red after trunk 900,0\npath b red after a 1400,0\nfix b 32\nfix trunk 12\n"
+  expect parse(text).paths.map(path => path.fixed_gap) == [12.0, none, 32.0]
+  expect mistake_in("{text}fix b {each(32, 20)}")
+    == Mistake { line: 9, message: "there's already a fix line for b" }
+  expect mistake_in("fix trunk 20\n{opening}")?.line == 1
+}
+
+test "a fixed gap is checked against speeds and spacers that come after it" {
+  expect mistake_in("{opening}fix trunk 36\nspeed 40 500") is none
+  expect mistake_in("{opening}fix trunk 20.0\nspacers 12 20") is none
+  expect mistake_in("{opening}fix trunk 22\nspacers 12 20")
+    == Mistake { line: 5, message: "a fixed gap has to be one of the spacers, but is 22" }
 }
 
 test "of two spacers that are equally fast, the wider comes first" {

@@ -48,14 +48,15 @@ fn adjust_within(design: Design, drawn: Plan, budget: Budget) -> Plan {
   adjusted
 }
 
-// About how many more tiles it would take for no finale to land before `target`.
+// About how many more tiles it would take for no finale to land before `target`, as far as the
+// paths that aren't fixed can see to that.
 pub fn tiles_to_reach(design: Design, plan: Plan, target: Micros, spending: Spending) -> Int {
   // At the same spacing, a gap that's over the tolerance can't be closed for nothing.
   spec is_priced = spending == :sparingly
     and design.tolerance >= 0
     and plan.runs.all(run => run.track_tiles() >= 1 and run.track_time() >= 1)
-  claim if is_priced and plan.slack(design, target).any(slack => slack > design.tolerance) {
-    result >= 1
+  claim every path, slack in plan.slack(design, target) {
+    if is_priced and slack > design.tolerance and not design.paths[path].is_fixed() { result >= 1 }
   }
 
   step_time = spacing.micros(spacing.thriftiest(design).step_time(design.tile.thickness))
@@ -64,12 +65,14 @@ pub fn tiles_to_reach(design: Design, plan: Plan, target: Micros, spending: Spen
   var delays = List<Micros>()  // How much later each path would end.
   for path, run in plan.runs {
     invariant if is_priced {
-      tiles >= 1 or every done in 0..path { delays[done] == 0 and slack[done] <= design.tolerance }
+      tiles >= 1 or every done in 0..path {
+        delays[done] == 0 and (slack[done] <= design.tolerance or design.paths[done].is_fixed())
+      }
     }
 
     var delay = if design.paths[path].parent is some(parent) { delays[parent] } else { 0 }
     early_by = slack[path] - delay
-    if early_by > design.tolerance {
+    if early_by > design.tolerance and not design.paths[path].is_fixed() {
       delay += early_by
       time = run.track_time() + early_by
       needed = match spending {
@@ -183,6 +186,7 @@ fn detoured(
 
 // Slows each early path that would still land before `target` by more than the tolerance, from the
 // push outward. So a delay that several finales need is made once, on the path that they share.
+// A fixed path leaves its delay to the paths after it.
 fn delay_paths(
   design: Design,
   edit plan: Plan,
@@ -209,7 +213,7 @@ fn delay_paths(
     edit run = plan.runs[path]
     var delay = if drawn.parent is some(parent) { delays[parent] } else { 0 }
     early_by = slack[path] - delay
-    if early[path] and early_by > design.tolerance {
+    if early[path] and early_by > design.tolerance and not drawn.is_fixed() {
       time = run.track_time() + early_by
       allowed = Allowance { time, tiles: means.most_tiles(budget.spending, run, time, spare_tiles) }
       if means.slow(design, path, run, allowed) is some(slowed)

@@ -47,19 +47,25 @@ pub fn starting_stretches(design: Design, length: F64, gap: F64) -> List<Stretch
   [try spacing.nearest(design, length, gap)]
 }
 
-// Every path is spaced as near to this one gap as its length allows.
+// It's spaced as near to this gap as its drawn length allows.
+pub spec fn Run.is_spaced_at(self, design: Design, gap: F64) -> Bool {
+  starting_stretches(design, @course.track.length, gap) is some(nearest)
+    and identical(@stretches, nearest)
+}
+
+// Each fixed path is spaced at its own gap, and all the others at this one.
 pub spec fn Plan.starts_at(self, design: Design, gap: F64) -> Bool {
-  every run in @runs {
-    starting_stretches(design, run.course.track.length, gap) is some(nearest)
-      and identical(run.stretches, nearest)
+  @runs.size == design.paths.size and every path, run in @runs {
+    run.is_spaced_at(design, design.paths[path].fixed_gap else gap)
   }
 }
 
 // No whole number of measured gaps fits this path.
 pub data TooShort { path: Size, length: F64 }
 
-// Spaces every path as near to `gap` as its length allows.
+// Spaces every path as near to `gap` as its length allows, or to its own gap if it's fixed.
 pub fn as_drawn(design: Design, courses: [Course], gap: F64) -> Plan {
+  require courses.size == design.paths.size
   claim if succeeds {
     every run in result.runs { run.teeth.is_empty() }
   }
@@ -71,7 +77,8 @@ pub fn as_drawn(design: Design, courses: [Course], gap: F64) -> Plan {
   var runs = List<Run>()
   for path, course in courses {
     length = course.track.length
-    stretches = starting_stretches(design, length, gap) else fail TooShort { path, length }
+    wanted = design.paths[path].fixed_gap else gap
+    stretches = starting_stretches(design, length, wanted) else fail TooShort { path, length }
     runs.push(Run { course, stretches })
   }
 

@@ -4,7 +4,7 @@ import ./design { Design, Micros }
 import ./layout { Course }
 import ./plan { Plan, differs_only_where_early, is_delayed_up_to }
 
-// Even the widest spacing takes more tiles than she owns.
+// It takes more tiles than she owns, even with the widest spacing on every path that isn't fixed.
 pub data TooFewTiles { needed: Int }
 
 pub data Choice { drawn: Plan, adjusted: Plan }

@@ -3,13 +3,14 @@ import ./layout
 import ./samples
 
 // One long branch, and two that are mirror images and need long zigzags.
-fn chosen_with(stock: Str) -> (Design, Plan) {
+fn chosen_with(stock: Str, fixes: Str = "") -> (Design, Plan) {
   design = design_file.parse("""
     {samples.speed_lines}{stock}
     path trunk red 0,0 400,0
     path long red after trunk 8440,0
     path north red after trunk 900,-600 2000,-600
     path south red after trunk 900,600 2000,600
+    {fixes}
     """)
   (design, choose(design, layout.lay_out(design)).adjusted)
 }
@@ -30,6 +31,12 @@ test "too few tiles are shared between the early branches" {
   expect 498 <= adjusted.tile_count() <= 500
   expect adjusted.timing_gap(design) > 1_000_000
   expect not adjusted.runs[2].teeth.is_empty() and (arrivals[2] - arrivals[3]).abs() <= 10_000
+}
+
+test "no spare tiles are kept for a fixed branch, which couldn't use them" {
+  (design, adjusted) = chosen_with("stock red 640", "fix long 12\nfix south 12")
+  arrivals = adjusted.arrivals(design)
+  expect adjusted.runs[3].teeth.is_empty() and arrivals[1] - arrivals[2] <= 10_000
 }
 
 // Packing `short` tighter would slow it enough, but would leave no tiles for `medium`.

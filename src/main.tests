@@ -772,3 +772,82 @@ test "a design with a fixed path is refused for its stock, or for that line" wit
       == CommandResult { exit_code: 1, stderr: "dominoes: {message}\n" }
   })
 }
+
+test "if the earliest finale is fixed, the list says so in place of its advice" with scenarios {
+  text = """
+    stock red 200
+    speed 12 1000
+    speed 32 500
+    path trunk red 100,500 500,500
+    path north red after trunk 1120,486.5
+    path south red after trunk 920,513.5
+    fix south 12
+    """
+  expect_list(text, """
+    73 tiles of 48 x 24 x 8 mm. Places are x,y in mm, and gaps are face to face.
+
+    Finale  As drawn  Arrives  Early by
+    north    1.020 s  1.020 s    0.0 ms
+    south    0.820 s  0.820 s  200.0 ms
+
+    Timing gap: 200.0 ms, OVER the tolerance of 10.0 ms.
+    Path south is fixed, so it can't be slowed.
+
+    Color  Used  Owned
+    red      73    200
+
+    Path trunk
+      tile 1: push this one, at 100,500
+      tiles 2-21: gap 12.00 mm, to 500,500
+      tiles 22-23: fork row, gap 12.00 mm, side by side 3 mm apart
+      tile 23 is struck at 0.420 s
+      red: tiles 1-23
+
+    Path north, from tile 22 of trunk
+      tiles 24-53: gap 12.00 mm, to 1120,487
+      tile 53 is struck at 1.020 s
+      red: tiles 24-53
+
+    Path south, from tile 23 of trunk
+      tiles 54-73: gap 12.00 mm, to 920,514
+      tile 73 is struck at 0.820 s
+      red: tiles 54-73
+
+    """)
+}
+
+// The lines between the verdict and the stock.
+fn expect_advice(design: Str, advice: Str) {
+  with_design(design, () => {
+    expect run_command("in out.svg").stdout.contains("tolerance of 10.0 ms.\n{advice}\nColor")
+  })
+}
+
+// North and south are mirror images with no room for a zigzag, so they tie at the widest gap.
+const tied = """
+  stock red 300
+  speed 12 1000
+  speed 32 500
+  path trunk red 0,0 400,0
+  path north red after trunk 640,-27
+  path middle red after trunk 2440,0
+  path south red after trunk 640,27
+  """
+
+test "the advice goes by the earliest finale's own path, and on a tie by the first in the file"
+    with scenarios {
+  zigzag = "A zigzag also needs a straight of 335 mm, clear of forks, with free floor beside it.\n"
+  (fixes, advice) = each(
+    ("fix north 32", "Path north is fixed, so it can't be slowed.\n"),
+    ("fix south 32\nfix north 32", "Path north is fixed, so it can't be slowed.\n"),
+    ("fix north 32\nfix south 12", "Path south is fixed, so it can't be slowed.\n"),
+    ("fix south 32", "Closing it takes about 20 more tiles, and the stock has 164 left.\n{zigzag}"),
+    ("fix trunk 12", "Closing it takes about 40 more tiles, and the stock has 164 left.\n{zigzag}"),
+  )
+  expect_advice("{tied}\n{fixes}", advice)
+}
+
+test "a fixed finale that's early by just the tolerance needs no advice" with scenarios {
+  level = twins.replace("32 500", "32 1000")
+  expect_advice("{level.replace("1120,513.5", "1110,513.5")}\nfix south 12", "")
+}

@@ -60,10 +60,18 @@ pub fn verdict(show: Show) -> Text {
   "Timing gap: {wording.milliseconds(gap)}, {comparison} the tolerance of {tolerance}."
 }
 
-// What a timing gap that's over the tolerance would take to close.
+// What a timing gap that's over the tolerance would take to close, or why it can't be closed.
 fn advice(show: Show) -> Text {
   design = show.design
   if show.plan.timing_gap(design) <= design.tolerance { return "" }
+
+  times = show.plan.arrivals(design)
+  earliest =
+    timing.finales(design.parents()).min_by(path => times[path]) else panic("there's a finale")
+  if design.paths[earliest].is_fixed() {
+    return "Path {design.paths[earliest].name} is fixed, so it can't be slowed.\n"
+  }
+
   more = delays.tiles_to_reach(design, show.plan, show.plan.last_arrival(design), :sparingly)
   left = design.tiles_owned() - show.tiles.size
   straight = (room.narrowest_slot * layout.bend_radius(design)).ceil()

@@ -5,6 +5,7 @@ import ./plan { Plan, Run, differs_only_where_early, is_delayed_up_to, keeps_cou
 import ./room { Room }
 import ./spacers { Detour }
 import ./spacing { Allowance }
+import ./timing
 import ./zigzag { Tooth }
 
 // Where a narrow gap is slow, it delays a path in less room, but with more tiles. To spend them
@@ -30,7 +31,7 @@ pub fn adjust(design: Design, drawn: Plan, spending: Spending = :freely) -> Plan
 }
 
 // Spacing is tried on every path before any gets a zigzag, since it takes no room, and often frees
-// the tiles that a zigzag needs.
+// the tiles that a zigzag needs. The paths that have to wait are the exception.
 fn adjust_within(design: Design, drawn: Plan, budget: Budget) -> Plan {
   claim differs_only_where_early(drawn, result, drawn.early_paths(design))
   claim keeps_courses(design, drawn, result)
@@ -38,14 +39,41 @@ fn adjust_within(design: Design, drawn: Plan, budget: Budget) -> Plan {
 
   early = drawn.early_paths(design)
   target = drawn.last_arrival(design)
+  waiting = waiting_paths(design, early)
   var adjusted = drawn
-  delay_paths(design, edit adjusted, early, target, :respacing, budget)
+  delay_paths(design, edit adjusted, early, waiting, target, :respacing, budget)
   if adjusted.timing_gap(design) <= design.tolerance { return adjusted }
 
   room = Room.around(design, drawn.runs.map(run => run.course))
   affordable = affordable_target(design, adjusted, target, budget)
-  delay_paths(design, edit adjusted, early, affordable, :zigzags(room), budget)
+  delay_paths(design, edit adjusted, early, waiting, affordable, :zigzags(room), budget)
   adjusted
+}
+
+// A fixed finale depends on the last path before it that isn't fixed. The other paths beyond that
+// one wait until it has its zigzag, since it can't be slowed once any of their finales is on time.
+fn waiting_paths(design: Design, early: [Bool]) -> List<Bool> {
+  var is_depended_on = List.filled(design.paths.size, false)
+  for finale in timing.finales(design.parents()) {
+    is_depended_on[finale] = design.paths[finale].is_fixed()
+  }
+
+  for path, drawn in reverse design.paths {
+    if drawn.is_fixed() and is_depended_on[path] and drawn.parent is some(parent) {
+      is_depended_on[path] = false
+      is_depended_on[parent] = true
+    }
+  }
+
+  var waiting = List<Bool>()
+  for drawn in design.paths {
+    waiting.push(
+      drawn.parent is some(parent)
+        and (waiting[parent] or (early[parent] and is_depended_on[parent]))
+    )
+  }
+
+  waiting
 }
 
 // About how many more tiles it would take for no finale to land before `target`, as far as the
@@ -184,13 +212,33 @@ fn detoured(
   Run { course, teeth, stretches: try detour.over(design, length, allowed) }
 }
 
+// Slows a run toward `time`, unless it's within the tolerance of that already.
+fn Means.delay(
+  edit self,
+  design: Design,
+  path: Size,
+  edit run: Run,
+  time: Micros,
+  spending: Spending,
+  edit spare_tiles: Int,
+) {
+  if time - run.track_time() <= design.tolerance { return }
+  allowed = Allowance { time, tiles: @most_tiles(spending, run, time, spare_tiles) }
+  if @slow(design, path, run, allowed) is some(slowed) and slowed.track_time() > run.track_time() {
+    spare_tiles -= slowed.track_tiles() - run.track_tiles()
+    run = slowed
+  }
+}
+
 // Slows each early path that would still land before `target` by more than the tolerance, from the
 // push outward. So a delay that several finales need is made once, on the path that they share.
-// A fixed path leaves its delay to the paths after it.
+// A fixed path leaves its delay to the paths after it. A waiting one isn't respaced until the turn
+// of the zigzags.
 fn delay_paths(
   design: Design,
   edit plan: Plan,
   early: [Bool],
+  waiting: [Bool],
   target: Micros,
   take means: Means,
   budget: Budget,
@@ -212,16 +260,16 @@ fn delay_paths(
 
     edit run = plan.runs[path]
     var delay = if drawn.parent is some(parent) { delays[parent] } else { 0 }
-    early_by = slack[path] - delay
-    if early[path] and early_by > design.tolerance and not drawn.is_fixed() {
-      time = run.track_time() + early_by
-      allowed = Allowance { time, tiles: means.most_tiles(budget.spending, run, time, spare_tiles) }
-      if means.slow(design, path, run, allowed) is some(slowed)
-          and slowed.track_time() > run.track_time() {
-        delay += slowed.track_time() - run.track_time()
-        spare_tiles -= slowed.track_tiles() - run.track_tiles()
-        run = slowed
+    if early[path] and not drawn.is_fixed() and not (waiting[path] and means is :respacing) {
+      before = run.track_time()
+      time = before + slack[path] - delay
+      if waiting[path] {
+        var respacing = Means.respacing
+        respacing.delay(design, path, edit run, time, budget.spending, edit spare_tiles)
       }
+
+      means.delay(design, path, edit run, time, budget.spending, edit spare_tiles)
+      delay += run.track_time() - before
     }
 
     delays.push(delay)

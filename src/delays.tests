@@ -159,3 +159,35 @@ test "with one wide spacer, the finales land together however long the latest is
   drawn = plan.as_drawn(design, layout.lay_out(design), 32)
   expect adjust(design, drawn).timing_gap(design) <= design.tolerance
 }
+
+test "an early branch gets its zigzag before or after its fixed path" {
+  (name, fixed, other) = each(("first", 2, 3), ("second", 3, 2))
+  design = samples.with_lines("""
+    {each("", "spacers 12 20 32")}
+    path trunk red 0,0 400,0
+    path far red after trunk 6000,900
+    path first red after trunk 800,-600 1800,-600
+    path second red after first 2800,-600
+    fix {name} 20
+    """)
+  (drawn, adjusted) = drawn_and_adjusted(design)
+  expect adjusted.timing_gap(design) <= 10_000 and not adjusted.runs[other].teeth.is_empty()
+  expect adjusted.runs[fixed] == drawn.runs[fixed]
+}
+
+// Spacing alone could slow `right` enough, but `shared` could then do no more for `left`.
+test "a fixed finale gets its delay from a shared path, before its neighbors are respaced" {
+  design = samples.with_lines("""
+    {each("", "spacers 12 20 32")}
+    path trunk red 0,0 400,0
+    path far red after trunk 6500,900
+    path shared red after trunk 800,-600 1800,-600
+    path left red after shared 4000,-1200
+    path right red after shared 3600,-300
+    fix left 12
+    {each("", "path tail red after right 3900,-250\nfix tail 12")}
+    """)
+  (_, adjusted) = drawn_and_adjusted(design)
+  expect adjusted.timing_gap(design) <= 10_000
+  expect not adjusted.runs[2].teeth.is_empty() and adjusted.runs[4].teeth.is_empty()
+}

@@ -7,6 +7,7 @@ An argument sets the number of designs of each kind.
 import bisect
 import cmath
 import collections
+import copy
 import itertools
 import math
 import multiprocessing
@@ -34,6 +35,7 @@ class Design:
         self.tolerance = rng.choice([1, 10, 10, 50])
         self.floor = None
         self.parents, self.colors, self.points = {}, {}, {}
+        self.fixed = {}
         self.draw(rng)
 
     def measure(self, rng, gaps):
@@ -53,6 +55,13 @@ class Design:
         halves = range(2 * self.speeds[0][0], 2 * self.speeds[-1][0] + 1)
         gaps = [half / 2 for half in halves] + 4 * [gap for gap, _ in self.speeds]
         return list(dict.fromkeys(rng.choices(gaps, k=rng.choice([1, 1, 2, 3, 3, 5, 8]))))
+
+    def fix_paths(self, rng):
+        """Fixes up to half of the paths, each at a gap that she can set."""
+        halves = range(2 * self.speeds[0][0], 2 * self.speeds[-1][0] + 1)
+        names = rng.sample(list(self.parents), rng.randint(1, len(self.parents) // 2))
+        gaps = self.spacers or [half / 2 for half in halves]
+        self.fixed = {name: rng.choice(gaps) for name in names}
 
     def add_path(self, parent, color, points):
         name = f"p{len(self.parents)}"
@@ -84,18 +93,31 @@ class Design:
             after = f" after {parent}" if parent else ""
             points = " ".join("%.0f,%.0f" % point for point in self.points[name])
             lines.append(f"path {name} {self.colors[name]}{after} {points}")
+        lines += [f"fix {name} {gap}" for name, gap in self.fixed.items()]
         return "\n".join(lines)
 
     def finales(self):
         return set(self.parents) - set(self.parents.values())
 
+    def branch(self, name):
+        """This path and those that lead to it, back to the first."""
+        return [name] + self.branch(self.parents[name]) if name else []
+
+    def zigzag_straight(self):
+        """The shortest straight that a zigzag fits on, which is just over four bend radii."""
+        narrowest, step = self.speeds[0][0], self.speeds[-1][0] + self.thickness
+        reach = math.hypot(self.height + self.thickness / 2, self.width / 2)
+        radius = max(1.25 * (reach + math.hypot(self.thickness, self.width) / 2), 2 * step,
+                     step * step / self.width, self.width * (narrowest + self.thickness) / narrowest)
+        return math.ceil(4.05 * radius)
+
     def most_tiles(self, name):
-        """What a path takes at the widest gap, and a few over for a fork and a first bend."""
+        """What a path takes at its fixed gap or the widest, and a few over for a fork and a bend."""
         parent = self.parents[name]
         points = (self.points[parent][-1:] if parent else []) + self.points[name]
         length = sum(map(math.dist, points, points[1:]))
         widest = max(self.spacers, default=self.speeds[-1][0])
-        return math.ceil(length / (widest + self.thickness)) + 12
+        return math.ceil(length / (self.fixed.get(name, widest) + self.thickness)) + 12
 
     def is_on_floor(self, x, y):
         return not self.floor or (0 <= x <= self.floor[0] and 0 <= y <= self.floor[1])
@@ -301,6 +323,34 @@ def check_spacers(design, tiles, listing):
     assert sum(counts.values()) == len(tiles) - 1
 
 
+def gaps_of(listing, name):
+    """The count, the kind and the gap of each stretch of a path, without its fork."""
+    steps = re.findall(r"tiles? (\d+)(?:-(\d+))?: ([a-z ]+) ([\d.]+) mm", steps_of(listing, name))
+    return [(int(last or first) - int(first) + 1, kind, float(gap))
+            for first, last, kind, gap in steps]
+
+
+def check_fixed(design, listing):
+    """A fixed path keeps to its own gap, whatever her stock is and whenever the others arrive."""
+    other = copy.copy(design)
+    other.stock = dict.fromkeys(SHADES, 100_000)
+    widest = max(design.spacers, default=design.speeds[-1][0])
+    other.fixed = dict.fromkeys(design.parents, widest) | design.fixed
+    other_listing = run(other)[0].stdout
+    for name, wanted in design.fixed.items():
+        assert not teeth_of(listing, name), f"{name} is fixed, but has a zigzag"
+        gaps = gaps_of(listing, name)
+        assert gaps == gaps_of(other_listing, name), f"{name} is fixed, but was respaced"
+        if design.spacers:
+            assert all(gap == wanted for _, kind, gap in gaps if kind == "spacer")
+            continue
+        [(count, _, gap)] = gaps
+        for tiles in {count - 1, count + 1} - {0}:
+            near = count * (gap + design.thickness) / tiles - design.thickness
+            if design.speeds[0][0] + 0.01 < near < design.speeds[-1][0] - 0.01:
+                assert abs(gap - wanted) < abs(near - wanted) + 0.02, f"{name} could be nearer"
+
+
 def check_colors(design, tiles, listing):
     """She sets up from the list, so its colors and its totals have to be the picture's."""
     listed = []
@@ -349,12 +399,12 @@ def check_timing(design, tiles, listing):
             assert name not in detoured or time < max(drawn.values()), "a needless detour"
             name = design.parents[name]
     if verdict == "OVER":
-        return "short of " + check_shortfall(design, tiles, listing)
+        return "short of " + check_shortfall(design, tiles, listing, drawn)
     return "within with zigzags" if detoured else "within"
 
 
 def steps_of(listing, name):
-    return re.search(rf"^Path {name}\b.*(?:\n  .*)*", listing, re.M)[0]
+    return re.search(rf"^Path {name}\b.*(?:\n  .*)+", listing, re.M)[0]
 
 
 def teeth_of(listing, name):
@@ -366,7 +416,7 @@ def teeth_of(listing, name):
 
 def spare_room(design, tiles, listing, name):
     """Returns a place where the path plainly has room for a new tooth or a taller one, if any."""
-    straight = int(re.search(r"a straight of (\d+) mm", listing)[1])
+    straight = design.zigzag_straight()
     margin = 2 * design.height
     own = [index for index, tile in enumerate(tiles) if tile.path == name]
     # The floor that a path was drawn on stays its own, even where a tooth has replaced it.
@@ -425,19 +475,31 @@ def can_take(design, seconds):
     return False
 
 
-def check_shortfall(design, tiles, listing):
-    """A gap is left only if the tiles have run out, the earliest finale has no more room, or it's
-    less than a tile's time and her speeds can't close it."""
+def check_shortfall(design, tiles, listing, drawn):
+    """A gap is left only if the earliest finale has no path that can be slowed, the tiles or that
+    path's room have run out, or it's less than a tile's time and her speeds can't close it."""
     ends = {tile.path: tile.falls for tile in tiles if tile.path in design.finales()}
-    assert "about 0 more" not in listing, "the advice asks for nothing"
+    earliest, last = min(ends, key=ends.get), max(ends.values())
+    name = next((each for each in design.branch(earliest) if each not in design.fixed), None)
+    early_by = last - ends[earliest]
+    if earliest in design.fixed:
+        assert f" ms.\nPath {earliest} is fixed, so it can't be slowed.\n\n" in listing
+        if name is None:
+            return "a path to slow"
+        # To slow that path is to slow every finale beyond it. "As drawn" is rounded to 1 ms.
+        beyond = [time for each, time in drawn.items() if name in design.branch(each)]
+        early_by -= max(beyond) - drawn[earliest]
+        if 1000 * early_by <= design.tolerance + 1:
+            return "a path to slow"
+    else:
+        assert f"a straight of {design.zigzag_straight()} mm" in listing
+        assert "about 0 more" not in listing, "the advice asks for nothing"
     # Each path's share is an estimate, and is rounded to whole tiles.
     if sum(design.stock.values()) - len(tiles) <= 2 * len(design.parents):
         return "stock"
-    name = min(ends, key=ends.get)
     place = spare_room(design, tiles, listing, name)
     if place is None:
         return "room"
-    early_by = max(ends.values()) - ends[name]
     own = [tile for tile in tiles if tile.path == name]
     wanted = own[-1].falls - tiles[own[0].striker].falls + early_by
     is_slight = early_by < max(tile.falls - tiles[tile.striker].falls for tile in own)
@@ -487,13 +549,18 @@ def check(design):
     check_steps(design, tiles, listing)
     if design.spacers:
         check_spacers(design, tiles, listing)
+    if design.fixed:
+        check_fixed(design, listing)
     check_colors(design, tiles, listing)
     check_finales(tiles, listing, picture)
     return check_timing(design, tiles, listing)
 
 
-def check_seed(kind, seed, has_spacers):
-    design = kind(random.Random(seed), has_spacers)
+def check_seed(kind, seed, has_spacers, has_fixes=False):
+    rng = random.Random(seed)
+    design = kind(rng, has_spacers)
+    if has_fixes:
+        design.fix_paths(rng)
     try:
         outcome = check(design)
         assert kind is not LeanStar or not outcome.startswith("short"), "it had room and stock"
@@ -526,6 +593,12 @@ def main(count):
                 assert outcomes["within with zigzags"] >= count / 4
             seeds = [(seed, has_spacers) for seed in range(3 * count)]
             assert sum(pool.starmap(check_exact_stock, seeds)) >= count
+            seeds = [(kind, seed, has_spacers, True)
+                     for kind in (Fan, TurnedFan) for seed in range(count)]
+            outcomes = collections.Counter(pool.starmap(check_seed, seeds))
+            print("Fixed paths", "with spacers" if has_spacers else "", dict(outcomes))
+            assert outcomes["within with zigzags"] >= count / 4
+            assert outcomes["short of a path to slow"] >= count / 4
     assert check_seed(Steady, 0, True) == "short of speeds"
 
 

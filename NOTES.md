@@ -40,8 +40,9 @@
   the better.
 - An early path gets one gap if that comes near enough, and otherwise a fast stretch and a slow one.
 - A delay that several finales need goes on the path that they share.
-- A fixed finale is slowed on the paths before it. The last of those that isn't fixed gets its
-  zigzag before any path beyond it is respaced. Everywhere else, spacing comes first.
+- A fixed finale is slowed on the paths before it. The last of those that isn't fixed takes all the
+  delay that its finales share, even if that needs a zigzag which the others could do without. If it
+  has no room, a path further back may have lost its chance to another branch's spacing.
 - "About N more tiles" counts none for a fixed path.
 - A zigzag stands back to back with a neighbor only if the open straights aren't enough.
 - Spare tiles that can't close the gap are shared among the early branches. The shares are

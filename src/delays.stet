@@ -31,7 +31,7 @@ pub fn adjust(design: Design, drawn: Plan, spending: Spending = :freely) -> Plan
 }
 
 // Spacing is tried on every path before any gets a zigzag, since it takes no room, and often frees
-// the tiles that a zigzag needs. The paths that have to wait are the exception.
+// the tiles that a zigzag needs.
 fn adjust_within(design: Design, drawn: Plan, budget: Budget) -> Plan {
   claim differs_only_where_early(drawn, result, drawn.early_paths(design))
   claim keeps_courses(design, drawn, result)
@@ -39,41 +39,30 @@ fn adjust_within(design: Design, drawn: Plan, budget: Budget) -> Plan {
 
   early = drawn.early_paths(design)
   target = drawn.last_arrival(design)
-  waiting = waiting_paths(design, early)
-  var adjusted = drawn
-  delay_paths(design, edit adjusted, early, waiting, target, :respacing, budget)
+  var adjusted = drawn, awaited = List.filled(design.paths.size, 0)
+  delay_paths(design, edit adjusted, early, edit awaited, target, :respacing, budget)
   if adjusted.timing_gap(design) <= design.tolerance { return adjusted }
 
   room = Room.around(design, drawn.runs.map(run => run.course))
   affordable = affordable_target(design, adjusted, target, budget)
-  delay_paths(design, edit adjusted, early, waiting, affordable, :zigzags(room), budget)
+  delay_paths(design, edit adjusted, early, edit awaited, affordable, :zigzags(room), budget)
   adjusted
 }
 
-// A fixed finale depends on the last path before it that isn't fixed. The other paths beyond that
-// one wait until it has its zigzag, since it can't be slowed once any of their finales is on time.
-fn waiting_paths(design: Design, early: [Bool]) -> List<Bool> {
-  var is_depended_on = List.filled(design.paths.size, false)
+// Which paths are followed by fixed ones all the way to a finale, or are a fixed finale themselves.
+fn fixed_endings(design: Design) -> List<Bool> {
+  var ends_fixed = List.filled(design.paths.size, false)
   for finale in timing.finales(design.parents()) {
-    is_depended_on[finale] = design.paths[finale].is_fixed()
+    ends_fixed[finale] = design.paths[finale].is_fixed()
   }
 
   for path, drawn in reverse design.paths {
-    if drawn.is_fixed() and is_depended_on[path] and drawn.parent is some(parent) {
-      is_depended_on[path] = false
-      is_depended_on[parent] = true
+    if drawn.is_fixed() and ends_fixed[path] and drawn.parent is some(parent) {
+      ends_fixed[parent] = true
     }
   }
 
-  var waiting = List<Bool>()
-  for drawn in design.paths {
-    waiting.push(
-      drawn.parent is some(parent)
-        and (waiting[parent] or (early[parent] and is_depended_on[parent]))
-    )
-  }
-
-  waiting
+  ends_fixed
 }
 
 // About how many more tiles it would take for no finale to land before `target`, as far as the
@@ -232,13 +221,16 @@ fn Means.delay(
 
 // Slows each early path that would still land before `target` by more than the tolerance, from the
 // push outward. So a delay that several finales need is made once, on the path that they share.
-// A fixed path leaves its delay to the paths after it. A waiting one isn't respaced until the turn
-// of the zigzags.
+// A fixed path leaves its delay to the paths after it.
+//
+// A path can't be slowed once any finale beyond it is on time, and a fixed finale can't make up for
+// that. So respacing leaves the rest of such a path's delay for its zigzag, and notes in `awaited`
+// how much is still to come by the end of each path.
 fn delay_paths(
   design: Design,
   edit plan: Plan,
   early: [Bool],
-  waiting: [Bool],
+  edit awaited: [Micros],
   target: Micros,
   take means: Means,
   budget: Budget,
@@ -249,6 +241,7 @@ fn delay_paths(
   claim is_delayed_up_to(design, old plan, plan, target)
 
   slack = plan.slack(design, target)
+  ends_fixed = fixed_endings(design)
   var spare_tiles = budget.tiles - plan.tile_count()
   var delays = List<Micros>()  // How much later than before each path now ends.
   for path, drawn in design.paths {
@@ -260,18 +253,25 @@ fn delay_paths(
 
     edit run = plan.runs[path]
     var delay = if drawn.parent is some(parent) { delays[parent] } else { 0 }
-    if early[path] and not drawn.is_fixed() and not (waiting[path] and means is :respacing) {
+    var to_come = if drawn.parent is some(parent) { awaited[parent] } else { 0 }
+    if early[path] and not drawn.is_fixed() {
       before = run.track_time()
-      time = before + slack[path] - delay
-      if waiting[path] {
+      var time = before + slack[path] - delay
+      if means is :respacing {
+        time -= to_come
+      } else if to_come > 0 {
+        // The zigzag that it waited for may have fallen short.
         var respacing = Means.respacing
         respacing.delay(design, path, edit run, time, budget.spending, edit spare_tiles)
       }
 
       means.delay(design, path, edit run, time, budget.spending, edit spare_tiles)
       delay += run.track_time() - before
+      early_by = slack[path] - delay
+      if ends_fixed[path] and early_by > design.tolerance { to_come = early_by }
     }
 
+    if means is :respacing { awaited[path] = to_come }
     delays.push(delay)
   }
 

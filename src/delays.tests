@@ -191,3 +191,17 @@ test "a fixed finale gets its delay from a shared path, before its neighbors are
   expect adjusted.timing_gap(design) <= 10_000
   expect not adjusted.runs[2].teeth.is_empty() and adjusted.runs[4].teeth.is_empty()
 }
+
+test "if the shared path has no room, a fixed finale's neighbor is respaced after all" {
+  design = samples.with_lines("""
+    path trunk red 0,0 400,0
+    path far red after trunk 3400,900
+    path shared red after trunk 600,-200
+    path left red after shared 900,-1200
+    path right red after shared 2800,-300
+    fix left 12
+    """)
+  (_, adjusted) = drawn_and_adjusted(design)
+  arrivals = adjusted.arrivals(design)
+  expect arrivals[1] - arrivals[4] <= 10_000 and adjusted.runs.all(run => run.teeth.is_empty())
+}

@@ -164,3 +164,27 @@ test "a zigzag that's a little short of room is lowered to a length that suits t
   adjusted = choose(design, layout.lay_out(design)).adjusted
   expect not adjusted.runs[3].teeth.is_empty() and adjusted.timing_gap(design) < 27_000
 }
+
+// p7 waits for the delay that it shares with p6, but the rest is its own, and frees tiles.
+test "the tiles that a fixed finale's neighbor frees aren't left in the box" {
+  design = design_file.parse("""
+    tile 48 24 7.5
+    stock red 988
+    speed 13 1181
+    speed 15 820
+    speed 35 678
+    path p0 red -2000,100 -2000,600
+    path p1 red after p0 -500,1500 -306,2183
+    path p2 red after p1 -500,3083
+    path p3 red after p0 -1500,1500
+    path p4 red after p3 -1500,2400 -1359,2896 -1606,3430
+    path p5 red after p0 -2500,1500 -2554,1981
+    path p6 red after p5 -2250,2881 -2247,4053 -2169,5424
+    path p7 red after p5 -2750,2881 -2732,3562 -2671,4493
+    path p8 red after p0 -3500,1500 -3321,2083
+    path p9 red after p0 -3200,300 -10585,300
+    fix p6 35
+    """)
+  adjusted = choose(design, layout.lay_out(design)).adjusted
+  expect adjusted.tile_count() == 988 and adjusted.timing_gap(design) < 500_000
+}

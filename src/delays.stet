@@ -1,7 +1,9 @@
 // Holds back the early branches until the latest one arrives.
 import ./design { Design, Micros }
 import ./layout { Course }
-import ./plan { Plan, Run, differs_only_where_early, is_delayed_up_to, keeps_courses }
+import ./plan {
+  Plan, Run, differs_only_where_early, is_delayed_up_to, keeps_courses, keeps_fixed_paths,
+}
 import ./room { Room }
 import ./spacers { Detour }
 import ./spacing { Allowance }
@@ -22,6 +24,7 @@ type Means = respacing | zigzags(Room)
 pub fn adjust(design: Design, drawn: Plan, spending: Spending = :freely) -> Plan {
   claim differs_only_where_early(drawn, result, drawn.early_paths(design))
   claim keeps_courses(design, drawn, result)
+  claim keeps_fixed_paths(design, drawn, result)
   claim is_delayed_up_to(design, drawn, result, drawn.last_arrival(design))
 
   owned = design.tiles_owned()
@@ -35,6 +38,7 @@ pub fn adjust(design: Design, drawn: Plan, spending: Spending = :freely) -> Plan
 fn adjust_within(design: Design, drawn: Plan, budget: Budget) -> Plan {
   claim differs_only_where_early(drawn, result, drawn.early_paths(design))
   claim keeps_courses(design, drawn, result)
+  claim keeps_fixed_paths(design, drawn, result)
   claim is_delayed_up_to(design, drawn, result, drawn.last_arrival(design))
 
   early = drawn.early_paths(design)
@@ -211,6 +215,10 @@ fn Means.delay(
   spending: Spending,
   edit spare_tiles: Int,
 ) {
+  claim (old run).track_time() <= run.track_time() <= max((old run).track_time(), time)
+  claim identical(run.course, (old run).course)
+  claim if (old run).is_measured(design) { run.is_measured(design) }
+
   if time - run.track_time() <= design.tolerance { return }
   allowed = Allowance { time, tiles: @most_tiles(spending, run, time, spare_tiles) }
   if @slow(design, path, run, allowed) is some(slowed) and slowed.track_time() > run.track_time() {
@@ -238,6 +246,7 @@ fn delay_paths(
   require early.size == plan.runs.size
   claim differs_only_where_early(old plan, plan, early)
   claim keeps_courses(design, old plan, plan)
+  claim keeps_fixed_paths(design, old plan, plan)
   claim is_delayed_up_to(design, old plan, plan, target)
 
   slack = plan.slack(design, target)
@@ -257,7 +266,7 @@ fn delay_paths(
     if early[path] and not drawn.is_fixed() {
       before = run.track_time()
       var time = before + slack[path] - delay
-      if means is :respacing {
+      if to_come > 0 and means is :respacing {
         time -= to_come
       } else if to_come > 0 {
         // The zigzag that it waited for may have fallen short.

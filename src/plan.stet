@@ -47,6 +47,13 @@ pub fn starting_stretches(design: Design, length: F64, gap: F64) -> List<Stretch
   [try spacing.nearest(design, length, gap)]
 }
 
+// So neither her stock nor her other paths can change how a fixed path is spaced.
+pub proof fn spacing_ignores_stock_and_paths(design: Design, other: Design, length: F64, gap: F64) {
+  require identical(design.tile, other.tile), identical(design.speeds, other.speeds)
+  require identical(design.spacers, other.spacers)
+  claim identical(starting_stretches(design, length, gap), starting_stretches(other, length, gap))
+}
+
 // It's spaced as near to this gap as its drawn length allows.
 pub spec fn Run.is_spaced_at(self, design: Design, gap: F64) -> Bool {
   starting_stretches(design, @course.track.length, gap) is some(nearest)
@@ -211,4 +218,13 @@ pub spec fn differs_only_where_early(before: Plan, after: Plan, early: [Bool]) -
   after.runs.size == before.runs.size
     and early.size == before.runs.size
     and every path, run in before.runs { early[path] or identical(after.runs[path], run) }
+}
+
+// Every fixed path has the same track and the same tiles in both plans.
+pub spec fn keeps_fixed_paths(design: Design, before: Plan, after: Plan) -> Bool {
+  before.runs.size == design.paths.size
+    and after.runs.size == design.paths.size
+    and every path, drawn in design.paths {
+      if drawn.fixed_gap is not none { identical(after.runs[path], before.runs[path]) }
+    }
 }

@@ -2,7 +2,7 @@
 import ./delays { Spending }
 import ./design { Design, Micros }
 import ./layout { Course }
-import ./plan { Plan, differs_only_where_early, is_delayed_up_to }
+import ./plan { Plan, differs_only_where_early, is_delayed_up_to, keeps_fixed_paths }
 
 // It takes more tiles than she owns, even with the widest spacing on every path that isn't fixed.
 pub data TooFewTiles { needed: Int }
@@ -61,6 +61,7 @@ pub fn choose(design: Design, courses: [Course]) -> Choice {
     differs_only_where_early(result.drawn, result.adjusted, result.drawn.early_paths(design))
   }
 
+  claim if succeeds { keeps_fixed_paths(design, result.drawn, result.adjusted) }
   claim if succeeds { result.drawn.follows(design, courses) }
   claim if succeeds { result.adjusted.follows(design, courses) }
   claim if succeeds {

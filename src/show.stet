@@ -25,6 +25,14 @@ pub type Show {
   claim every run in @drawn.runs { run.teeth.is_empty() }
   claim any gap: F64 { @drawn.starts_at(@design, gap) }
   claim differs_only_where_early(@drawn, @plan, @drawn.early_paths(@design))
+  // A fixed path has no zigzag, and is spaced at its own gap whatever the other paths do.
+  claim every path, drawn in @design.paths {
+    if drawn.fixed_gap is some(gap) {
+      path < @plan.runs.size
+        and @plan.runs[path].teeth.is_empty()
+        and @plan.runs[path].is_spaced_at(@design, gap)
+    }
+  }
   claim layout.are_joined(@design, @plan.runs.map(run => run.course))
   claim every run in @plan.runs {
     run.is_measured(@design) and run.course.fork.is_measured(@design)

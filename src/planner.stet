@@ -78,6 +78,9 @@ pub fn choose(design: Design, courses: [Course]) -> Choice {
   var choices = List<Choice>()
   for (gap, spending) in attempts(design) {
     invariant every choice in choices { choice.adjusted.follows(design, courses) }
+    invariant every choice in choices {
+      any start: F64 { choice.drawn.starts_at(design, start) }
+    }
 
     drawn = plan.as_drawn(design, courses, gap)
     adjusted = delays.adjust(design, drawn, spending)

@@ -103,3 +103,106 @@ with the five lines above and path `long`.
 
 - **May closing gaps take up nearly all of a path?** With speeds for just 19 and 20 mm, `spacers 20`
   and one path of 703 mm fixed at 20, one tile has the spacer and 25 have a closing gap of 19 mm.
+
+## 2027-01-07, second review, at cc8c2c8
+
+Three new bugs, and a wider way into the crossing bug above. The code is the same as it was then. I
+found no panic, no lost file, and no design that was refused because of a zigzag.
+
+I tried:
+- 3,000 random designs, each again with one thing changed: a looser tolerance, one more spacer, no
+  spacers, other stocks, or the tiles that the advice asks for. 2,000 more with every third stock
+  from 60% of an ample plan's tiles up.
+- 30,000 crowded, winding designs with odd tiles, and 5,000 forks of two to six branches at all angles.
+- README.md's figures for a zigzag's room, a fork of 200 branches, and 400 forks in a row.
+- 9.9 million tiles on one path, which took 26 s and 11 GB.
+- A full disk for the list, a size limit on the picture, a pipe or a folder as the picture, the
+  picture as its own design through standard input, and names that aren't UTF-8.
+
+### Bugs, worst first
+
+Unless they're given in full, the designs begin with these lines:
+
+    stock red 5000
+    speed 10 940
+    speed 14 980
+    speed 32 660
+    path trunk red 0,0 400,0
+    path long red after trunk 800,-1500 6500,-1500
+
+**1. Crossing paths get a plan without any `fix` line.** This widens bug 1 above.
+
+    path a red after trunk 700,-300 1013,-300 1013,2500
+    path b red after trunk 600,307 3000,307
+
+- Right: exit 1, naming the place, near 1013,307. README.md says "Paths can't cross".
+- Did: exit 0, and "within the tolerance". Tile 492 of b is struck at 1.543 s, and falls between tiles
+  390 and 391 of a, which is counted on to topple through there at 2.752 s. Of 1,500 such crossings,
+  moved about a little, 178 were accepted.
+
+A path may cross itself too. This whole design is accepted, and tile 26 falls between 74 and 75:
+
+    stock red 5000
+    speed 10 700
+    speed 32 900
+    path a red 0,0 1500,0 1500,515 1010,515 1010,-500
+
+**2. Owning more tiles turns a plan that finishes together into one that doesn't.** In full:
+
+    stock red 500
+    speed 8 600
+    speed 16 980
+    speed 32 800
+    path trunk red 0,0 400,0
+    path a red after trunk 800,-400 3200,-400
+    path b red after trunk 1300,0 2100,0
+    path c red after trunk 800,400
+    path d red after c 1700,400 4900,400
+
+- Right: within the tolerance. With `stock red 466` it lands 0.1 ms apart, and she can build that plan
+  from 500. So there's room and stock, and the stock isn't "a few tiles short".
+- Did: 653.8 ms OVER, with 24 tiles left. It says that closing the gap takes about 14 more tiles, and
+  14 more change nothing. Every stock from 484 to 554 is OVER. Of the 2,000 designs, 7 did this.
+
+**3. Spare tiles aren't shared among early branches that follow a short path.** Make the stock 640.
+
+    path a red after trunk 650,150
+    path b red after a 1100,0 2500,0
+    path c red after a 1100,1000 2500,1000
+    path d red after a 700,2000 700,3000
+
+- Right: b, c and d about equally early. NOTES.md says "Spare tiles that can't close the gap are shared
+  among the early branches". Adding `fix a 32` gives such a plan, with all three 753.6 ms early.
+- Did: b and c land 0.1 ms early, and d 2229.2 ms, so the gap is three times what it need be. The
+  advice is off too: with a stock of 580 it asks for about 57 more tiles, and it takes 97.
+
+**4. README.md's straight of 350 mm isn't enough for the usual tile, if she has measured a wide gap.**
+
+    speed 40 550
+    path a red after trunk 700,150 1080,150
+
+- Right: a zigzag on this straight of 380 mm, as there is without that `speed` line, or else a
+  README.md that says that its figure depends on her measured gaps. It only says "for the usual tile".
+- Did: no zigzag, and 6198.1 ms OVER. The advice does give the true figure, 389 mm. With a speed for a
+  gap of 2 mm, that's 486.
+
+### For the owner to decide
+
+- **Should a fixed path keep its color before a zigzag gets any?** It's there for its looks. Take
+  `stock red 400` and `stock blue 500`, and put path a above long. Then a and its zigzag are all red,
+  and long's last 64 tiles are blue.
+
+      path a red after trunk 700,300 1700,300
+      fix long 14
+
+- **Should the advice say that rounded corners don't count toward a straight?** This has 450 mm between
+  two corners. It gets no zigzag, lands 5891.1 ms early, and is told to find "a straight of 335 mm".
+
+      path a red after trunk 700,150 700,600 1000,600
+
+- **Should two branches be able to turn back on the same side of a fork?** Without path long, these are
+  refused as too close at 501,119. They're drawn 45 degrees apart, and it's the plan's own bends that
+  meet. Either one alone is accepted.
+
+      path a red after trunk -100,860
+      path b red after trunk -560,260

@@ -1,9 +1,7 @@
 # Notes
 
 ## Open questions about the spec
-- **With spacers, may a path be fixed at a gap that isn't one of them?** The ticket doesn't say. It's
-  a mistake on the `fix` line, since rule 12 says that I'm never asked for such a gap. The
-  alternative is to take the nearest spacer.
+None.
 
 ## Rules that must always hold
 1. No two standing tiles overlap.
@@ -23,7 +21,6 @@
     times are those that its spacers and closing gaps give. All the rules above hold with them too.
 13. A fixed path has no zigzag, and its spacing never depends on my stock or on when the other
     branches arrive.
-14. A design without a `fix` line gives the same list and picture as before there were any.
 
 ## Other rules
 - The picture's name may be a link. It's followed, but refused if it leads to an existing file whose
@@ -34,7 +31,7 @@
   tiles. "As drawn" is the arrival with each fixed path at its own gap, and the others at that
   starting gap.
 - A fixed gap outside those that I measured is a mistake on its `fix` line, as rule 7 asks, wherever
-  the `speed` lines are.
+  the `speed` lines are. With spacers, so is one that isn't among them, as rule 12 asks.
 - Where a narrow gap is slow, an early path is packed tighter before it gets a zigzag. If that
   leaves a timing gap or borrows tiles, the plan also tries the widest gap with zigzags, and takes
   the better.

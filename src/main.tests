@@ -766,6 +766,10 @@ test "a design with a fixed path is refused for its stock, or for that line" wit
       "stock red 200\nspeed 12 1000\nspeed 32 500\npath a red 0,0 600,0\nfix a 22\nfix a 22\n",
       "line 6: there's already a fix line for a",
     ),
+    (
+      "stock red 500\nspeed 12 1000\nspeed 32 500\nspacers 12 32\npath a red 0,0 600,0\nfix a 22\n",
+      "line 6: a fixed gap has to be one of the spacers, but is 22",
+    ),
   )
   with_design(text, () => {
     expect run_command("in out.svg")
@@ -850,4 +854,99 @@ test "the advice goes by the earliest finale's own path, and on a tie by the fir
 test "a fixed finale that's early by just the tolerance needs no advice" with scenarios {
   level = twins.replace("32 500", "32 1000")
   expect_advice("{level.replace("1120,513.5", "1110,513.5")}\nfix south 12", "")
+}
+
+// Most of the designs below begin with these lines.
+const usual_speeds = """
+  stock red 5000
+  speed 10 940
+  speed 14 980
+  speed 32 660
+
+  """
+
+test "paths that cross are refused, with their names and the place" with scenarios {
+  (text, message) = each(
+    (
+      """
+        {usual_speeds}path trunk red 0,0 400,0
+        path long red after trunk 800,-1500 6500,-1500
+        path a red after trunk 700,-300 1013,-300 1013,2500
+        path b red after trunk 600,307 3000,307
+        """,
+      "path a would cross path b at 1013,307",
+    ),
+    (
+      """
+        {usual_speeds}path trunk red 0,0 400,0
+        path a red after trunk 700,-300 1020,-300 1020,600
+        path b red after trunk 600,300 1700,300
+        fix a 32
+        fix b 32
+        """,
+      "path a would cross path b at 1020,300",
+    ),
+    (
+      """
+        stock red 500
+        speed 12 1000
+        speed 32 500
+        spacers 32
+        path a red 0,0 600,0
+        path b red after a 1000,0 1000,410 296,410 296,-400
+        """,
+      "path a would cross path b at 296,0",
+    ),
+    (
+      each(
+        "stock red 5000\nspeed 10 700\nspeed 32 900",
+        "stock red 500\nspeed 12 1000\nspeed 32 500",
+      ) + "\npath a red 0,0 1500,0 1500,515 1010,515 1010,-500",
+      "path a would cross itself at 1010,0",
+    ),
+  )
+  with_design(text, () => {
+    expect run_command("in out.svg")
+      == CommandResult { exit_code: 1, stderr: "dominoes: {message}\n" }
+    expect read_file("out.svg") is none
+  })
+}
+
+test "a path may stop short of another, or draw a corner over it that's rounded off"
+    with scenarios {
+  (end, points, tiles, gap, last, time) = each(
+    (600, "1000,0 1000,400 300,400 300,100", 115, "12.16", "300,100", "2.301"),
+    (1200, "1600,0 1600,800 900,800 600,-10 300,800", 225, "12.11", "300,800", "4.506"),
+  )
+  first = end / 20 + 1
+  text = """
+    stock red 500
+    speed 12 1000
+    speed 32 500
+    path a red 0,0 {end},0
+    path b red after a {points}
+    """
+  expect_list(text, """
+    {tiles} tiles of 48 x 24 x 8 mm. Places are x,y in mm, and gaps are face to face.
+
+    Finale  As drawn  Arrives  Early by
+    b        {time} s  {time} s    0.0 ms
+
+    Timing gap: 0.0 ms, within the tolerance of 10.0 ms.
+
+    Color  Used  Owned
+    red     {tiles}    500
+
+    Path a
+      tile 1: push this one, at 0,0
+      tiles 2-{first}: gap 12.00 mm, to {end},0
+      tile {first} is struck at {(F64(end) / 1000).to_fixed(3)} s
+      red: tiles 1-{first}
+
+    Path b, from tile {first} of a
+      tiles {first + 1}-{tiles}: gap {gap} mm, to {last}
+      tile {tiles} is struck at {time} s
+      red: tiles {first + 1}-{tiles}
+
+    """)
 }

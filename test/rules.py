@@ -59,7 +59,7 @@ class Design:
     def fix_paths(self, rng):
         """Fixes up to half of the paths, each at a gap that she can set."""
         halves = range(2 * self.speeds[0][0], 2 * self.speeds[-1][0] + 1)
-        names = rng.sample(list(self.parents), rng.randint(1, len(self.parents) // 2))
+        names = rng.sample(list(self.parents), rng.randint(1, max(len(self.parents) // 2, 1)))
         gaps = self.spacers or [half / 2 for half in halves]
         self.fixed = {name: rng.choice(gaps) for name in names}
 
@@ -196,6 +196,31 @@ class LeanStar(Star):
         self.stock = {"red": needed, "blue": 0, "green": 0}
 
 
+class Tangle(Design):
+    """A line that's crossed by itself, by a path after it or by a sister, perhaps just where it
+    forks or changes color. Its stock may be too small, and it faces any way."""
+
+    def draw(self, rng):
+        slant = rng.choice([0, rng.uniform(-0.5, 0.5)])
+        over = [(1500 * slant, 1500), (-600 * slant, -600 - rng.randint(0, 40) * (slant == 0))]
+        start, around = (-3000 - rng.randint(0, 40), 0), [(2000, 0), (2000, 1500)]
+        way = rng.choice(["itself", "later", "join", "fork", "sister"])
+        if way == "itself":
+            self.add_path(None, "red", [start] + around + over)
+        elif way == "sister":
+            trunk = self.add_path(None, "red", [start, (-2500, 0)])
+            self.add_path(trunk, "red", [(2000, 0)])
+            self.add_path(trunk, "blue", [(-1700 - rng.randint(0, 40), 1500)] + over)
+        else:
+            end = {"later": 1000, "join": 0, "fork": -rng.randint(2, 8)}[way]
+            trunk = self.add_path(None, "red", [start, (end, 0)])
+            self.add_path(trunk, "blue", around + over)
+            if way == "fork":
+                self.add_path(trunk, "green", [(2000, -800)])
+        self.turn(rng)
+        self.crossed = {"itself": {"p0"}, "sister": {"p1", "p2"}}.get(way, {"p0", "p1"})
+
+
 class Steady(Design):
     """One design with room and stock, in which every tile takes much the same time."""
 
@@ -250,6 +275,20 @@ def meet(first, second):
     return bool(first)
 
 
+def strikes_cross(tiles, first, second):
+    """Whether the lines to two tiles from their strikers cross, and don't just share an end."""
+    ends = [first.striker, second.striker]
+    if None in ends:
+        return False
+    a, b, c, d = tiles[ends[0]].at, first.at, tiles[ends[1]].at, second.at
+
+    def parts(start, end, one, other):
+        sides = [((at - start) * (end - start).conjugate()).imag for at in (one, other)]
+        return min(sides) < -1 and max(sides) > 1
+
+    return parts(a, b, c, d) and parts(c, d, a, b)
+
+
 def check_tiles(design, tiles):
     half = design.thickness / 2
     standing = [tile.outline(-half, half, design.width) for tile in tiles]
@@ -266,6 +305,7 @@ def check_tiles(design, tiles):
             near = tiles[other]
             if other != index and abs(near.y - tile.y) < 100:
                 assert not meet(standing[index], standing[other]), "two tiles overlap"
+                assert not strikes_cross(tiles, tile, near), "two lines of tiles cross"
                 if meet(reach[index], standing[other]):
                     assert tile.path in (near.path, design.parents[near.path]), "a stray strike"
                     assert 0 < near.falls - tile.falls < 0.25, "a short cut"
@@ -583,8 +623,23 @@ def check_exact_stock(seed, has_spacers):
     return True
 
 
+def check_crossing(seed, has_spacers, has_fixes):
+    """A crossing is refused as one, with its paths and its place, which is 0,0."""
+    rng = random.Random(seed)
+    design = Tangle(rng, has_spacers)
+    if has_fixes:
+        design.fix_paths(rng)
+    done, picture = run(design)
+    said = re.search(r"cross .* at (\S+),(\S+)", done.stderr)
+    assert picture is None and not done.stdout, f"seed {seed} has a plan:\n{design.text()}"
+    assert (said and set(re.findall(r"\bp\d+", done.stderr)) == design.crossed
+            and math.hypot(float(said[1]), float(said[2])) < design.width), (
+        f"seed {seed} says {done.stderr}{design.text()}")
+
+
 def main(count):
     with multiprocessing.Pool(4) as pool:
+        pool.starmap(check_crossing, itertools.product(range(count), *2 * [(False, True)]))
         for has_spacers in (False, True):
             for kind in (Fan, TurnedFan, Star, LeanStar):
                 seeds = [(kind, seed, has_spacers) for seed in range(count)]

@@ -21,6 +21,7 @@ None.
     times are those that its spacers and closing gaps give. All the rules above hold with them too.
 13. A fixed path has no zigzag, and its spacing never depends on my stock or on when the other
     branches arrive.
+14. Paths that cross never get a plan, whatever my stock, speeds, spacers or fixed paths.
 
 ## Other rules
 - The picture's name may be a link. It's followed, but refused if it leads to an existing file whose
@@ -58,6 +59,9 @@ None.
 - Every bend has one radius, which comes from the tile and the measured gaps. It's 83 mm for the
   usual tile with gaps of 10 to 32 mm. A corner with no room for it is refused.
 - A tile reaches as far as it's tall, across its own width.
+- Middle lines that just touch count as crossing. A fork's middle lines run from its path's last
+  point to each tile of its last row, and belong to that path. Of several crossings, the first in the
+  file is named. Only a mistake in the file or a corner with no room is reported ahead of it.
 - Paths that are drawn too close together are refused with the place, and never moved. Ones that
   only graze are judged at the spacing that's chosen, so they may pass at one and not at another.
 - Finales tie for earliest only if they arrive in the same microsecond.

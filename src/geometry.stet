@@ -26,7 +26,8 @@ pub fn heading_of(direction: Point) -> F64 { direction.y.atan2(direction.x) }
 // The shorter turn from one heading to another, which is between -pi and pi.
 pub fn turn_between(from: F64, to: F64) -> F64 { (to - from + pi).floor_mod(tau) - pi }
 
-// A point in whole millimeters. A proof can follow these exactly, as it can't a sine.
+// A point in whole units, usually millimeters. A proof can follow these exactly, as it can't a
+// sine.
 pub data Spot { x: Int, y: Int }
 
 // This is far beyond any display, and keeps sums of coordinates from overflowing.

@@ -1,5 +1,6 @@
 // A finished display. The picture and the setup list are both made from one.
 import ./colors
+import ./crossings
 import ./design { Design }
 import ./inspection { Fault }
 import ./layout
@@ -34,6 +35,7 @@ pub type Show {
     }
   }
   claim layout.are_joined(@design, @plan.runs.map(run => run.course))
+  claim crossings.none_cross(@design, @plan.runs.map(run => run.course))
   claim every run in @plan.runs {
     run.is_measured(@design) and run.course.fork.is_measured(@design)
   }
@@ -73,11 +75,12 @@ pub fn build(design: Design) -> Show {
   // A show's claims are about its own design, so that has to be hers.
   claim if succeeds { identical(result.design, design) }
 
-  chosen = planner.choose(design, layout.lay_out(design)) catch e {
+  chosen = choose_plan(design) catch e {
     fail Refusal {
       message: match e {
         layout.NoRoomToBend(bend) => "path {design.paths[bend.path].name} has no room to bend at "
           + "{wording.point(bend.reason.at)}: a bend needs a radius of {bend.radius.ceil()} mm"
+        crossings.Crossing(crossing) => describe_crossing(design, crossing)
         plan.TooShort(short) => "path {design.paths[short.path].name} is "
           + "{short.length.to_fixed(1)} mm long, which none of the measured gaps divides evenly"
         planner.TooFewTiles(few) => "the paths take {few.needed} tiles even "
@@ -94,6 +97,19 @@ pub fn build(design: Design) -> Show {
 
   painted = colors.paint(placed.map(tile => design.paths[tile.path].color), design.stock)
   Show { design, drawn: chosen.drawn, plan: chosen.adjusted, tiles: placed, colors: painted }
+}
+
+// A crossing is looked for first, so that it's refused as one whatever her stock and her speeds.
+fn choose_plan(design: Design) -> planner.Choice {
+  courses = layout.lay_out(design)
+  crossings.check(design, courses)
+  planner.choose(design, courses)
+}
+
+fn describe_crossing(design: Design, crossing: crossings.Crossing) -> Text {
+  (first, second) = (design.paths[crossing.first].name, design.paths[crossing.second].name)
+  crossed = if first == second { "itself" } else { "path {second}" }
+  "path {first} would cross {crossed} at {wording.point(crossing.at)}"
 }
 
 fn describe(design: Design, placed: [Tile], fault: Fault) -> Text {

@@ -31,7 +31,11 @@ test "a design that can't be built is refused, with the place" {
     ("floor 900 900\npath a red 0,50 800,50", "the tile of a at 0,50 would be off the floor"),
     (
       "path a red 0,0 1000,0\npath b red after a 1200,400 500,400 500,-400",
-      "the tile of a at 440,0 could fall on the tile of b at 500,",
+      "path a would cross path b at 500,0",
+    ),
+    (
+      "path a red 0,0 1000,0\npath b red after a 1200,400 500,400 500,20",
+      "the tile of b at 500,60 could fall on the tile of a at 500,0",
     ),
   )
   expect refusal(samples.with_lines(lines)).starts_with(message)

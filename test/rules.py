@@ -218,7 +218,9 @@ class Tangle(Design):
             if way == "fork":
                 self.add_path(trunk, "green", [(2000, -800)])
         self.turn(rng)
-        self.crossed = {"itself": {"p0"}, "sister": {"p1", "p2"}}.get(way, {"p0", "p1"})
+        # The points are rounded, so a crossing at a join may fall on either side of it.
+        self.names = {"itself": [{"p0"}], "sister": [{"p1", "p2"}],
+                      "join": [{"p0", "p1"}, {"p1"}]}.get(way, [{"p0", "p1"}])
 
 
 class Steady(Design):
@@ -632,7 +634,7 @@ def check_crossing(seed, has_spacers, has_fixes):
     done, picture = run(design)
     said = re.search(r"cross .* at (\S+),(\S+)", done.stderr)
     assert picture is None and not done.stdout, f"seed {seed} has a plan:\n{design.text()}"
-    assert (said and set(re.findall(r"\bp\d+", done.stderr)) == design.crossed
+    assert (said and set(re.findall(r"\bp\d+", done.stderr)) in design.names
             and math.hypot(float(said[1]), float(said[2])) < design.width), (
         f"seed {seed} says {done.stderr}{design.text()}")
 

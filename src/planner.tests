@@ -188,3 +188,30 @@ test "the tiles that a fixed finale's neighbor frees aren't left in the box" {
   adjusted = choose(design, layout.lay_out(design)).adjusted
   expect adjusted.tile_count() == 988 and adjusted.timing_gap(design) < 500_000
 }
+
+// A trunk and one long branch, which the branches in `lines` have to wait for.
+fn beside_long_path(stock: Int, long_end: Int, lines: Str) -> Design {
+  design_file.parse("""
+    stock red {stock}
+    speed 10 940
+    speed 14 980
+    speed 32 660
+    path trunk red 0,0 400,0
+    path long red after trunk 800,-1500 {long_end},-1500
+    {lines}
+    """)
+}
+
+fn chosen(design: Design) -> Plan { choose(design, layout.lay_out(design)).adjusted }
+
+test "a straight that's drawn as stripes gets a zigzag" {
+  design = beside_long_path(5000, 4500, """
+    {each("", "spacers 14 20 32", "spacers 14")}
+    path a red after trunk 700,200
+    path b red after a 1150,200
+    path c red after b 1600,200
+    path d red after c 2050,200
+    path e red after d 2450,200
+    """)
+  expect chosen(design).timing_gap(design) <= 10_000
+}

@@ -68,9 +68,11 @@ class Design:
         self.parents[name], self.colors[name], self.points[name] = parent, color, points
         return name
 
-    def turn(self, rng):
+    def turn(self, rng, degrees=None):
         """Faces the display any way, and perhaps mirrors it."""
-        angle = math.radians(rng.choice([90, 180, 270, rng.uniform(0, 360), rng.uniform(0, 360)]))
+        if degrees is None:
+            degrees = rng.choice([90, 180, 270, rng.uniform(0, 360), rng.uniform(0, 360)])
+        angle = math.radians(degrees)
         flip = rng.choice([1, -1])
         for name, points in self.points.items():
             turned = [complex(x, y * flip) * cmath.rect(1, angle) for x, y in points]
@@ -194,6 +196,33 @@ class LeanStar(Star):
         longest = max(self.most_tiles(name) for name in self.finales())
         needed = self.most_tiles("p0") + len(self.finales()) * longest
         self.stock = {"red": needed, "blue": 0, "green": 0}
+
+
+class Stripes(Design):
+    """An early branch that's drawn as several paths, of which just one has a straight as long as
+    the advice asks for. The path after that may turn off at once, and any of the others be fixed.
+
+    It has room and stock, so it has to finish together.
+    """
+
+    def draw(self, rng):
+        self.stock = dict.fromkeys(SHADES, 3000)
+        straight = self.zigzag_straight()
+        trunk = self.add_path(None, "red", [(-400, 0), (0, 0)])
+        self.add_path(trunk, "red", [(500, -2500), (rng.randint(9000, 12_000), -2500)])
+        x = 2 * straight
+        name = self.add_path(trunk, "red", [(straight, 1000), (x, 1000)])
+        self.fixed = {name: max(self.spacers, default=self.speeds[-1][0])}
+        before = rng.randint(0, 2)
+        for index in range(before + 1 + rng.randint(0, 2)):
+            x += straight if index == before else rng.randint(straight // 2, straight - 2)
+            name = self.add_path(name, rng.choice(list(SHADES)), [(x, 1000)])
+            if index != before and rng.random() < 0.3:
+                self.fixed[name] = self.fixed["p2"]
+        if rng.random() < 0.5:
+            aside = rng.choice([-1, 1]) * rng.randint(straight // 2, straight * 3 // 4)
+            self.add_path(name, "red", [(x + rng.randint(0, straight // 2), 1000 + aside)])
+        self.turn(rng, rng.choice([0, 90, 180, 270]))
 
 
 class Tangle(Design):
@@ -605,7 +634,8 @@ def check_seed(kind, seed, has_spacers, has_fixes=False):
         design.fix_paths(rng)
     try:
         outcome = check(design)
-        assert kind is not LeanStar or not outcome.startswith("short"), "it had room and stock"
+        if kind in (LeanStar, Stripes):
+            assert not outcome.startswith("short"), "it had room and stock"
         return outcome
     except AssertionError as error:
         raise AssertionError(f"{kind.__name__}, seed {seed}:\n{design.text()}") from error
@@ -643,7 +673,7 @@ def main(count):
     with multiprocessing.Pool(4) as pool:
         pool.starmap(check_crossing, itertools.product(range(count), *2 * [(False, True)]))
         for has_spacers in (False, True):
-            for kind in (Fan, TurnedFan, Star, LeanStar):
+            for kind in (Fan, TurnedFan, Star, LeanStar, Stripes):
                 seeds = [(kind, seed, has_spacers) for seed in range(count)]
                 outcomes = collections.Counter(pool.starmap(check_seed, seeds))
                 print(kind.__name__, "with spacers" if has_spacers else "", dict(outcomes))

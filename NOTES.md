@@ -1,7 +1,9 @@
 # Notes
 
 ## Open questions about the spec
-None.
+- **May one tooth of a zigzag span two stripes?** It doesn't, since that would move the point where
+  one path ends and the next begins. So a straight of stripes that are each shorter than the advice
+  asks for gets no zigzag.
 
 ## Rules that must always hold
 1. No two standing tiles overlap.

@@ -11,6 +11,10 @@ import ./zigzag { Side, Slot, Tooth }
 // A pose that tiles will stand near. On a path's track it's `along` that, and in a fork it's not.
 data Mark { pose: Pose, path: Size, along: F64? }
 
+// Paths that follow each other with no fork between them make one strand, which is named by the
+// `first` of them. A path begins `along` its strand.
+data Strand { first: Size, along: F64 }
+
 // The side of a straight that teeth stand on.
 data Flank { line: Pose, side: Side }
 
@@ -19,6 +23,7 @@ data Flank { line: Pose, side: Side }
 // its tiles fall as it bends back.
 pub type Room {
   marks: Grid<Mark>,
+  strands: List<Strand>,
   tile: TileSize,
   berth: F64,
   overhang: F64,
@@ -36,6 +41,21 @@ const easy_extra = 2.5
 // Lengths that differ by less than this many millimeters count as the same.
 pub const negligible = 0.001
 
+fn strands_of(design: Design, courses: [Course]) -> List<Strand> {
+  var strands = List<Strand>()
+  for path, drawn in design.paths {
+    var strand = Strand { first: path, along: 0 }
+    if drawn.parent is some(parent) and courses[parent].fork.lanes == 1 {
+      strand = strands[parent]
+      strand.along += courses[parent].track.length
+    }
+
+    strands.push(strand)
+  }
+
+  strands
+}
+
 pub fn Room.around(design: Design, courses: [Course]) -> Room {
   tile = design.tile
   clearance = tile.clearance()
@@ -43,6 +63,7 @@ pub fn Room.around(design: Design, courses: [Course]) -> Room {
   radius = layout.bend_radius(design)
   var room = Room {
     marks: Grid.new<Mark>(spacing.whole((clearance + step).ceil())),
+    strands: strands_of(design, courses),
     tile,
     berth: clearance + step,
     overhang: (radius + tile.width / 2).hypot(tile.height + tile.thickness / 2) - radius + step,
@@ -76,8 +97,14 @@ fn Room.is_behind(self, mark: Mark, flank: Flank) -> Bool {
   })
 }
 
+// How far past the start of `path` a mark is, if it's on the same strand.
+fn Room.distance_along(self, path: Size, mark: Mark) -> F64? {
+  (own, marked) = (@strands[path], @strands[mark.path])
+  if own.first == marked.first { (try mark.along) + (marked.along - own.along) } else { none }
+}
+
 // Whether a tile could stand at `point`, as a part of `path` between the distances `from` and `to`.
-// The part of the path that leads in and out of there isn't in its way, and nor is what's behind
+// The part of its strand that leads in and out of there isn't in its way, and nor is what's behind
 // its `flank`, if it keeps to one.
 fn Room.is_free(self, point: Point, path: Size, from: F64, to: F64, flank: Flank?) -> Bool {
   if @floor is some(floor) and not floor.holds(point, @edge_margin) { return false }
@@ -85,9 +112,7 @@ fn Room.is_free(self, point: Point, path: Size, from: F64, to: F64, flank: Flank
   area = Bounds.around(point - vec2(@berth, @berth), point + vec2(@berth, @berth))
   blocker = @marks.find_in(area, mark => {
     (mark.pose.at - point).length_squared() <= @berth * @berth
-      and not (mark.path == path
-        and mark.along is some(along)
-        and from - lead <= along <= to + lead)
+      and not (@distance_along(path, mark) is some(along) and from - lead <= along <= to + lead)
       and not (flank is some(kept) and @is_behind(mark, kept))
   })
 

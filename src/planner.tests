@@ -215,3 +215,25 @@ test "a straight that's drawn as stripes gets a zigzag" {
     """)
   expect chosen(design).timing_gap(design) <= 10_000
 }
+
+test "a finale after a second fork isn't left early, though its neighbor could be slowed more" {
+  design = beside_long_path(5000, 4500, """
+    {each("", "spacers 14 20 32", "spacers 14 32", "spacers 10 12 14 17 20 24 28 32")}
+    path a red after trunk 700,300 2900,300
+    path b red after a 3300,150
+    path c red after a 3180,450
+    """)
+  expect chosen(design).timing_gap(design) <= 10_000
+}
+
+// The owner chose to keep this as it is. Fixing c too would land it.
+test "a fixed finale isn't slowed further back, if the path before it has no room" {
+  design = beside_long_path(5000, 4500, """
+    path a red after trunk 700,300 1900,300
+    path b red after a 2200,0 3800,0
+    path c red after a 2200,600
+    path d red after c 3700,600
+    fix d 20
+    """)
+  expect chosen(design).timing_gap(design).ceil_div(100) == 6553
+}

@@ -225,6 +225,29 @@ class Stripes(Design):
         self.turn(rng, rng.choice([0, 90, 180, 270]))
 
 
+class Sprig(Design):
+    """An early branch with room for a zigzag, which forks into twigs that have none. Its
+    speeds fall as the gap widens, so spacing can make up a little on each twig."""
+
+    def measure(self, rng, gaps):
+        return [(gap, 1300 - 20 * gap) for gap in {*gaps, self.height // 6, self.height * 2 // 3}]
+
+    def draw(self, rng):
+        self.stock = dict.fromkeys(SHADES, 3000)
+        trunk = self.add_path(None, "red", [(-400, 0), (0, 0)])
+        self.add_path(trunk, "red", [(500, -2500), (rng.randint(9000, 12_000), -2500)])
+        end = complex(rng.randint(2000, 3000), 1000)
+        stem = self.add_path(trunk, "red", [(800, 1000), (end.real, 1000)])
+        straight = self.zigzag_straight()
+        if rng.random() < 0.3:
+            end += straight * 0.8
+            stem = self.add_path(stem, "red", [(end.real, 1000)])
+        for degrees in rng.sample([-35, 0, 35], rng.randint(2, 3)):
+            tip = end + cmath.rect(straight * rng.uniform(0.9, 1.2), math.radians(degrees))
+            self.add_path(stem, rng.choice(list(SHADES)), [(tip.real, tip.imag)])
+        self.turn(rng)
+
+
 class Tangle(Design):
     """A line that's crossed by itself, by a path after it or by a sister, perhaps just where it
     forks or changes color. Its stock may be too small, and it faces any way."""
@@ -655,6 +678,25 @@ def check_exact_stock(seed, has_spacers):
     return True
 
 
+def is_together(design):
+    return "within the tolerance" in run(design)[0].stdout
+
+
+def check_needless_fix(seed, has_spacers):
+    """A fix line takes choices away. So if the finales land together with the latest twig fixed at
+    the fastest gap, which only keeps it as drawn, they do without that."""
+    design = Sprig(random.Random(seed), has_spacers)
+    check(design)
+    drawn = re.findall(r"^(p\d+) +([\d.]+) s", run(design)[0].stdout, re.M)[1:]
+    fixed = copy.copy(design)
+    gaps = design.spacers or [gap for gap, _ in design.speeds]
+    fixed.fixed = {name: min(gaps) for name, _ in sorted(drawn, key=lambda row: float(row[1]))[-1:]}
+    if not is_together(fixed):
+        return False
+    assert is_together(design), f"seed {seed} needs its fix line:\n{fixed.text()}"
+    return True
+
+
 def check_crossing(seed, has_spacers, has_fixes):
     """A crossing is refused as one, with its paths and its place, which is 0,0."""
     rng = random.Random(seed)
@@ -680,6 +722,7 @@ def main(count):
                 assert outcomes["within with zigzags"] >= count / 4
             seeds = [(seed, has_spacers) for seed in range(3 * count)]
             assert sum(pool.starmap(check_exact_stock, seeds)) >= count
+            assert sum(pool.starmap(check_needless_fix, seeds[:count])) >= count / 4
             seeds = [(kind, seed, has_spacers, True)
                      for kind in (Fan, TurnedFan) for seed in range(count)]
             outcomes = collections.Counter(pool.starmap(check_seed, seeds))

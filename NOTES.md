@@ -39,7 +39,9 @@
   leaves a timing gap or borrows tiles, the plan also tries the widest gap with zigzags, and takes
   the better.
 - An early path gets one gap if that comes near enough, and otherwise a fast stretch and a slow one.
-- A delay that several finales need goes on the path that they share.
+- A delay that several finales need goes on the path that they share, though their own paths are
+  respaced before that one gets a zigzag. If that leaves a finale early, and it isn't fixed, they're
+  only respaced enough to land with each other, and the shared path takes all the rest.
 - A fixed finale is slowed on the paths before it. The last of those that isn't fixed takes all the
   delay that its finales share, even if that needs a zigzag which the others could do without. If it
   has no room, a path further back may have lost its chance to another branch's spacing.

@@ -33,9 +33,63 @@ pub fn adjust(design: Design, drawn: Plan, spending: Spending = :freely) -> Plan
   adjust_within(design, drawn, Budget { tiles: owned, spending })
 }
 
+// A path can't be slowed once any finale beyond it is on time, so a neighbor's spacing can leave a
+// finale with more to make up than it can. The paths that lead to such a finale then go first.
+fn adjust_within(design: Design, drawn: Plan, budget: Budget) -> Plan {
+  claim differs_only_where_early(drawn, result, drawn.early_paths(design))
+  claim keeps_courses(design, drawn, result)
+  claim keeps_fixed_paths(design, drawn, result)
+  claim is_delayed_up_to(design, drawn, result, drawn.last_arrival(design))
+
+  usual = fixed_endings(design)
+  first_try = slow_down(design, drawn, drawn, usual, budget)
+  goes_first = with_paths_to_early_finales(design, drawn, first_try, usual)
+  if goes_first == usual { return first_try }
+
+  var leveled = drawn
+  for path, is_first in reverse goes_first {
+    if is_first {
+      level_fork(design, drawn, edit leveled, path, goes_first, budget)
+    }
+  }
+
+  second_try = slow_down(design, drawn, leveled, goes_first, budget)
+  if second_try.timing_gap(design) < first_try.timing_gap(design) { second_try } else { first_try }
+}
+
+// Respaces the branches of a fork so that its finales land together, if that can be done. A short
+// path's time goes up in steps, so even the latest may have to be slowed for another to match it.
+fn level_fork(
+  design: Design,
+  drawn: Plan,
+  edit plan: Plan,
+  fork: Size,
+  goes_first: [Bool],
+  budget: Budget,
+) {
+  early = drawn.early_paths(design)
+  branches = List.filled_by(early.size, path => early[path] and design.paths[path].parent == fork)
+  latest = plan.landings(design)[fork].last
+  step_time = spacing.micros(spacing.thriftiest(design).step_time(design.tile.thickness))
+  for start in [latest, latest + 2 * step_time] {
+    var time = min(start, drawn.last_arrival(design))
+    while time >= latest {
+      var trial = copy plan, awaited = List.filled(early.size, 0)
+      delay_paths(design, edit trial, branches, goes_first, edit awaited, time, :respacing, budget)
+      landing = trial.landings(design)[fork]
+      if landing.length() <= design.tolerance {
+        plan = trial
+        return
+      }
+
+      time = landing.first + design.tolerance
+    }
+  }
+}
+
 // Spacing is tried on every path before any gets a zigzag, since it takes no room, and often frees
 // the tiles that a zigzag needs.
-fn adjust_within(design: Design, drawn: Plan, budget: Budget) -> Plan {
+fn slow_down(design: Design, drawn: Plan, start: Plan, goes_first: [Bool], budget: Budget) -> Plan {
   claim differs_only_where_early(drawn, result, drawn.early_paths(design))
   claim keeps_courses(design, drawn, result)
   claim keeps_fixed_paths(design, drawn, result)
@@ -43,17 +97,49 @@ fn adjust_within(design: Design, drawn: Plan, budget: Budget) -> Plan {
 
   early = drawn.early_paths(design)
   target = drawn.last_arrival(design)
-  var adjusted = drawn, awaited = List.filled(design.paths.size, 0)
-  delay_paths(design, edit adjusted, early, edit awaited, target, :respacing, budget)
+  var adjusted = start, awaited = List.filled(design.paths.size, 0)
+  delay_paths(design, edit adjusted, early, goes_first, edit awaited, target, :respacing, budget)
   if adjusted.timing_gap(design) <= design.tolerance { return adjusted }
 
   room = Room.around(design, drawn.runs.map(run => run.course))
   affordable = affordable_target(design, adjusted, target, budget)
-  delay_paths(design, edit adjusted, early, edit awaited, affordable, :zigzags(room), budget)
+  delay_paths(
+    design,
+    edit adjusted,
+    early,
+    goes_first,
+    edit awaited,
+    affordable,
+    :zigzags(room),
+    budget,
+  )
   adjusted
 }
 
+// Also marks the paths that can be slowed, and come before a finale that's still early. A fixed
+// finale doesn't count, since it's only waited for on the last such path.
+fn with_paths_to_early_finales(
+  design: Design,
+  drawn: Plan,
+  adjusted: Plan,
+  take marked: List<Bool>,
+) -> List<Bool> {
+  was_early = drawn.early_paths(design)
+  is_early = adjusted.early_paths(design)
+  for finale in timing.finales(design.parents()) {
+    if not is_early[finale] or design.paths[finale].is_fixed() { continue }
+    var path = finale
+    while design.paths[path].parent is some(parent) and was_early[parent] {
+      if not design.paths[parent].is_fixed() { marked[parent] = true }
+      path = parent
+    }
+  }
+
+  marked
+}
+
 // Which paths are followed by fixed ones all the way to a finale, or are a fixed finale themselves.
+// They always go first, since a fixed finale can make up nothing.
 fn fixed_endings(design: Design) -> List<Bool> {
   var ends_fixed = List.filled(design.paths.size, false)
   for finale in timing.finales(design.parents()) {
@@ -212,6 +298,7 @@ fn Means.delay(
   path: Size,
   edit run: Run,
   time: Micros,
+  spread: Micros,
   spending: Spending,
   edit spare_tiles: Int,
 ) {
@@ -219,8 +306,8 @@ fn Means.delay(
   claim identical(run.course, (old run).course)
   claim if (old run).is_measured(design) { run.is_measured(design) }
 
-  if time - run.track_time() <= design.tolerance { return }
-  allowed = Allowance { time, tiles: @most_tiles(spending, run, time, spare_tiles) }
+  if time - run.track_time() + spread <= design.tolerance { return }
+  allowed = Allowance { time, tiles: @most_tiles(spending, run, time, spare_tiles), spread }
   if @slow(design, path, run, allowed) is some(slowed) and slowed.track_time() > run.track_time() {
     spare_tiles -= slowed.track_tiles() - run.track_tiles()
     run = slowed
@@ -231,13 +318,13 @@ fn Means.delay(
 // push outward. So a delay that several finales need is made once, on the path that they share.
 // A fixed path leaves its delay to the paths after it.
 //
-// A path can't be slowed once any finale beyond it is on time, and a fixed finale can't make up for
-// that. So respacing leaves the rest of such a path's delay for its zigzag, and notes in `awaited`
-// how much is still to come by the end of each path.
+// If a path `goes_first`, respacing leaves the rest of its delay for its zigzag, and not for the
+// paths after it. It notes in `awaited` how much is still to come by the end of each path.
 fn delay_paths(
   design: Design,
   edit plan: Plan,
   early: [Bool],
+  goes_first: [Bool],
   edit awaited: [Micros],
   target: Micros,
   take means: Means,
@@ -250,7 +337,7 @@ fn delay_paths(
   claim is_delayed_up_to(design, old plan, plan, target)
 
   slack = plan.slack(design, target)
-  ends_fixed = fixed_endings(design)
+  landings = plan.landings(design)
   var spare_tiles = budget.tiles - plan.tile_count()
   var delays = List<Micros>()  // How much later than before each path now ends.
   for path, drawn in design.paths {
@@ -264,6 +351,9 @@ fn delay_paths(
     var delay = if drawn.parent is some(parent) { delays[parent] } else { 0 }
     var to_come = if drawn.parent is some(parent) { awaited[parent] } else { 0 }
     if early[path] and not drawn.is_fixed() {
+      // Once the finales beyond it are level, it's up to this path to land them all.
+      apart = landings[path].length()
+      spread = if goes_first[path] and apart <= design.tolerance { apart } else { 0 }
       before = run.track_time()
       var time = before + slack[path] - delay
       if to_come > 0 and means is :respacing {
@@ -271,13 +361,13 @@ fn delay_paths(
       } else if to_come > 0 {
         // The zigzag that it waited for may have fallen short.
         var respacing = Means.respacing
-        respacing.delay(design, path, edit run, time, budget.spending, edit spare_tiles)
+        respacing.delay(design, path, edit run, time, spread, budget.spending, edit spare_tiles)
       }
 
-      means.delay(design, path, edit run, time, budget.spending, edit spare_tiles)
+      means.delay(design, path, edit run, time, spread, budget.spending, edit spare_tiles)
       delay += run.track_time() - before
       early_by = slack[path] - delay
-      if ends_fixed[path] and early_by > design.tolerance { to_come = early_by }
+      if goes_first[path] and early_by + spread > design.tolerance { to_come = early_by }
     }
 
     if means is :respacing { awaited[path] = to_come }

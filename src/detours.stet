@@ -28,7 +28,7 @@ fn Mix.detours(
   lead_time = @lead.sum(batch => batch.seconds(design))
   lead_length = @lead.sum(batch => batch.length(design))
   left = spacing.seconds(allowed.time - spacing.safety_margin) - lead_time
-  slack = spacing.seconds(design.tolerance - 2 * spacing.safety_margin)
+  slack = spacing.seconds(allowed.tolerance(design) - 2 * spacing.safety_margin)
 
   in_stock = allowed.tiles - @lead.sum(batch => batch.tiles) - closings
   span = longest - lead_length

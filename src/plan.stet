@@ -158,6 +158,11 @@ pub fn Plan.timing_gap(self, design: Design) -> Micros {
   gap
 }
 
+// For each path, when the first and the last of the finales that it leads to land.
+pub fn Plan.landings(self, design: Design) -> List<timing.Span> {
+  timing.landings(design.parents(), @arrivals(design))
+}
+
 // How long each path could be delayed before a finale that it leads to would land after `target`.
 pub fn Plan.slack(self, design: Design, target: Micros) -> List<Micros> {
   claim result.size == @runs.size and result.size == design.paths.size

@@ -152,10 +152,11 @@ fn Mix.can_fit(self, design: Design, length: F64, tiles: Int) -> Bool {
   @tiles(design, length - longest_step(design)) + 1 <= F64(tiles) + rounding
 }
 
-// Whether it would land within the tolerance of `time`, or later, given the slowest closing gap.
-fn Mix.can_last(self, design: Design, length: F64, time: Micros) -> Bool {
+// Whether it would land within the tolerance, or later, given the slowest closing gap.
+fn Mix.can_last(self, design: Design, length: F64, allowed: Allowance) -> Bool {
   lag = 1 / design.speeds.slowest().speed - 1 / design.spacers[@last].speed
-  spacing.micros(@seconds(design, length) + longest_step(design) * lag) >= time - design.tolerance
+  spacing.micros(@seconds(design, length) + longest_step(design) * lag)
+    >= allowed.time - allowed.tolerance(design)
 }
 
 // Counts are tried at most this far on either side of an estimate, and a middle spacer up to this
@@ -232,14 +233,14 @@ fn mixes_of_three(design: Design, length: F64, allowed: Allowance, middle_tiles:
   for last in 0..design.spacers.size {
     for middle in 0..last {
       slower = Mix { lead: [Batch { spacer: middle, tiles: middle_tiles }], last }
-      if slower.can_last(design, length, allowed.time) {
+      if slower.can_last(design, length, allowed) {
         mixes.append(slower.with_fast_starts(design, length, allowed))
       }
     }
   }
 
   mixes.filter(
-    mix => mix.can_fit(design, length, allowed.tiles) and mix.can_last(design, length, allowed.time)
+    mix => mix.can_fit(design, length, allowed.tiles) and mix.can_last(design, length, allowed)
   )
 }
 
@@ -252,9 +253,9 @@ fn closing_gaps(stretches: [Stretch]) -> Int {
 fn shortcomings(design: Design, stretches: [Stretch], allowed: Allowance) -> (Micros, Int, Micros) {
   early_by = allowed.time - total_time(stretches)
   (
-    max(early_by - design.tolerance, 0),
+    max(early_by - allowed.tolerance(design), 0),
     max(closing_gaps(stretches), 1),
-    max(early_by - design.tolerance / 2, 0),
+    max(early_by - allowed.tolerance(design) / 2, 0),
   )
 }
 
@@ -299,7 +300,7 @@ pub fn fill_time(design: Design, length: F64, allowed: Allowance) -> List<Stretc
   var best = best_of(design, length, allowed, mixes_of_one_or_two(design, length, allowed), none)
 
   for middle_tiles in 1..=leeway {
-    if best is some(laid) and allowed.time - total_time(laid) <= design.tolerance { break }
+    if best is some(laid) and allowed.time - total_time(laid) <= allowed.tolerance(design) { break }
     best =
       best_of(design, length, allowed, mixes_of_three(design, length, allowed, middle_tiles), best)
   }

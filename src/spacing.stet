@@ -103,8 +103,12 @@ pub fn nearest(design: Design, length: F64, gap: F64) -> Stretch? {
 pub fn total_tiles(stretches: [Stretch]) -> Int { stretches.sum(stretch => stretch.tiles) }
 pub fn total_time(stretches: [Stretch]) -> Micros { stretches.sum(stretch => stretch.duration) }
 
-// The most that a path may take.
-pub data Allowance { time: Micros, tiles: Int }
+// The most that a path may take. `spread` is how much of the tolerance the finales beyond it have
+// used up, by landing apart.
+pub data Allowance { time: Micros, tiles: Int, spread: Micros = 0 }
+
+// How far short of its time the path may fall.
+pub fn Allowance.tolerance(self, design: Design) -> Micros { design.tolerance - @spread }
 
 pub fn Allowance.covers(self, stretches: [Stretch]) -> Bool {
   total_time(stretches) <= @time and total_tiles(stretches) <= @tiles
@@ -120,7 +124,7 @@ pub fn fill_time(design: Design, length: F64, allowed: Allowance) -> List<Stretc
   one_gap = best_of(design, even_spacings(design, length), allowed)
   plain = one_gap else return best_of(design, split_spacings(design, length), allowed)
   unused = allowed.time - total_time(plain)
-  if unused <= design.tolerance / 2 { return plain }
+  if unused <= allowed.tolerance(design) / 2 { return plain }
 
   // One gap is easier to set up than two, so two have to do much better.
   split = best_of(design, split_spacings(design, length), allowed) else return plain
@@ -132,7 +136,7 @@ fn best_of(design: Design, spacings: [List<Stretch>], allowed: Allowance) -> Lis
   claim if result is some(stretches) { allowed.covers(stretches) }
   claim if result is some(stretches) { spacings.any(each => identical(each, stretches)) }
 
-  near_enough = allowed.time - design.tolerance / 2
+  near_enough = allowed.time - allowed.tolerance(design) / 2
   spacings
     .filter(each => allowed.covers(each))
     .max_by(each => (min(total_time(each), near_enough), -total_tiles(each)))

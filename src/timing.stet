@@ -67,6 +67,24 @@ pub fn latest_beyond(parents: [Size?], times: [Micros]) -> List<Micros> {
   latest
 }
 
+pub data Span { first: Micros, last: Micros }
+
+pub fn Span.length(self) -> Micros { @last - @first }
+
+// For each path, the first and the last arrival of the finales that it leads to, or else its own.
+pub fn landings(parents: [Size?], times: [Micros]) -> List<Span> {
+  require is_tree(parents), times.size == parents.size
+
+  var spans = latest_beyond(parents, times).map(last => Span { first: last, last })
+  for path, parent in reverse parents {
+    if parent is some(earlier) {
+      spans[earlier].first = min(spans[earlier].first, spans[path].first)
+    }
+  }
+
+  spans
+}
+
 // Which paths are early: those that lead only to arrivals more than `tolerance` before the last.
 pub fn early_paths(parents: [Size?], times: [Micros], tolerance: Micros) -> List<Bool> {
   require is_tree(parents), times.size == parents.size, not times.is_empty()

@@ -19,3 +19,9 @@ test "a path is early only if all that it leads to is" {
   expect early_paths(sample_parents, times, 24) == [false, false, true, true, true]
   expect early_paths(sample_parents, times, 25) == [false, false, false, true, false]
 }
+
+test "a path's finales land from the first to the last, and its own end doesn't count" {
+  spans = landings([none, 0, 0, 1, 1], [10, 20, 45, 50, 30])
+  expect spans.map(span => (span.first, span.last))
+    == [(30, 50), (30, 50), (45, 45), (50, 50), (30, 30)]
+}

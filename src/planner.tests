@@ -237,3 +237,19 @@ test "a fixed finale isn't slowed further back, if the path before it has no roo
     """)
   expect chosen(design).timing_gap(design).ceil_div(100) == 6553
 }
+
+// A narrow gap is slow here, and b has little room. So b needs the tiles that a could do without.
+test "more tiles don't spoil a plan that finishes together" {
+  design = design_file.parse("""
+    stock red {each(466, 467, 484, 500, 554, 555, 571, 572)}
+    speed 8 600
+    speed 16 980
+    speed 32 800
+    path trunk red 0,0 400,0
+    path a red after trunk 800,-400 3200,-400
+    path b red after trunk 1300,0 2100,0
+    path c red after trunk 800,400
+    path d red after c 1700,400 4900,400
+    """)
+  expect chosen(design).timing_gap(design) <= 10_000
+}

@@ -4,6 +4,10 @@
 - **May one tooth of a zigzag span two stripes?** It doesn't, since that would move the point where
   one path ends and the next begins. So a straight of stripes that are each shorter than the advice
   asks for gets no zigzag.
+- **Does rule 15 cover paths that graze?** They're judged at the spacing that's chosen, as the ticket
+  asks. A larger stock may choose a narrower spacing, at which they're refused as too close. The
+  alternative is to keep the wider spacing that passes, which would accept designs that are refused
+  today.
 
 ## Rules that must always hold
 1. No two standing tiles overlap.
@@ -24,6 +28,7 @@
 13. A fixed path has no zigzag, and its spacing never depends on my stock or on when the other
     branches arrive.
 14. Paths that cross never get a plan, whatever my stock, speeds, spacers or fixed paths.
+15. Owning more tiles never turns a plan that finishes together into one that doesn't.
 
 ## Other rules
 - The picture's name may be a link. It's followed, but refused if it leads to an existing file whose
@@ -36,8 +41,10 @@
 - A fixed gap outside those that I measured is a mistake on its `fix` line, as rule 7 asks, wherever
   the `speed` lines are. With spacers, so is one that isn't among them, as rule 12 asks.
 - Where a narrow gap is slow, an early path is packed tighter before it gets a zigzag. If that
-  leaves a timing gap or borrows tiles, the plan also tries the widest gap with zigzags, and takes
-  the better.
+  leaves a timing gap or borrows tiles, the plan also tries zigzags in place of packing, on every
+  path that has room for them, and takes the better.
+- A stock that's only just enough may be told that it's a tile or two short, if the plan that it
+  would get is one that a larger stock could miss. Rule 15 comes first.
 - An early path gets one gap if that comes near enough, and otherwise a fast stretch and a slow one.
 - A delay that several finales need goes on the path that they share, though their own paths are
   respaced before that one gets a zigzag. If that leaves a finale early, and it isn't fixed, they're

@@ -2,7 +2,8 @@
 import ./design { Design, Micros }
 import ./layout { Course }
 import ./plan {
-  Plan, Run, differs_only_where_early, is_delayed_up_to, keeps_courses, keeps_fixed_paths,
+  Plan, Run, differs_only_where_early, is_adjusted_from, is_delayed_up_to, keeps_courses,
+  keeps_fixed_paths,
 }
 import ./room { Room }
 import ./spacers { Detour }
@@ -14,46 +15,33 @@ import ./zigzag { Tooth }
 // sparingly is to do without that.
 pub type Spending = freely | sparingly
 
-// How many tiles the whole plan may take.
-data Budget { tiles: Int, spending: Spending }
+// How many tiles the whole plan may take. The usual figure is beyond any display.
+pub data Budget { tiles: Int = 1 << 48, spending: Spending = :freely }
+
+// How one path is slowed. If it `goes_first`, the paths after it wait for its zigzag.
+data Tactic { goes_first: Bool, spending: Spending }
 
 type Means = respacing | zigzags(Room)
 
-// Tiles are rationed by estimates, and before the later paths have given theirs back, so rationing
-// can spoil a plan that would have fitted. The first try has as many again on credit.
-pub fn adjust(design: Design, drawn: Plan, spending: Spending = :freely) -> Plan {
-  claim differs_only_where_early(drawn, result, drawn.early_paths(design))
-  claim keeps_courses(design, drawn, result)
-  claim keeps_fixed_paths(design, drawn, result)
-  claim is_delayed_up_to(design, drawn, result, drawn.last_arrival(design))
-
-  owned = design.tiles_owned()
-  on_credit = adjust_within(design, drawn, Budget { tiles: 2 * owned, spending })
-  if on_credit.tile_count() <= owned { return on_credit }
-  adjust_within(design, drawn, Budget { tiles: owned, spending })
-}
-
 // A path can't be slowed once any finale beyond it is on time, so a neighbor's spacing can leave a
-// finale with more to make up than it can. The paths that lead to such a finale then go first.
-fn adjust_within(design: Design, drawn: Plan, budget: Budget) -> Plan {
-  claim differs_only_where_early(drawn, result, drawn.early_paths(design))
-  claim keeps_courses(design, drawn, result)
-  claim keeps_fixed_paths(design, drawn, result)
-  claim is_delayed_up_to(design, drawn, result, drawn.last_arrival(design))
+// finale with more to make up than it can. Or tiles that were spared may be the only way to slow
+// it. So if a finale is left early, there's a second try.
+pub fn adjust(design: Design, drawn: Plan, budget: Budget = Budget {}) -> Plan {
+  claim is_adjusted_from(design, drawn, result)
 
-  usual = fixed_endings(design)
+  usual = fixed_endings(design).map(goes_first => Tactic { goes_first, spending: budget.spending })
   first_try = slow_down(design, drawn, drawn, usual, budget)
-  goes_first = with_paths_to_early_finales(design, drawn, first_try, usual)
-  if goes_first == usual { return first_try }
+  tactics = favoring_early_finales(design, drawn, first_try, usual)
+  if tactics == usual { return first_try }
 
   var leveled = drawn
-  for path, is_first in reverse goes_first {
-    if is_first {
-      level_fork(design, drawn, edit leveled, path, goes_first, budget)
+  for path, tactic in reverse tactics {
+    if tactic.goes_first {
+      level_fork(design, drawn, edit leveled, path, tactics, budget)
     }
   }
 
-  second_try = slow_down(design, drawn, leveled, goes_first, budget)
+  second_try = slow_down(design, drawn, leveled, tactics, budget)
   if second_try.timing_gap(design) < first_try.timing_gap(design) { second_try } else { first_try }
 }
 
@@ -64,9 +52,12 @@ fn level_fork(
   drawn: Plan,
   edit plan: Plan,
   fork: Size,
-  goes_first: [Bool],
+  tactics: [Tactic],
   budget: Budget,
 ) {
+  proved require is_adjusted_from(design, drawn, plan)
+  claim is_adjusted_from(design, drawn, plan)
+
   early = drawn.early_paths(design)
   branches = List.filled_by(early.size, path => early[path] and design.paths[path].parent == fork)
   latest = plan.landings(design)[fork].last
@@ -75,7 +66,7 @@ fn level_fork(
     var time = min(start, drawn.last_arrival(design))
     while time >= latest {
       var trial = copy plan, awaited = List.filled(early.size, 0)
-      delay_paths(design, edit trial, branches, goes_first, edit awaited, time, :respacing, budget)
+      delay_paths(design, edit trial, branches, tactics, edit awaited, time, :respacing, budget)
       landing = trial.landings(design)[fork]
       if landing.length() <= design.tolerance {
         plan = trial
@@ -89,17 +80,15 @@ fn level_fork(
 
 // Spacing is tried on every path before any gets a zigzag, since it takes no room, and often frees
 // the tiles that a zigzag needs.
-fn slow_down(design: Design, drawn: Plan, start: Plan, goes_first: [Bool], budget: Budget) -> Plan {
-  claim differs_only_where_early(drawn, result, drawn.early_paths(design))
-  claim keeps_courses(design, drawn, result)
-  claim keeps_fixed_paths(design, drawn, result)
-  claim is_delayed_up_to(design, drawn, result, drawn.last_arrival(design))
+fn slow_down(design: Design, drawn: Plan, start: Plan, tactics: [Tactic], budget: Budget) -> Plan {
+  proved require is_adjusted_from(design, drawn, start)
+  claim is_adjusted_from(design, drawn, result)
 
   early = drawn.early_paths(design)
   target = drawn.last_arrival(design)
   var adjusted = start, awaited = List.filled(design.paths.size, 0)
-  delay_paths(design, edit adjusted, early, goes_first, edit awaited, target, :respacing, budget)
-  if adjusted.timing_gap(design) <= design.tolerance { return adjusted }
+  delay_paths(design, edit adjusted, early, tactics, edit awaited, target, :respacing, budget)
+  if adjusted.is_together(design) { return adjusted }
 
   room = Room.around(design, drawn.runs.map(run => run.course))
   affordable = affordable_target(design, adjusted, target, budget)
@@ -107,7 +96,7 @@ fn slow_down(design: Design, drawn: Plan, start: Plan, goes_first: [Bool], budge
     design,
     edit adjusted,
     early,
-    goes_first,
+    tactics,
     edit awaited,
     affordable,
     :zigzags(room),
@@ -116,26 +105,30 @@ fn slow_down(design: Design, drawn: Plan, start: Plan, goes_first: [Bool], budge
   adjusted
 }
 
-// Also marks the paths that can be slowed, and come before a finale that's still early. A fixed
-// finale doesn't count, since it's only waited for on the last such path.
-fn with_paths_to_early_finales(
+// A finale that's still early gets all the help there is, from each path on its way that can be
+// slowed. But a fixed one is only waited for on the last such path.
+fn favoring_early_finales(
   design: Design,
   drawn: Plan,
   adjusted: Plan,
-  take marked: List<Bool>,
-) -> List<Bool> {
+  take tactics: List<Tactic>,
+) -> List<Tactic> {
   was_early = drawn.early_paths(design)
   is_early = adjusted.early_paths(design)
   for finale in timing.finales(design.parents()) {
     if not is_early[finale] or design.paths[finale].is_fixed() { continue }
+    tactics[finale].spending = :freely
     var path = finale
     while design.paths[path].parent is some(parent) and was_early[parent] {
-      if not design.paths[parent].is_fixed() { marked[parent] = true }
+      if not design.paths[parent].is_fixed() {
+        tactics[parent] = Tactic { goes_first: true, spending: :freely }
+      }
+
       path = parent
     }
   }
 
-  marked
+  tactics
 }
 
 // Which paths are followed by fixed ones all the way to a finale, or are a fixed finale themselves.
@@ -324,7 +317,7 @@ fn delay_paths(
   design: Design,
   edit plan: Plan,
   early: [Bool],
-  goes_first: [Bool],
+  tactics: [Tactic],
   edit awaited: [Micros],
   target: Micros,
   take means: Means,
@@ -351,9 +344,11 @@ fn delay_paths(
     var delay = if drawn.parent is some(parent) { delays[parent] } else { 0 }
     var to_come = if drawn.parent is some(parent) { awaited[parent] } else { 0 }
     if early[path] and not drawn.is_fixed() {
+      Tactic { goes_first, spending } = tactics[path]
+
       // Once the finales beyond it are level, it's up to this path to land them all.
       apart = landings[path].length()
-      spread = if goes_first[path] and apart <= design.tolerance { apart } else { 0 }
+      spread = if goes_first and apart <= design.tolerance { apart } else { 0 }
       before = run.track_time()
       var time = before + slack[path] - delay
       if to_come > 0 and means is :respacing {
@@ -361,13 +356,13 @@ fn delay_paths(
       } else if to_come > 0 {
         // The zigzag that it waited for may have fallen short.
         var respacing = Means.respacing
-        respacing.delay(design, path, edit run, time, spread, budget.spending, edit spare_tiles)
+        respacing.delay(design, path, edit run, time, spread, spending, edit spare_tiles)
       }
 
-      means.delay(design, path, edit run, time, spread, budget.spending, edit spare_tiles)
+      means.delay(design, path, edit run, time, spread, spending, edit spare_tiles)
       delay += run.track_time() - before
       early_by = slack[path] - delay
-      if goes_first[path] and early_by + spread > design.tolerance { to_come = early_by }
+      if goes_first and early_by + spread > design.tolerance { to_come = early_by }
     }
 
     if means is :respacing { awaited[path] = to_come }

@@ -63,6 +63,12 @@ pub fn Design.has_spacers(self) -> Bool { not @spacers.is_empty() }
 // The quickest way that she has to space tiles.
 pub fn Design.fastest(self) -> Measurement { @spacers.first() else @speeds.fastest() }
 
+// The most seconds that one tile can take, at any gap that she measured.
+pub fn Design.longest_step_time(self) -> F64 {
+  @speeds.measurements.map(each => each.step_time(@tile.thickness)).max()
+    else panic("there are measurements")
+}
+
 pub fn Design.tiles_owned(self) -> Int { @stock.sum(color => color.owned) }
 
 // Each path's parent. These alone give the shape of the display's tree.

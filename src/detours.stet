@@ -33,7 +33,7 @@ fn Mix.detours(
   in_stock = allowed.tiles - @lead.sum(batch => batch.tiles) - closings
   span = longest - lead_length
   most = min(whole(min(left / last_time, span / step(design, @last)).floor()), in_stock)
-  for_time = (left - slack - F64(closings) * longest_time(design)) / last_time
+  for_time = (left - slack - F64(closings) * design.longest_step_time()) / last_time
   for_room = (span - F64(closings) * longest_step(design)) / step(design, @last)
   least = whole(min(for_time, for_room).floor())
 

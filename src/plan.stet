@@ -158,6 +158,8 @@ pub fn Plan.timing_gap(self, design: Design) -> Micros {
   gap
 }
 
+pub fn Plan.is_together(self, design: Design) -> Bool { @timing_gap(design) <= design.tolerance }
+
 // For each path, when the first and the last of the finales that it leads to land.
 pub fn Plan.landings(self, design: Design) -> List<timing.Span> {
   timing.landings(design.parents(), @arrivals(design))
@@ -232,4 +234,16 @@ pub spec fn keeps_fixed_paths(design: Design, before: Plan, after: Plan) -> Bool
     and every path, drawn in design.paths {
       if drawn.fixed_gap is not none { identical(after.runs[path], before.runs[path]) }
     }
+}
+
+// All that slowing the early paths is allowed to do to the plan as it's drawn.
+pub spec fn is_adjusted_from(design: Design, drawn: Plan, adjusted: Plan) -> Bool {
+  keeps_courses(design, drawn, adjusted)
+    and keeps_fixed_paths(design, drawn, adjusted)
+    and (if drawn.early_paths(design) returns early {
+      differs_only_where_early(drawn, adjusted, early)
+    })
+    and (if drawn.last_arrival(design) returns last {
+      is_delayed_up_to(design, drawn, adjusted, last)
+    })
 }

@@ -1,8 +1,10 @@
 // Chooses the plan for a design.
+import ./budgets
 import ./delays { Spending }
 import ./design { Design, Micros }
 import ./layout { Course }
 import ./plan { Plan, differs_only_where_early, is_delayed_up_to, keeps_fixed_paths }
+import ./spacing
 
 // It takes more tiles than she owns, even with the widest spacing on every path that isn't fixed.
 pub data TooFewTiles { needed: Int }
@@ -28,11 +30,21 @@ fn widest_gap(design: Design) -> F64 {
   design.spacers.map(spacer => spacer.gap).max() else design.speeds.widest_gap()
 }
 
+// Whether the slowest way to space a path isn't the one that gets the most delay from each tile.
+fn trades_tiles_for_room(design: Design) -> Bool {
+  (design.spacers.last() else design.speeds.slowest()) != spacing.thriftiest(design)
+}
+
 // The last resort is the plan that takes the fewest tiles.
 fn attempts(design: Design) -> List<(F64, Spending)> {
-  var all = base_gaps(design).map(gap => (gap, Spending.freely))
-  all.push((widest_gap(design), :sparingly))
-  all
+  sparing_gaps = if trades_tiles_for_room(design) {
+    base_gaps(design)
+  } else {
+    [widest_gap(design)]
+  }
+
+  base_gaps(design).map(gap => (gap, Spending.freely))
+    + sparing_gaps.map(gap => (gap, Spending.sparingly))
 }
 
 // How many tiles wouldn't get their path's color.
@@ -72,7 +84,8 @@ pub fn choose(design: Design, courses: [Course]) -> Choice {
     any gap: F64 { result.drawn.starts_at(design, gap) }
   }
 
-  needed = plan.as_drawn(design, courses, widest_gap(design)).tile_count()
+  widest = plan.as_drawn(design, courses, widest_gap(design))
+  needed = widest.tile_count()
   if needed > design.tiles_owned() { fail TooFewTiles { needed } }
 
   var choices = List<Choice>()
@@ -83,12 +96,11 @@ pub fn choose(design: Design, courses: [Course]) -> Choice {
     }
 
     drawn = plan.as_drawn(design, courses, gap)
-    adjusted = delays.adjust(design, drawn, spending)
-    if adjusted.tile_count() > design.tiles_owned() { continue }
+    adjusted = budgets.fit(design, drawn, spending, design.tiles_owned()) else continue
     if shortcomings(design, adjusted) == (0, 0) { return Choice { drawn, adjusted } }
     choices.push(Choice { drawn, adjusted })
   }
 
   choices.min_by(choice => shortcomings(design, choice.adjusted))
-    else panic("the widest spacing fits the stock")
+    else Choice { drawn: widest, adjusted: widest }
 }

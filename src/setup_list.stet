@@ -63,7 +63,7 @@ pub fn verdict(show: Show) -> Text {
 // What a timing gap that's over the tolerance would take to close, or why it can't be closed.
 fn advice(show: Show) -> Text {
   design = show.design
-  if show.plan.timing_gap(design) <= design.tolerance { return "" }
+  if show.plan.is_together(design) { return "" }
 
   times = show.plan.arrivals(design)
   earliest =

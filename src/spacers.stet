@@ -25,13 +25,8 @@ fn step_time(design: Design, spacer: Size) -> F64 {
   design.spacers[spacer].step_time(design.tile.thickness)
 }
 
-// The most that a closing gap can span, and the most seconds that it can take.
+// The most that a closing gap can span.
 fn longest_step(design: Design) -> F64 { design.speeds.widest_gap() + design.tile.thickness }
-
-fn longest_time(design: Design) -> F64 {
-  design.speeds.measurements.map(each => each.step_time(design.tile.thickness)).max()
-    else panic("there are measurements")
-}
 
 fn Batch.seconds(self, design: Design) -> F64 { F64(@tiles) * step_time(design, @spacer) }
 fn Batch.length(self, design: Design) -> F64 { F64(@tiles) * step(design, @spacer) }
@@ -195,9 +190,10 @@ fn Mix.fast_counts(
 
   // As many fast tiles as it takes to make up for any closing gap, even on a detour, where they
   // replace slow ones one for one.
-  for_time = longest_time(design) / seconds_saved.abs()
+  for_time = design.longest_step_time() / seconds_saved.abs()
   for_tiles = longest_step(design) / last_step / tiles_saved.abs()
-  for_detour = longest_time(design) / (step_time(design, @last) - step_time(design, fast)).abs()
+  for_detour =
+    design.longest_step_time() / (step_time(design, @last) - step_time(design, fast)).abs()
   spread = min(max(max(for_time, for_tiles), for_detour) + 1, F64(leeway))
   (whole(max(about - spread, 1).floor()), whole(min(about + spread, most).ceil()))
 }

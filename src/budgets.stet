@@ -1,0 +1,95 @@
+// Fits a plan to the stock.
+//
+// Allowing a plan one more tile can spoil it, since the first path to ask may take what a later one
+// needed. So the plans that can land together are a series that's the same for any stock, and the
+// stock only says how far along it to go.
+import ./delays { Budget, Spending }
+import ./design { Design }
+import ./plan { Plan, is_adjusted_from }
+import ./spacing
+
+// No plan from this start lands together with fewer tiles. It supposes that each delay is made on
+// the first path that can share it, and at the gap where a tile takes longest.
+fn lower_bound(design: Design, drawn: Plan) -> Int {
+  early = drawn.early_paths(design)
+  slack = drawn.slack(design, drawn.last_arrival(design))
+  var tiles = drawn.tile_count()
+  for path, run in drawn.runs {
+    parent = design.paths[path].parent else continue
+    if not early[path] or design.paths[path].is_fixed() { continue }
+    time = max(run.track_time() + slack[path] - slack[parent] - design.tolerance, 0)
+    tiles += spacing.whole((spacing.seconds(time) / design.longest_step_time()).floor())
+    tiles -= run.track_tiles()
+  }
+
+  tiles
+}
+
+// `best` lands together with `high` tiles or fewer, and the search has given up on those from
+// `bottom` to below `low`.
+data Search { bottom: Int, low: Int, high: Int, best: Plan }
+
+fn Search.new(design: Design, drawn: Plan, spending: Spending) -> Search {
+  bottom = lower_bound(design, drawn)
+  best = delays.adjust(design, drawn, Budget { spending })
+  Search { bottom, low: bottom, high: best.tile_count(), best }
+}
+
+// The lowest budgets are tried in the smallest steps, since they're the most often worth having.
+fn Search.narrowed(take self, design: Design, drawn: Plan, spending: Spending) -> Search {
+  tiles = @low + min(@low - @bottom, @high - 1 - @low) / 2
+  trial = delays.adjust(design, drawn, Budget { tiles, spending })
+  if trial.tile_count() > tiles or not trial.is_together(design) {
+    return Search { ..self, low: tiles + 1 }
+  }
+
+  Search { ..self, high: max(trial.tile_count(), @low), best: trial }
+}
+
+// The first plan in the series that the stock is enough for. The series begins with one that has
+// all the tiles that it wants, and if that lands together, goes on to those that do with fewer.
+fn first_affordable(design: Design, drawn: Plan, spending: Spending, stock: Int) -> Plan? {
+  claim if result is some(adjusted) {
+    is_adjusted_from(design, drawn, adjusted) and adjusted.tile_count() <= stock
+  }
+
+  // A plan that's far beyond the stock could take far too long to make.
+  if lower_bound(design, drawn) > 2 * stock { return none }
+
+  var search = Search(design, drawn, spending)
+  while search.best.is_together(design) and search.low <= stock < search.high {
+    invariant is_adjusted_from(design, drawn, search.best)
+      and search.best.tile_count() <= search.high
+
+    search = search.narrowed(design, drawn, spending)
+  }
+
+  if search.high <= stock { search.best } else { none }
+}
+
+// Shares out a stock that can't close the timing gap. Now and then that closes it after all, by
+// luck. One more tile could spoil such a plan, so it's passed over for one with a tile less.
+fn rationed(design: Design, drawn: Plan, spending: Spending, stock: Int) -> Plan? {
+  claim if result is some(adjusted) {
+    is_adjusted_from(design, drawn, adjusted) and adjusted.tile_count() <= stock
+  }
+
+  claim if result is some(adjusted) { not adjusted.is_together(design) }
+
+  var tiles = stock
+  loop {
+    adjusted = delays.adjust(design, drawn, Budget { tiles, spending })
+    if adjusted.tile_count() > tiles { return none }
+    if not adjusted.is_together(design) { return adjusted }
+    tiles = adjusted.tile_count() - 1
+  }
+}
+
+// Slows the early paths with no more tiles than `stock`, unless the paths themselves take more.
+pub fn fit(design: Design, drawn: Plan, spending: Spending, stock: Int) -> Plan? {
+  claim if result is some(adjusted) {
+    is_adjusted_from(design, drawn, adjusted) and adjusted.tile_count() <= stock
+  }
+
+  first_affordable(design, drawn, spending, stock) else rationed(design, drawn, spending, stock)
+}

@@ -950,3 +950,42 @@ test "a path may stop short of another, or draw a corner over it that's rounded 
 
     """)
 }
+
+// Three early branches follow a path that's too short for a zigzag.
+fn after_short_path(stock: Int, spacers: Str) -> Text {
+  """
+    {usual_speeds.replace("5000", "{stock}")}{spacers}
+    path trunk red 0,0 400,0
+    path long red after trunk 800,-1500 6500,-1500
+    path a red after trunk 650,150
+    path b red after a 1100,0 2500,0
+    path c red after a 1100,1000 2500,1000
+    path d red after a 700,2000 700,3000
+    """
+}
+
+// The word at this position, in the line of the list that begins with `start`.
+fn figure_in(list: Str, start: Str, position: Size) -> F64 {
+  line = list.lines().first_where(each => each.starts_with(start)) else panic("it has that line")
+  line.words().list()[position].to_float() else panic("it's a number")
+}
+
+test "spare tiles are shared among the branches after a short path" with scenarios {
+  with_design(after_short_path(640, each("", "spacers 14 20 32")), () => {
+    list = run_command("in out.svg").stdout
+    early_by = ["b ", "c ", "d "].map(finale => figure_in(list, finale, 5)).sorted()
+    expect early_by[2] <= 800 and early_by[2] - early_by[0] <= 125
+  })
+}
+
+test "the advice counts the tiles for each branch after a short path" with scenarios {
+  spacers = each("", "spacers 14 20 32")
+  with_design(after_short_path(580, spacers), () => {
+    list = run_command("in out.svg").stdout
+    enough = 580 + (figure_in(list, "Closing", 4).to_int() else panic("it's whole"))
+    write_file("enough", after_short_path(enough, spacers))
+    write_file("fewer", after_short_path(enough - 10, spacers))
+    expect run_command("enough out.svg").stdout.contains("within the tolerance")
+    expect run_command("fewer out.svg").stdout.contains("OVER the tolerance")
+  })
+}

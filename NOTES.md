@@ -54,12 +54,14 @@
   has no room, a path further back may have lost its chance to another branch's spacing.
 - "About N more tiles" counts none for a fixed path.
 - A zigzag stands back to back with a neighbor only if the open straights aren't enough.
-- Spare tiles that can't close the gap are shared among the early branches. The shares are
-  estimates, so a few tiles may be left.
-- The search may stop short, and "about N more tiles" is an estimate, so long as every gap that's
-  left is reported. It doesn't try the branches in another order, move a tooth that's in the way, or
-  use the floor that a neighbor's zigzag has bypassed. Spacing alone comes in steps of a few
-  milliseconds.
+- Spare tiles that can't close the gap are shared among the early branches, so that they land about
+  equally early. The shares are estimates, so a few tiles may be left.
+- With a short stock, "about N more tiles" is counted in a plan that a larger stock would give, so
+  that many are enough and a few less may be. It's estimated where room is short too, and beyond a
+  million more.
+- The search may stop short, so long as every gap that's left is reported. It doesn't try the
+  branches in another order, move a tooth that's in the way, or use the floor that a neighbor's
+  zigzag has bypassed. Spacing alone comes in steps of a few milliseconds.
 - A color that runs out borrows from the first in the file that has tiles to spare, and the list
   says so. A design is refused for its stock only when the whole of it is too small.
 - A path repeats its start only if the numbers are equal, however they're written. A first point

@@ -10,7 +10,7 @@ import ./spacing
 
 // No plan from this start lands together with fewer tiles. It supposes that each delay is made on
 // the first path that can share it, and at the gap where a tile takes longest.
-fn lower_bound(design: Design, drawn: Plan) -> Int {
+pub fn lower_bound(design: Design, drawn: Plan) -> Int {
   early = drawn.early_paths(design)
   slack = drawn.slack(design, drawn.last_arrival(design))
   var tiles = drawn.tile_count()
@@ -48,7 +48,7 @@ fn Search.narrowed(take self, design: Design, drawn: Plan, spending: Spending) -
 
 // The first plan in the series that the stock is enough for. The series begins with one that has
 // all the tiles that it wants, and if that lands together, goes on to those that do with fewer.
-fn first_affordable(design: Design, drawn: Plan, spending: Spending, stock: Int) -> Plan? {
+pub fn first_affordable(design: Design, drawn: Plan, spending: Spending, stock: Int) -> Plan? {
   claim if result is some(adjusted) {
     is_adjusted_from(design, drawn, adjusted) and adjusted.tile_count() <= stock
   }
@@ -69,7 +69,8 @@ fn first_affordable(design: Design, drawn: Plan, spending: Spending, stock: Int)
 
 // Shares out a stock that can't close the timing gap. Now and then that closes it after all, by
 // luck. One more tile could spoil such a plan, so it's passed over for one with a tile less.
-fn rationed(design: Design, drawn: Plan, spending: Spending, stock: Int) -> Plan? {
+// Returns none if the paths themselves take too many.
+pub fn rationed(design: Design, drawn: Plan, spending: Spending, stock: Int) -> Plan? {
   claim if result is some(adjusted) {
     is_adjusted_from(design, drawn, adjusted) and adjusted.tile_count() <= stock
   }
@@ -83,13 +84,4 @@ fn rationed(design: Design, drawn: Plan, spending: Spending, stock: Int) -> Plan
     if not adjusted.is_together(design) { return adjusted }
     tiles = adjusted.tile_count() - 1
   }
-}
-
-// Slows the early paths with no more tiles than `stock`, unless the paths themselves take more.
-pub fn fit(design: Design, drawn: Plan, spending: Spending, stock: Int) -> Plan? {
-  claim if result is some(adjusted) {
-    is_adjusted_from(design, drawn, adjusted) and adjusted.tile_count() <= stock
-  }
-
-  first_affordable(design, drawn, spending, stock) else rationed(design, drawn, spending, stock)
 }

@@ -90,8 +90,8 @@ fn slow_down(design: Design, drawn: Plan, start: Plan, tactics: [Tactic], budget
   delay_paths(design, edit adjusted, early, tactics, edit awaited, target, :respacing, budget)
   if adjusted.is_together(design) { return adjusted }
 
+  affordable = shared_target(design, drawn, adjusted, tactics, awaited, budget)
   room = Room.around(design, drawn.runs.map(run => run.course))
-  affordable = affordable_target(design, adjusted, target, budget)
   delay_paths(
     design,
     edit adjusted,
@@ -148,11 +148,21 @@ fn fixed_endings(design: Design) -> List<Bool> {
   ends_fixed
 }
 
+// The most delay that some paths have room for. Any other path has room for all that it needs.
+pub type Limits = Map<Size, Micros>
+
 // About how many more tiles it would take for no finale to land before `target`, as far as the
 // paths that aren't fixed can see to that.
-pub fn tiles_to_reach(design: Design, plan: Plan, target: Micros, spending: Spending) -> Int {
+pub fn tiles_to_reach(
+  design: Design,
+  plan: Plan,
+  target: Micros,
+  spending: Spending,
+  limits: Limits = Map(),
+) -> Int {
   // At the same spacing, a gap that's over the tolerance can't be closed for nothing.
   spec is_priced = spending == :sparingly
+    and limits.is_empty()
     and design.tolerance >= 0
     and plan.runs.all(run => run.track_tiles() >= 1 and run.track_time() >= 1)
   claim every path, slack in plan.slack(design, target) {
@@ -173,8 +183,9 @@ pub fn tiles_to_reach(design: Design, plan: Plan, target: Micros, spending: Spen
     var delay = if design.paths[path].parent is some(parent) { delays[parent] } else { 0 }
     early_by = slack[path] - delay
     if early_by > design.tolerance and not design.paths[path].is_fixed() {
-      delay += early_by
-      time = run.track_time() + early_by
+      added = min(early_by, limits.get(path) else early_by)
+      delay += added
+      time = run.track_time() + added
       needed = match spending {
         :freely => time.ceil_div(step_time)
         :sparingly => run.tiles_lasting(time)
@@ -191,14 +202,20 @@ pub fn tiles_to_reach(design: Design, plan: Plan, target: Micros, spending: Spen
 
 // The latest time, up to `target`, that the spare tiles can bring all the early branches to. If
 // the first branch took all it wanted, the next might get none, and the gap would be no smaller.
-fn affordable_target(design: Design, plan: Plan, target: Micros, budget: Budget) -> Micros {
+fn affordable_target(
+  design: Design,
+  plan: Plan,
+  target: Micros,
+  budget: Budget,
+  limits: Limits,
+) -> Micros {
   claim result <= target
 
   spare_tiles = budget.tiles - plan.tile_count()
   var low = min(0, target), high = target
   while low < high {
     middle = (low + high + 1) / 2
-    if tiles_to_reach(design, plan, middle, budget.spending) <= spare_tiles {
+    if tiles_to_reach(design, plan, middle, budget.spending, limits) <= spare_tiles {
       low = middle
     } else {
       high = middle - 1
@@ -206,6 +223,39 @@ fn affordable_target(design: Design, plan: Plan, target: Micros, budget: Budget)
   }
 
   low
+}
+
+// The same for the zigzags to aim at. A delay on a shared path is paid for once, but whatever that
+// has no room for is paid for on each branch. Where that matters, the room is tried out first.
+fn shared_target(
+  design: Design,
+  drawn: Plan,
+  plan: Plan,
+  tactics: [Tactic],
+  awaited: [Micros],
+  budget: Budget,
+) -> Micros {
+  claim result <= drawn.last_arrival(design)
+
+  early = drawn.early_paths(design)
+  is_shared =
+    List.filled_by(early.size, path => early[path] and plan.runs[path].course.fork.lanes > 0)
+  var limits = Limits()
+  hoped = affordable_target(design, plan, drawn.last_arrival(design), budget, limits)
+  for path in 0..early.size {
+    if is_shared[path] { limits[path] = 0 }
+  }
+
+  if affordable_target(design, plan, hoped, budget, limits) == hoped { return hoped }
+
+  room = Room.around(design, drawn.runs.map(run => run.course))
+  var trial = copy plan, to_come = copy awaited
+  delay_paths(design, edit trial, is_shared, tactics, edit to_come, hoped, :zigzags(room), budget)
+  for path, edit limit in limits {
+    limit = trial.runs[path].track_time() - plan.runs[path].track_time()
+  }
+
+  affordable_target(design, plan, hoped, budget, limits)
 }
 
 // The most tiles that a run may have, if it's to take `time`.

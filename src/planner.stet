@@ -1,6 +1,6 @@
 // Chooses the plan for a design.
 import ./budgets
-import ./delays { Spending }
+import ./delays { Budget, Spending }
 import ./design { Design, Micros }
 import ./layout { Course }
 import ./plan { Plan, differs_only_where_early, is_delayed_up_to, keeps_fixed_paths }
@@ -9,7 +9,8 @@ import ./spacing
 // It takes more tiles than she owns, even with the widest spacing on every path that isn't fixed.
 pub data TooFewTiles { needed: Int }
 
-pub data Choice { drawn: Plan, adjusted: Plan }
+// If `is_stock_short`, some other plan would have taken more tiles than she owns.
+pub data Choice { drawn: Plan, adjusted: Plan, is_stock_short: Bool = false }
 
 const widenings = 8
 
@@ -84,23 +85,63 @@ pub fn choose(design: Design, courses: [Course]) -> Choice {
     any gap: F64 { result.drawn.starts_at(design, gap) }
   }
 
+  owned = design.tiles_owned()
   widest = plan.as_drawn(design, courses, widest_gap(design))
-  needed = widest.tile_count()
-  if needed > design.tiles_owned() { fail TooFewTiles { needed } }
+  if widest.tile_count() > owned { fail TooFewTiles { needed: widest.tile_count() } }
 
-  var choices = List<Choice>()
+  var choices = List<Choice>(), too_large = List<(F64, Spending)>()
   for (gap, spending) in attempts(design) {
-    invariant every choice in choices { choice.adjusted.follows(design, courses) }
-    invariant every choice in choices {
-      any start: F64 { choice.drawn.starts_at(design, start) }
+    drawn = plan.as_drawn(design, courses, gap)
+    adjusted = budgets.first_affordable(design, drawn, spending, owned) else {
+      too_large.push((gap, spending))
+      continue
     }
 
-    drawn = plan.as_drawn(design, courses, gap)
-    adjusted = budgets.fit(design, drawn, spending, design.tiles_owned()) else continue
     if shortcomings(design, adjusted) == (0, 0) { return Choice { drawn, adjusted } }
     choices.push(Choice { drawn, adjusted })
   }
 
-  choices.min_by(choice => shortcomings(design, choice.adjusted))
+  if not choices.any(choice => choice.adjusted.is_together(design)) {
+    for (gap, spending) in too_large {
+      drawn = plan.as_drawn(design, courses, gap)
+      adjusted = budgets.rationed(design, drawn, spending, owned) else continue
+      choices.push(Choice { drawn, adjusted })
+    }
+  }
+
+  best = choices.min_by(choice => shortcomings(design, choice.adjusted))
     else Choice { drawn: widest, adjusted: widest }
+  Choice { ..best, is_stock_short: not too_large.is_empty() }
+}
+
+// Beyond this many more tiles, a plan would take too long to make just to count them.
+const most_counted = 1_000_000
+
+// The best plan that a larger stock would give, and the smallest of those that are as good.
+fn best_with_more_tiles(design: Design, courses: [Course]) -> Plan {
+  tiles = design.tiles_owned() + most_counted
+  var plans = List<Plan>()
+  for (gap, spending) in reverse attempts(design) {
+    drawn = plan.as_drawn(design, courses, gap) catch _ { panic("it was drawn once already") }
+    fewest = budgets.lower_bound(design, drawn)
+    if plans.any(each => each.is_together(design) and each.tile_count() <= fewest) { continue }
+    plans.push(delays.adjust(design, drawn, Budget { tiles, spending }))
+  }
+
+  plans.min_by(each => (shortcomings(design, each).0, each.tile_count()))
+    else panic("there's an attempt")
+}
+
+// About how many more tiles it would take to close the timing gap. If the stock is short, they're
+// counted in the plan that a larger one would give. What there's no room for is only estimated.
+pub fn tiles_to_close(design: Design, adjusted: Plan, is_stock_short: Bool) -> Int {
+  var counted = adjusted
+  if is_stock_short {
+    ample = best_with_more_tiles(design, adjusted.runs.map(run => run.course))
+    if ample.tile_count() > design.tiles_owned() { counted = ample }
+  }
+
+  counted.tile_count()
+    - adjusted.tile_count()
+    + delays.tiles_to_reach(design, counted, counted.last_arrival(design), :sparingly)
 }

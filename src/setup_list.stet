@@ -1,8 +1,8 @@
 // The text that the builder works from. Tiles are numbered from 1, a path at a time.
 import unicode
-import ./delays
 import ./design { Design }
 import ./layout
+import ./planner
 import ./room
 import ./show { Show }
 import ./spacing { Stretch }
@@ -72,7 +72,7 @@ fn advice(show: Show) -> Text {
     return "Path {design.paths[earliest].name} is fixed, so it can't be slowed.\n"
   }
 
-  more = delays.tiles_to_reach(design, show.plan, show.plan.last_arrival(design), :sparingly)
+  more = planner.tiles_to_close(design, show.plan, show.is_stock_short)
   left = design.tiles_owned() - show.tiles.size
   straight = (room.narrowest_slot * layout.bend_radius(design)).ceil()
   "Closing it takes about {more.with_noun("more tile", "more tiles")}, and the stock has {left} left.\n"

@@ -11,11 +11,12 @@ import ./tiles { Tile }
 import ./wording
 
 // `drawn` is the plan before any path was delayed. `colors` has each tile's color, as a position in
-// the design's stock.
+// the design's stock. `is_stock_short` says whether the stock ruled out any other plan.
 pub type Show {
   pub readonly design: Design,
   pub readonly drawn: Plan,
   pub readonly plan: Plan,
+  pub readonly is_stock_short: Bool,
   pub readonly tiles: List<Tile>,
   pub readonly colors: List<Size>,
 }
@@ -96,7 +97,14 @@ pub fn build(design: Design) -> Show {
   }
 
   painted = colors.paint(placed.map(tile => design.paths[tile.path].color), design.stock)
-  Show { design, drawn: chosen.drawn, plan: chosen.adjusted, tiles: placed, colors: painted }
+  Show {
+    design,
+    drawn: chosen.drawn,
+    plan: chosen.adjusted,
+    is_stock_short: chosen.is_stock_short,
+    tiles: placed,
+    colors: painted,
+  }
 }
 
 // A crossing is looked for first, so that it's refused as one whatever her stock and her speeds.

@@ -53,7 +53,9 @@
   delay that its finales share, even if that needs a zigzag which the others could do without. If it
   has no room, a path further back may have lost its chance to another branch's spacing.
 - "About N more tiles" counts none for a fixed path.
-- A zigzag stands back to back with a neighbor only if the open straights aren't enough.
+- A zigzag stands back to back with a neighbor only if the open straights aren't enough. It keeps
+  clear of the paths before and after its own only if that leaves a smaller timing gap, or borrows
+  fewer tiles.
 - Spare tiles that can't close the gap are shared among the early branches, so that they land about
   equally early. The shares are estimates, so a few tiles may be left.
 - With a short stock, "about N more tiles" is counted in a plan that a larger stock would give, so

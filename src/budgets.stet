@@ -3,10 +3,17 @@
 // Allowing a plan one more tile can spoil it, since the first path to ask may take what a later one
 // needed. So the plans that can land together are a series that's the same for any stock, and the
 // stock only says how far along it to go.
-import ./delays { Budget, Spending }
+import ./delays { Budget }
 import ./design { Design }
 import ./plan { Plan, is_adjusted_from }
 import ./spacing
+
+// A plan as it's drawn at one starting gap, and how to slow it. The budget has tiles to spare.
+pub data Attempt { drawn: Plan, budget: Budget = Budget {} }
+
+pub fn Attempt.with_tiles(self, design: Design, tiles: Int) -> Plan {
+  delays.adjust(design, @drawn, Budget { ..@budget, tiles })
+}
 
 // No plan from this start lands together with fewer tiles. It supposes that each delay is made on
 // the first path that can share it, and at the gap where a tile takes longest.
@@ -29,16 +36,16 @@ pub fn lower_bound(design: Design, drawn: Plan) -> Int {
 // `bottom` to below `low`.
 data Search { bottom: Int, low: Int, high: Int, best: Plan }
 
-fn Search.new(design: Design, drawn: Plan, spending: Spending) -> Search {
-  bottom = lower_bound(design, drawn)
-  best = delays.adjust(design, drawn, Budget { spending })
+fn Search.new(design: Design, attempt: Attempt) -> Search {
+  bottom = lower_bound(design, attempt.drawn)
+  best = delays.adjust(design, attempt.drawn, attempt.budget)
   Search { bottom, low: bottom, high: best.tile_count(), best }
 }
 
 // The lowest budgets are tried in the smallest steps, since they're the most often worth having.
-fn Search.narrowed(take self, design: Design, drawn: Plan, spending: Spending) -> Search {
+fn Search.narrowed(take self, design: Design, attempt: Attempt) -> Search {
   tiles = @low + min(@low - @bottom, @high - 1 - @low) / 2
-  trial = delays.adjust(design, drawn, Budget { tiles, spending })
+  trial = attempt.with_tiles(design, tiles)
   if trial.tile_count() > tiles or not trial.is_together(design) {
     return Search { ..self, low: tiles + 1 }
   }
@@ -48,20 +55,20 @@ fn Search.narrowed(take self, design: Design, drawn: Plan, spending: Spending) -
 
 // The first plan in the series that the stock is enough for. The series begins with one that has
 // all the tiles that it wants, and if that lands together, goes on to those that do with fewer.
-pub fn first_affordable(design: Design, drawn: Plan, spending: Spending, stock: Int) -> Plan? {
+pub fn first_affordable(design: Design, attempt: Attempt, stock: Int) -> Plan? {
   claim if result is some(adjusted) {
-    is_adjusted_from(design, drawn, adjusted) and adjusted.tile_count() <= stock
+    is_adjusted_from(design, attempt.drawn, adjusted) and adjusted.tile_count() <= stock
   }
 
   // A plan that's far beyond the stock could take far too long to make.
-  if lower_bound(design, drawn) > 2 * stock { return none }
+  if lower_bound(design, attempt.drawn) > 2 * stock { return none }
 
-  var search = Search(design, drawn, spending)
+  var search = Search(design, attempt)
   while search.best.is_together(design) and search.low <= stock < search.high {
-    invariant is_adjusted_from(design, drawn, search.best)
+    invariant is_adjusted_from(design, attempt.drawn, search.best)
       and search.best.tile_count() <= search.high
 
-    search = search.narrowed(design, drawn, spending)
+    search = search.narrowed(design, attempt)
   }
 
   if search.high <= stock { search.best } else { none }
@@ -70,16 +77,16 @@ pub fn first_affordable(design: Design, drawn: Plan, spending: Spending, stock: 
 // Shares out a stock that can't close the timing gap. Now and then that closes it after all, by
 // luck. One more tile could spoil such a plan, so it's passed over for one with a tile less.
 // Returns none if the paths themselves take too many.
-pub fn rationed(design: Design, drawn: Plan, spending: Spending, stock: Int) -> Plan? {
+pub fn rationed(design: Design, attempt: Attempt, stock: Int) -> Plan? {
   claim if result is some(adjusted) {
-    is_adjusted_from(design, drawn, adjusted) and adjusted.tile_count() <= stock
+    is_adjusted_from(design, attempt.drawn, adjusted) and adjusted.tile_count() <= stock
   }
 
   claim if result is some(adjusted) { not adjusted.is_together(design) }
 
   var tiles = stock
   loop {
-    adjusted = delays.adjust(design, drawn, Budget { tiles, spending })
+    adjusted = attempt.with_tiles(design, tiles)
     if adjusted.tile_count() > tiles { return none }
     if not adjusted.is_together(design) { return adjusted }
     tiles = adjusted.tile_count() - 1

@@ -15,8 +15,18 @@ import ./zigzag { Tooth }
 // sparingly is to do without that.
 pub type Spending = freely | sparingly
 
-// How many tiles the whole plan may take. The usual figure is beyond any display.
-pub data Budget { tiles: Int = 1 << 48, spending: Spending = :freely }
+// What the whole plan may take. The usual number of tiles is beyond any display. `uses_joins` is
+// whether it may take the floor where one path leads on to another with no fork.
+pub data Budget { tiles: Int = 1 << 48, spending: Spending = :freely, uses_joins: Bool = true }
+
+fn Budget.room_around(self, design: Design, drawn: Plan) -> Room {
+  Room.around(design, drawn.runs.map(run => run.course), @uses_joins)
+}
+
+// Less is better. Keeping to the budget comes first, and the timing gap second.
+fn Budget.shortcomings(self, design: Design, plan: Plan) -> (Bool, Micros) {
+  (plan.tile_count() > @tiles, plan.timing_gap(design))
+}
 
 // How one path is slowed. If it `goes_first`, the paths after it wait for its zigzag.
 data Tactic { goes_first: Bool, spending: Spending }
@@ -42,7 +52,8 @@ pub fn adjust(design: Design, drawn: Plan, budget: Budget = Budget {}) -> Plan {
   }
 
   second_try = slow_down(design, drawn, leveled, tactics, budget)
-  if second_try.timing_gap(design) < first_try.timing_gap(design) { second_try } else { first_try }
+  is_better = budget.shortcomings(design, second_try) < budget.shortcomings(design, first_try)
+  if is_better { second_try } else { first_try }
 }
 
 // Respaces the branches of a fork so that its finales land together, if that can be done. A short
@@ -91,7 +102,7 @@ fn slow_down(design: Design, drawn: Plan, start: Plan, tactics: [Tactic], budget
   if adjusted.is_together(design) { return adjusted }
 
   affordable = shared_target(design, drawn, adjusted, tactics, awaited, budget)
-  room = Room.around(design, drawn.runs.map(run => run.course))
+  room = budget.room_around(design, drawn)
   delay_paths(
     design,
     edit adjusted,
@@ -248,7 +259,7 @@ fn shared_target(
 
   if affordable_target(design, plan, hoped, budget, limits) == hoped { return hoped }
 
-  room = Room.around(design, drawn.runs.map(run => run.course))
+  room = budget.room_around(design, drawn)
   var trial = copy plan, to_come = copy awaited
   delay_paths(design, edit trial, is_shared, tactics, edit to_come, hoped, :zigzags(room), budget)
   for path, edit limit in limits {

@@ -1,6 +1,6 @@
 // Chooses the plan for a design.
-import ./budgets
-import ./delays { Budget, Spending }
+import ./budgets { Attempt }
+import ./delays { Budget }
 import ./design { Design, Micros }
 import ./layout { Course }
 import ./plan { Plan, differs_only_where_early, is_delayed_up_to, keeps_fixed_paths }
@@ -36,16 +36,36 @@ fn trades_tiles_for_room(design: Design) -> Bool {
   (design.spacers.last() else design.speeds.slowest()) != spacing.thriftiest(design)
 }
 
-// The last resort is the plan that takes the fewest tiles.
-fn attempts(design: Design) -> List<(F64, Spending)> {
+// The gaps to start from, each with a way to spend tiles. The last takes the fewest.
+fn starts(design: Design) -> List<(F64, Budget)> {
   sparing_gaps = if trades_tiles_for_room(design) {
     base_gaps(design)
   } else {
     [widest_gap(design)]
   }
 
-  base_gaps(design).map(gap => (gap, Spending.freely))
-    + sparing_gaps.map(gap => (gap, Spending.sparingly))
+  base_gaps(design).map(gap => (gap, Budget {}))
+    + sparing_gaps.map(gap => (gap, Budget { spending: :sparingly }))
+}
+
+fn has_early_join(design: Design, drawn: Plan) -> Bool {
+  early = drawn.early_paths(design)
+  any path, run in drawn.runs { early[path] and run.course.fork.lanes == 1 }
+}
+
+// Room is taken in the design's order, so a tooth at a join can be in the way of a later branch
+// that has no other place. As a last resort, the joins are left alone.
+fn attempts(design: Design, courses: [Course]) -> List<Attempt> {
+  var usual = List<Attempt>(), last_resorts = List<Attempt>()
+  for (gap, budget) in starts(design) {
+    drawn = plan.as_drawn(design, courses, gap)
+    usual.push(Attempt { drawn, budget })
+    if has_early_join(design, drawn) {
+      last_resorts.push(Attempt { drawn, budget: Budget { ..budget, uses_joins: false } })
+    }
+  }
+
+  usual + last_resorts
 }
 
 // How many tiles wouldn't get their path's color.
@@ -89,23 +109,22 @@ pub fn choose(design: Design, courses: [Course]) -> Choice {
   widest = plan.as_drawn(design, courses, widest_gap(design))
   if widest.tile_count() > owned { fail TooFewTiles { needed: widest.tile_count() } }
 
-  var choices = List<Choice>(), too_large = List<(F64, Spending)>()
-  for (gap, spending) in attempts(design) {
-    drawn = plan.as_drawn(design, courses, gap)
-    adjusted = budgets.first_affordable(design, drawn, spending, owned) else {
-      too_large.push((gap, spending))
+  var choices = List<Choice>(), too_large = List<Attempt>()
+  for attempt in attempts(design, courses) {
+    adjusted = budgets.first_affordable(design, attempt, owned) else {
+      too_large.push(attempt)
       continue
     }
 
-    if shortcomings(design, adjusted) == (0, 0) { return Choice { drawn, adjusted } }
-    choices.push(Choice { drawn, adjusted })
+    choice = Choice { drawn: attempt.drawn, adjusted }
+    if shortcomings(design, adjusted) == (0, 0) { return choice }
+    choices.push(choice)
   }
 
   if not choices.any(choice => choice.adjusted.is_together(design)) {
-    for (gap, spending) in too_large {
-      drawn = plan.as_drawn(design, courses, gap)
-      adjusted = budgets.rationed(design, drawn, spending, owned) else continue
-      choices.push(Choice { drawn, adjusted })
+    for attempt in too_large {
+      adjusted = budgets.rationed(design, attempt, owned) else continue
+      choices.push(Choice { drawn: attempt.drawn, adjusted })
     }
   }
 
@@ -120,12 +139,12 @@ const most_counted = 1_000_000
 // The best plan that a larger stock would give, and the smallest of those that are as good.
 fn best_with_more_tiles(design: Design, courses: [Course]) -> Plan {
   tiles = design.tiles_owned() + most_counted
+  all = attempts(design, courses) catch plan.TooShort(_) { panic("they were drawn once already") }
   var plans = List<Plan>()
-  for (gap, spending) in reverse attempts(design) {
-    drawn = plan.as_drawn(design, courses, gap) catch _ { panic("it was drawn once already") }
-    fewest = budgets.lower_bound(design, drawn)
-    if plans.any(each => each.is_together(design) and each.tile_count() <= fewest) { continue }
-    plans.push(delays.adjust(design, drawn, Budget { tiles, spending }))
+  for attempt in all.sorted_by(each => budgets.lower_bound(design, each.drawn)) {
+    fewest = budgets.lower_bound(design, attempt.drawn)
+    if plans.any(each => each.is_together(design) and each.tile_count() <= fewest) { break }
+    plans.push(attempt.with_tiles(design, tiles))
   }
 
   plans.min_by(each => (shortcomings(design, each).0, each.tile_count()))

@@ -253,3 +253,21 @@ test "more tiles don't spoil a plan that finishes together" {
     """)
   expect chosen(design).timing_gap(design) <= 10_000
 }
+
+// A tooth on p3, right up to p4, would take the floor that p5 needs.
+test "a zigzag keeps clear of a join, if it would be in another branch's way there" {
+  design = design_file.parse("""
+    tolerance 50
+    stock red 5000
+    speed 9 635
+    speed 31 965
+    spacers 14.5
+    path p0 red 0,0 600,0
+    path p1 red after p0 847,-616 2182,-971
+    path p2 red after p1 3666,-1287 4231,-1024
+    path p3 red after p0 801,429 673,787
+    path p4 red after p3 89,781
+    path p5 red after p0 1716,106
+    """)
+  expect chosen(design).is_together(design)
+}

@@ -41,11 +41,11 @@ const easy_extra = 2.5
 // Lengths that differ by less than this many millimeters count as the same.
 pub const negligible = 0.001
 
-fn strands_of(design: Design, courses: [Course]) -> List<Strand> {
+fn strands_of(design: Design, courses: [Course], uses_joins: Bool) -> List<Strand> {
   var strands = List<Strand>()
   for path, drawn in design.paths {
     var strand = Strand { first: path, along: 0 }
-    if drawn.parent is some(parent) and courses[parent].fork.lanes == 1 {
+    if uses_joins and drawn.parent is some(parent) and courses[parent].fork.lanes == 1 {
       strand = strands[parent]
       strand.along += courses[parent].track.length
     }
@@ -56,14 +56,15 @@ fn strands_of(design: Design, courses: [Course]) -> List<Strand> {
   strands
 }
 
-pub fn Room.around(design: Design, courses: [Course]) -> Room {
+// Unless it `uses_joins`, each path is a strand of its own, so teeth keep clear of its ends.
+pub fn Room.around(design: Design, courses: [Course], uses_joins: Bool = true) -> Room {
   tile = design.tile
   clearance = tile.clearance()
   step = clearance / 5
   radius = layout.bend_radius(design)
   var room = Room {
     marks: Grid.new<Mark>(spacing.whole((clearance + step).ceil())),
-    strands: strands_of(design, courses),
+    strands: strands_of(design, courses, uses_joins),
     tile,
     berth: clearance + step,
     overhang: (radius + tile.width / 2).hypot(tile.height + tile.thickness / 2) - radius + step,

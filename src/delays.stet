@@ -2,7 +2,7 @@
 import ./design { Design, Micros }
 import ./layout { Course }
 import ./plan {
-  Plan, Run, differs_only_where_early, is_adjusted_from, is_delayed_up_to, keeps_courses,
+  Plan, Run, differs_only_where_early, is_adjusted_from, is_delayed_up_to, is_slowed, keeps_courses,
   keeps_fixed_paths,
 }
 import ./room { Room }
@@ -19,14 +19,17 @@ pub type Spending = freely | sparingly
 // whether it may take the floor where one path leads on to another with no fork.
 pub data Budget { tiles: Int = 1 << 48, spending: Spending = :freely, uses_joins: Bool = true }
 
-fn Budget.room_around(self, design: Design, drawn: Plan) -> Room {
-  Room.around(design, drawn.runs.map(run => run.course), @uses_joins)
+fn Budget.room_around(self, design: Design, plan: Plan) -> Room {
+  Room.around(design, plan.runs.map(run => run.course), @uses_joins)
 }
 
 // Less is better. Keeping to the budget comes first, and the timing gap second.
 fn Budget.shortcomings(self, design: Design, plan: Plan) -> (Bool, Micros) {
   (plan.tile_count() > @tiles, plan.timing_gap(design))
 }
+
+// Which paths may be slowed, and when their finales should land.
+data Goal { early: List<Bool>, target: Micros, budget: Budget }
 
 // How one path is slowed. If it `goes_first`, the paths after it wait for its zigzag.
 data Tactic { goes_first: Bool, spending: Spending }
@@ -39,80 +42,65 @@ type Means = respacing | zigzags(Room)
 pub fn adjust(design: Design, drawn: Plan, budget: Budget = Budget {}) -> Plan {
   claim is_adjusted_from(design, drawn, result)
 
+  goal = Goal { early: drawn.early_paths(design), target: drawn.last_arrival(design), budget }
   usual = fixed_endings(design).map(goes_first => Tactic { goes_first, spending: budget.spending })
-  first_try = slow_down(design, drawn, drawn, usual, budget)
-  tactics = favoring_early_finales(design, drawn, first_try, usual)
+  first_try = slow_down(design, drawn, goal, usual)
+  tactics = favoring_early_finales(design, first_try, goal.early, usual)
   if tactics == usual { return first_try }
 
   var leveled = drawn
   for path, tactic in reverse tactics {
-    if tactic.goes_first {
-      level_fork(design, drawn, edit leveled, path, tactics, budget)
-    }
+    invariant is_slowed(design, drawn, leveled, goal.early, goal.target)
+
+    if tactic.goes_first { level_fork(design, edit leveled, path, goal, tactics) }
   }
 
-  second_try = slow_down(design, drawn, leveled, tactics, budget)
+  second_try = slow_down(design, leveled, goal, tactics)
   is_better = budget.shortcomings(design, second_try) < budget.shortcomings(design, first_try)
   if is_better { second_try } else { first_try }
 }
 
 // Respaces the branches of a fork so that its finales land together, if that can be done. A short
 // path's time goes up in steps, so even the latest may have to be slowed for another to match it.
-fn level_fork(
-  design: Design,
-  drawn: Plan,
-  edit plan: Plan,
-  fork: Size,
-  tactics: [Tactic],
-  budget: Budget,
-) {
-  proved require is_adjusted_from(design, drawn, plan)
-  claim is_adjusted_from(design, drawn, plan)
+fn level_fork(design: Design, edit plan: Plan, fork: Size, goal: Goal, tactics: [Tactic]) {
+  require goal.early.size == plan.runs.size
+  claim is_slowed(design, old plan, plan, goal.early, goal.target)
 
-  early = drawn.early_paths(design)
-  branches = List.filled_by(early.size, path => early[path] and design.paths[path].parent == fork)
+  var level = goal
+  for path, drawn in design.paths {
+    level.early[path] = goal.early[path] and drawn.parent == fork
+  }
+
   latest = plan.landings(design)[fork].last
   step_time = spacing.micros(spacing.thriftiest(design).step_time(design.tile.thickness))
-  for start in [latest, latest + 2 * step_time] {
-    var time = min(start, drawn.last_arrival(design))
-    while time >= latest {
-      var trial = copy plan, awaited = List.filled(early.size, 0)
-      delay_paths(design, edit trial, branches, tactics, edit awaited, time, :respacing, budget)
+  for start in [latest, min(latest + 2 * step_time, goal.target)] {
+    level.target = start
+    while latest <= level.target <= goal.target {
+      var trial = copy plan, awaited = List.filled(design.paths.size, 0)
+      delay_paths(design, edit trial, level, tactics, edit awaited, :respacing)
       landing = trial.landings(design)[fork]
       if landing.length() <= design.tolerance {
         plan = trial
         return
       }
 
-      time = landing.first + design.tolerance
+      level.target = landing.first + design.tolerance
     }
   }
 }
 
 // Spacing is tried on every path before any gets a zigzag, since it takes no room, and often frees
 // the tiles that a zigzag needs.
-fn slow_down(design: Design, drawn: Plan, start: Plan, tactics: [Tactic], budget: Budget) -> Plan {
-  proved require is_adjusted_from(design, drawn, start)
-  claim is_adjusted_from(design, drawn, result)
+fn slow_down(design: Design, start: Plan, goal: Goal, tactics: [Tactic]) -> Plan {
+  claim is_slowed(design, start, result, goal.early, goal.target)
 
-  early = drawn.early_paths(design)
-  target = drawn.last_arrival(design)
   var adjusted = start, awaited = List.filled(design.paths.size, 0)
-  delay_paths(design, edit adjusted, early, tactics, edit awaited, target, :respacing, budget)
+  delay_paths(design, edit adjusted, goal, tactics, edit awaited, :respacing)
   if adjusted.is_together(design) { return adjusted }
 
-  affordable = shared_target(design, drawn, adjusted, tactics, awaited, budget)
-  room = budget.room_around(design, drawn)
-  delay_paths(
-    design,
-    edit adjusted,
-    early,
-    tactics,
-    edit awaited,
-    affordable,
-    :zigzags(room),
-    budget,
-  )
+  affordable = Goal { ..goal, target: zigzag_target(design, adjusted, goal, tactics, awaited) }
+  room = goal.budget.room_around(design, start)
+  delay_paths(design, edit adjusted, affordable, tactics, edit awaited, :zigzags(room))
   adjusted
 }
 
@@ -120,11 +108,10 @@ fn slow_down(design: Design, drawn: Plan, start: Plan, tactics: [Tactic], budget
 // slowed. But a fixed one is only waited for on the last such path.
 fn favoring_early_finales(
   design: Design,
-  drawn: Plan,
   adjusted: Plan,
+  was_early: [Bool],
   take tactics: List<Tactic>,
 ) -> List<Tactic> {
-  was_early = drawn.early_paths(design)
   is_early = adjusted.early_paths(design)
   for finale in timing.finales(design.parents()) {
     if not is_early[finale] or design.paths[finale].is_fixed() { continue }
@@ -160,7 +147,7 @@ fn fixed_endings(design: Design) -> List<Bool> {
 }
 
 // The most delay that some paths have room for. Any other path has room for all that it needs.
-pub type Limits = Map<Size, Micros>
+pub type Limits = Map<Int, Micros>
 
 // About how many more tiles it would take for no finale to land before `target`, as far as the
 // paths that aren't fixed can see to that.
@@ -238,34 +225,37 @@ fn affordable_target(
 
 // The same for the zigzags to aim at. A delay on a shared path is paid for once, but whatever that
 // has no room for is paid for on each branch. Where that matters, the room is tried out first.
-fn shared_target(
+fn zigzag_target(
   design: Design,
-  drawn: Plan,
   plan: Plan,
+  goal: Goal,
   tactics: [Tactic],
   awaited: [Micros],
-  budget: Budget,
 ) -> Micros {
-  claim result <= drawn.last_arrival(design)
+  claim result <= goal.target
 
-  early = drawn.early_paths(design)
-  is_shared =
-    List.filled_by(early.size, path => early[path] and plan.runs[path].course.fork.lanes > 0)
-  var limits = Limits()
-  hoped = affordable_target(design, plan, drawn.last_arrival(design), budget, limits)
-  for path in 0..early.size {
-    if is_shared[path] { limits[path] = 0 }
-  }
+  budget = goal.budget
+  is_shared = List.filled_by(
+    plan.runs.size,
+    path => goal.early[path] and plan.runs[path].course.fork.lanes > 0,
+  )
+  shared = List.filled_by(is_shared.size, path => path).filter(path => is_shared[path])
+  hoped = affordable_target(design, plan, goal.target, budget, Limits())
+  no_room = Map.of(shared, path => (path, 0))
+  if affordable_target(design, plan, hoped, budget, no_room) == hoped { return hoped }
 
-  if affordable_target(design, plan, hoped, budget, limits) == hoped { return hoped }
-
-  room = budget.room_around(design, drawn)
   var trial = copy plan, to_come = copy awaited
-  delay_paths(design, edit trial, is_shared, tactics, edit to_come, hoped, :zigzags(room), budget)
-  for path, edit limit in limits {
-    limit = trial.runs[path].track_time() - plan.runs[path].track_time()
-  }
-
+  room = budget.room_around(design, plan)
+  delay_paths(
+    design,
+    edit trial,
+    Goal { early: is_shared, target: hoped, budget },
+    tactics,
+    edit to_come,
+    :zigzags(room),
+  )
+  limits =
+    Map.of(shared, path => (path, trial.runs[path].track_time() - plan.runs[path].track_time()))
   affordable_target(design, plan, hoped, budget, limits)
 }
 
@@ -368,8 +358,8 @@ fn Means.delay(
   }
 }
 
-// Slows each early path that would still land before `target` by more than the tolerance, from the
-// push outward. So a delay that several finales need is made once, on the path that they share.
+// Slows each early path that would still land before the target by more than the tolerance, from
+// the push outward. So a delay that several finales need is made once, on the path that they share.
 // A fixed path leaves its delay to the paths after it.
 //
 // If a path `goes_first`, respacing leaves the rest of its delay for its zigzag, and not for the
@@ -377,22 +367,20 @@ fn Means.delay(
 fn delay_paths(
   design: Design,
   edit plan: Plan,
-  early: [Bool],
+  goal: Goal,
   tactics: [Tactic],
   edit awaited: [Micros],
-  target: Micros,
   take means: Means,
-  budget: Budget,
 ) {
-  require early.size == plan.runs.size
-  claim differs_only_where_early(old plan, plan, early)
+  require goal.early.size == plan.runs.size
+  claim differs_only_where_early(old plan, plan, goal.early)
   claim keeps_courses(design, old plan, plan)
   claim keeps_fixed_paths(design, old plan, plan)
-  claim is_delayed_up_to(design, old plan, plan, target)
+  claim is_delayed_up_to(design, old plan, plan, goal.target)
 
-  slack = plan.slack(design, target)
+  slack = plan.slack(design, goal.target)
   landings = plan.landings(design)
-  var spare_tiles = budget.tiles - plan.tile_count()
+  var spare_tiles = goal.budget.tiles - plan.tile_count()
   var delays = List<Micros>()  // How much later than before each path now ends.
   for path, drawn in design.paths {
     invariant delays.size == path and plan.runs.size == design.paths.size
@@ -404,7 +392,7 @@ fn delay_paths(
     edit run = plan.runs[path]
     var delay = if drawn.parent is some(parent) { delays[parent] } else { 0 }
     var to_come = if drawn.parent is some(parent) { awaited[parent] } else { 0 }
-    if early[path] and not drawn.is_fixed() {
+    if goal.early[path] and not drawn.is_fixed() {
       Tactic { goes_first, spending } = tactics[path]
 
       // Once the finales beyond it are level, it's up to this path to land them all.

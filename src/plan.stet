@@ -236,14 +236,20 @@ pub spec fn keeps_fixed_paths(design: Design, before: Plan, after: Plan) -> Bool
     }
 }
 
-// All that slowing the early paths is allowed to do to the plan as it's drawn.
+// All that slowing the early paths toward a time is allowed to do to a plan.
+pub spec fn is_slowed(
+  design: Design,
+  before: Plan,
+  after: Plan,
+  early: [Bool],
+  target: Int,
+) -> Bool {
+  differs_only_where_early(before, after, early)
+    and keeps_courses(design, before, after)
+    and keeps_fixed_paths(design, before, after)
+    and is_delayed_up_to(design, before, after, target)
+}
+
 pub spec fn is_adjusted_from(design: Design, drawn: Plan, adjusted: Plan) -> Bool {
-  keeps_courses(design, drawn, adjusted)
-    and keeps_fixed_paths(design, drawn, adjusted)
-    and (if drawn.early_paths(design) returns early {
-      differs_only_where_early(drawn, adjusted, early)
-    })
-    and (if drawn.last_arrival(design) returns last {
-      is_delayed_up_to(design, drawn, adjusted, last)
-    })
+  is_slowed(design, drawn, adjusted, drawn.early_paths(design), drawn.last_arrival(design))
 }

@@ -3,7 +3,9 @@ import ./budgets { Attempt }
 import ./delays { Budget }
 import ./design { Design, Micros }
 import ./layout { Course }
-import ./plan { Plan, differs_only_where_early, is_delayed_up_to, keeps_fixed_paths }
+import ./plan {
+  Plan, differs_only_where_early, is_adjusted_from, is_delayed_up_to, keeps_fixed_paths,
+}
 import ./spacing
 
 // It takes more tiles than she owns, even with the widest spacing on every path that isn't fixed.
@@ -53,11 +55,24 @@ fn has_early_join(design: Design, drawn: Plan) -> Bool {
   any path, run in drawn.runs { early[path] and run.course.fork.lanes == 1 }
 }
 
+// It has no zigzags, and every path that isn't fixed is spaced at one starting gap.
+pub spec fn is_as_drawn(design: Design, courses: [Course], drawn: Plan) -> Bool {
+  drawn.follows(design, courses)
+    and (every run in drawn.runs { run.teeth.is_empty() })
+    and any gap: F64 { drawn.starts_at(design, gap) }
+}
+
 // Room is taken in the design's order, so a tooth at a join can be in the way of a later branch
 // that has no other place. As a last resort, the joins are left alone.
 fn attempts(design: Design, courses: [Course]) -> List<Attempt> {
+  claim if succeeds {
+    every attempt in result { is_as_drawn(design, courses, attempt.drawn) }
+  }
+
   var usual = List<Attempt>(), last_resorts = List<Attempt>()
   for (gap, budget) in starts(design) {
+    invariant every attempt in usual + last_resorts { is_as_drawn(design, courses, attempt.drawn) }
+
     drawn = plan.as_drawn(design, courses, gap)
     usual.push(Attempt { drawn, budget })
     if has_early_join(design, drawn) {
@@ -86,23 +101,15 @@ fn shortcomings(design: Design, adjusted: Plan) -> (Micros, Int) {
 
 // The fastest spacing leaves the least for zigzags to make up, but a wider one may suit the stock.
 pub fn choose(design: Design, courses: [Course]) -> Choice {
-  claim if succeeds {
-    every run in result.drawn.runs { run.teeth.is_empty() }
-  }
-
+  claim if succeeds { is_as_drawn(design, courses, result.drawn) }
   claim if succeeds {
     differs_only_where_early(result.drawn, result.adjusted, result.drawn.early_paths(design))
   }
 
   claim if succeeds { keeps_fixed_paths(design, result.drawn, result.adjusted) }
-  claim if succeeds { result.drawn.follows(design, courses) }
   claim if succeeds { result.adjusted.follows(design, courses) }
   claim if succeeds {
     is_delayed_up_to(design, result.drawn, result.adjusted, result.drawn.last_arrival(design))
-  }
-
-  claim if succeeds {
-    any gap: F64 { result.drawn.starts_at(design, gap) }
   }
 
   owned = design.tiles_owned()
@@ -111,6 +118,13 @@ pub fn choose(design: Design, courses: [Course]) -> Choice {
 
   var choices = List<Choice>(), too_large = List<Attempt>()
   for attempt in attempts(design, courses) {
+    invariant every choice in choices {
+      is_as_drawn(design, courses, choice.drawn)
+        and is_adjusted_from(design, choice.drawn, choice.adjusted)
+    }
+
+    invariant every each in too_large { is_as_drawn(design, courses, each.drawn) }
+
     adjusted = budgets.first_affordable(design, attempt, owned) else {
       too_large.push(attempt)
       continue
@@ -123,13 +137,19 @@ pub fn choose(design: Design, courses: [Course]) -> Choice {
 
   if not choices.any(choice => choice.adjusted.is_together(design)) {
     for attempt in too_large {
+      invariant every choice in choices {
+        is_as_drawn(design, courses, choice.drawn)
+          and is_adjusted_from(design, choice.drawn, choice.adjusted)
+      }
+
       adjusted = budgets.rationed(design, attempt, owned) else continue
       choices.push(Choice { drawn: attempt.drawn, adjusted })
     }
   }
 
+  // With no tiles to spend, the widest spacing always fits.
   best = choices.min_by(choice => shortcomings(design, choice.adjusted))
-    else Choice { drawn: widest, adjusted: widest }
+    else Choice { drawn: widest, adjusted: delays.adjust(design, widest, Budget { tiles: 0 }) }
   Choice { ..best, is_stock_short: not too_large.is_empty() }
 }
 

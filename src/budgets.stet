@@ -4,7 +4,7 @@
 // needed. So the plans that can land together are a series that's the same for any stock, and the
 // stock only says how far along it to go.
 import ./delays { Budget }
-import ./design { Design }
+import ./design { Design, Stock }
 import ./plan { Plan, is_adjusted_from }
 import ./spacing
 
@@ -32,8 +32,8 @@ pub fn lower_bound(design: Design, drawn: Plan) -> Int {
   tiles
 }
 
-// `best` lands together with `high` tiles or fewer, and the search has given up on those from
-// `bottom` to below `low`.
+// `best` takes no more tiles than `high`, and the search has given up on the budgets from `bottom`
+// to below `low`.
 data Search { bottom: Int, low: Int, high: Int, best: Plan }
 
 fn Search.new(design: Design, attempt: Attempt) -> Search {
@@ -43,7 +43,13 @@ fn Search.new(design: Design, attempt: Attempt) -> Search {
 }
 
 // The lowest budgets are tried in the smallest steps, since they're the most often worth having.
-fn Search.narrowed(take self, design: Design, attempt: Attempt) -> Search {
+// Returns none when there are no more to try.
+fn Search.narrowed(take self, design: Design, attempt: Attempt) -> Search? {
+  claim if result is some(next) {
+    @low <= next.low <= next.high <= @high and next.high - next.low < @high - @low
+  }
+
+  if not (@bottom <= @low < @high) { return none }
   tiles = @low + min(@low - @bottom, @high - 1 - @low) / 2
   trial = attempt.with_tiles(design, tiles)
   if trial.tile_count() > tiles or not trial.is_together(design) {
@@ -53,6 +59,21 @@ fn Search.narrowed(take self, design: Design, attempt: Attempt) -> Search {
   Search { ..self, high: max(trial.tile_count(), @low), best: trial }
 }
 
+// The fewest tiles that the search would come down to, if it went on to its end.
+spec fn Search.outcome(self, design: Design, attempt: Attempt) -> Int {
+  decreases max(@high - @low, 0)
+  claim min(@low, @high) <= result <= @high
+
+  if @narrowed(design, attempt) is some(next) { next.outcome(design, attempt) } else { @high }
+}
+
+// Whether this attempt lands together with this stock. If it does, so it does with any more.
+pub spec fn is_enough(design: Design, attempt: Attempt, stock: Int) -> Bool {
+  lower_bound(design, attempt.drawn) <= 2 * stock
+    and Search(design, attempt).best.is_together(design)
+    and Search(design, attempt).outcome(design, attempt) <= stock
+}
+
 // The first plan in the series that the stock is enough for. The series begins with one that has
 // all the tiles that it wants, and if that lands together, goes on to those that do with fewer.
 pub fn first_affordable(design: Design, attempt: Attempt, stock: Int) -> Plan? {
@@ -60,15 +81,22 @@ pub fn first_affordable(design: Design, attempt: Attempt, stock: Int) -> Plan? {
     is_adjusted_from(design, attempt.drawn, adjusted) and adjusted.tile_count() <= stock
   }
 
+  claim (result is some(adjusted) and adjusted.is_together(design))
+    == is_enough(design, attempt, stock)
+
   // A plan that's far beyond the stock could take far too long to make.
   if lower_bound(design, attempt.drawn) > 2 * stock { return none }
 
   var search = Search(design, attempt)
+  spec start = search
   while search.best.is_together(design) and search.low <= stock < search.high {
     invariant is_adjusted_from(design, attempt.drawn, search.best)
       and search.best.tile_count() <= search.high
+    invariant search.bottom <= search.low
+    invariant search.best.is_together(design) == start.best.is_together(design)
+    invariant search.outcome(design, attempt) == start.outcome(design, attempt)
 
-    search = search.narrowed(design, attempt)
+    search = search.narrowed(design, attempt) else panic("there's a budget left to try")
   }
 
   if search.high <= stock { search.best } else { none }
@@ -90,5 +118,26 @@ pub fn rationed(design: Design, attempt: Attempt, stock: Int) -> Plan? {
     if adjusted.tile_count() > tiles { return none }
     if not adjusted.is_together(design) { return adjusted }
     tiles = adjusted.tile_count() - 1
+  }
+}
+
+// The series is the same whatever she owns.
+pub proof fn stock_is_ignored(design: Design, stock: List<Stock>, attempt: Attempt, tiles: Int) {
+  claim is_enough(design, attempt, tiles) == is_enough(Design { ..design, stock }, attempt, tiles)
+
+  outcome_ignores_stock(design, stock, attempt, Search(design, attempt))
+}
+
+proof fn outcome_ignores_stock(
+  design: Design,
+  stock: List<Stock>,
+  attempt: Attempt,
+  search: Search,
+) {
+  decreases max(search.high - search.low, 0)
+  claim search.outcome(design, attempt) == search.outcome(Design { ..design, stock }, attempt)
+
+  if search.narrowed(design, attempt) is some(next) {
+    outcome_ignores_stock(design, stock, attempt, next)
   }
 }

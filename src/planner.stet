@@ -1,7 +1,7 @@
 // Chooses the plan for a design.
 import ./budgets { Attempt }
 import ./delays { Budget }
-import ./design { Design, Micros }
+import ./design { Design, Micros, Stock }
 import ./layout { Course }
 import ./plan {
   Plan, differs_only_where_early, is_adjusted_from, is_delayed_up_to, keeps_fixed_paths,
@@ -11,7 +11,7 @@ import ./spacing
 // It takes more tiles than she owns, even with the widest spacing on every path that isn't fixed.
 pub data TooFewTiles { needed: Int }
 
-// If `is_stock_short`, some other plan would have taken more tiles than she owns.
+// If `is_stock_short`, there's a timing gap, and some other plan takes more tiles than she owns.
 pub data Choice { drawn: Plan, adjusted: Plan, is_stock_short: Bool = false }
 
 const widenings = 8
@@ -99,6 +99,22 @@ fn shortcomings(design: Design, adjusted: Plan) -> (Micros, Int) {
   (max(adjusted.timing_gap(design) - design.tolerance, 0), borrowed_tiles(design, adjusted))
 }
 
+fn best_of(design: Design, choices: [Choice]) -> Choice {
+  claim choices.any(choice => identical(choice, result))
+  claim result.adjusted.is_together(design)
+    == choices.any(choice => choice.adjusted.is_together(design))
+
+  choices.min_by(choice => shortcomings(design, choice.adjusted)) else panic("there's a choice")
+}
+
+// Whether some plan lands together with this many tiles, if the paths themselves fit them.
+pub spec fn can_land(design: Design, courses: [Course], stock: Int) -> Bool {
+  (attempts(design, courses) returns all
+      and all.any(attempt => budgets.is_enough(design, attempt, stock)))
+    or (plan.as_drawn(design, courses, widest_gap(design)) returns widest
+      and delays.adjust(design, widest, Budget { tiles: 0 }).is_together(design))
+}
+
 // The fastest spacing leaves the least for zigzags to make up, but a wider one may suit the stock.
 pub fn choose(design: Design, courses: [Course]) -> Choice {
   claim if succeeds { is_as_drawn(design, courses, result.drawn) }
@@ -112,18 +128,25 @@ pub fn choose(design: Design, courses: [Course]) -> Choice {
     is_delayed_up_to(design, result.drawn, result.adjusted, result.drawn.last_arrival(design))
   }
 
+  claim if succeeds {
+    result.adjusted.is_together(design) == can_land(design, courses, design.tiles_owned())
+  }
+
   owned = design.tiles_owned()
   widest = plan.as_drawn(design, courses, widest_gap(design))
   if widest.tile_count() > owned { fail TooFewTiles { needed: widest.tile_count() } }
 
+  all = attempts(design, courses)
   var choices = List<Choice>(), too_large = List<Attempt>()
-  for attempt in attempts(design, courses) {
+  for done, attempt in all {
     invariant every choice in choices {
       is_as_drawn(design, courses, choice.drawn)
         and is_adjusted_from(design, choice.drawn, choice.adjusted)
     }
 
     invariant every each in too_large { is_as_drawn(design, courses, each.drawn) }
+    invariant choices.any(choice => choice.adjusted.is_together(design))
+      == all[..done].any(each => budgets.is_enough(design, each, owned))
 
     adjusted = budgets.first_affordable(design, attempt, owned) else {
       too_large.push(attempt)
@@ -135,22 +158,44 @@ pub fn choose(design: Design, courses: [Course]) -> Choice {
     choices.push(choice)
   }
 
-  if not choices.any(choice => choice.adjusted.is_together(design)) {
-    for attempt in too_large {
-      invariant every choice in choices {
-        is_as_drawn(design, courses, choice.drawn)
-          and is_adjusted_from(design, choice.drawn, choice.adjusted)
-      }
+  if choices.any(choice => choice.adjusted.is_together(design)) { return best_of(design, choices) }
 
-      adjusted = budgets.rationed(design, attempt, owned) else continue
-      choices.push(Choice { drawn: attempt.drawn, adjusted })
+  for attempt in too_large {
+    invariant every choice in choices {
+      is_as_drawn(design, courses, choice.drawn)
+        and is_adjusted_from(design, choice.drawn, choice.adjusted)
     }
+
+    invariant every choice in choices { not choice.adjusted.is_together(design) }
+
+    adjusted = budgets.rationed(design, attempt, owned) else continue
+    choices.push(Choice { drawn: attempt.drawn, adjusted })
   }
 
-  // With no tiles to spend, the widest spacing always fits.
-  best = choices.min_by(choice => shortcomings(design, choice.adjusted))
-    else Choice { drawn: widest, adjusted: delays.adjust(design, widest, Budget { tiles: 0 }) }
+  // With no tiles to spend, the widest spacing fits any stock that's accepted.
+  frugal = Choice { drawn: widest, adjusted: delays.adjust(design, widest, Budget { tiles: 0 }) }
+  if frugal.adjusted.is_together(design) { return frugal }
+  best = if choices.is_empty() { frugal } else { best_of(design, choices) }
   Choice { ..best, is_stock_short: not too_large.is_empty() }
+}
+
+// Owning more tiles never turns a plan that finishes together into one that doesn't.
+pub proof fn more_tiles_never_spoil(design: Design, stock: List<Stock>, courses: [Course]) {
+  spec richer = Design { ..design, stock }
+  claim if design.tiles_owned() <= richer.tiles_owned()
+      and choose(design, courses) returns before
+      and choose(richer, courses) returns after {
+    if before.adjusted.is_together(design) { after.adjusted.is_together(richer) }
+  }
+
+  if attempts(design, courses) returns all {
+    prove every attempt in all {
+      budgets.is_enough(design, attempt, design.tiles_owned())
+        == budgets.is_enough(richer, attempt, design.tiles_owned())
+    } by {
+      budgets.stock_is_ignored(design, stock, attempt, design.tiles_owned())
+    }
+  }
 }
 
 // Beyond this many more tiles, a plan would take too long to make just to count them.

@@ -11,7 +11,7 @@ import ./tiles { Tile }
 import ./wording
 
 // `drawn` is the plan before any path was delayed. `colors` has each tile's color, as a position in
-// the design's stock. `is_stock_short` says whether the stock ruled out any other plan.
+// the design's stock. `is_stock_short` says whether more tiles might close a timing gap.
 pub type Show {
   pub readonly design: Design,
   pub readonly drawn: Plan,

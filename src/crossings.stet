@@ -127,13 +127,7 @@ fn within_bounds(chords: [Chord], others: [Chord]) -> List<Chord> {
   }
 
   var area = chords[0].bounds()
-  for done, chord in chords {
-    invariant every each in chords[..done] {
-      area.holds(each.from.spot) and area.holds(each.to.spot)
-    }
-
-    area = area.joined(chord.bounds())
-  }
+  for chord in chords { area = area.joined(chord.bounds()) }
 
   others.filter(other => area.meets(other.bounds()))
 }

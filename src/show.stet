@@ -7,6 +7,7 @@ import ./layout
 import ./plan { Plan, differs_only_where_early }
 import ./planner
 import ./rules
+import ./spacing
 import ./tiles { Tile }
 import ./wording
 
@@ -90,6 +91,9 @@ pub fn build(design: Design) -> Show {
       },
     }
   }
+
+  // This keeps the proof about spacers short.
+  prove every run in chosen.adjusted.runs { spacing.are_settable(design, run.stretches) }
 
   placed = tiles.place(design, chosen.adjusted)
   if inspection.find_fault(design, placed) is some(fault) {

@@ -43,8 +43,8 @@
 - Where a narrow gap is slow, an early path is packed tighter before it gets a zigzag. If that
   leaves a timing gap or borrows tiles, the plan also tries zigzags in place of packing, on every
   path that has room for them, and takes the better.
-- A stock that's only just enough may be told that it's a tile or two short, if the plan that it
-  would get is one that a larger stock could miss. Rule 15 comes first.
+- A stock that's only just enough may be told that it's a few tiles short, if it would only land
+  by luck, with a plan that a larger stock could miss. Rule 15 comes first.
 - An early path gets one gap if that comes near enough, and otherwise a fast stretch and a slow one.
 - A delay that several finales need goes on the path that they share, though their own paths are
   respaced before that one gets a zigzag. If that leaves a finale early, and it isn't fixed, they're

@@ -4,10 +4,10 @@
 - **May one tooth of a zigzag span two stripes?** It doesn't, since that would move the point where
   one path ends and the next begins. So a straight of stripes that are each shorter than the advice
   asks for gets no zigzag.
-- **Does rule 15 cover paths that graze?** They're judged at the spacing that's chosen, as the ticket
-  asks. A larger stock may choose a narrower spacing, at which they're refused as too close. The
-  alternative is to keep the wider spacing that passes, which would accept designs that are refused
-  today.
+- **Does rule 15 cover paths that graze?** They're judged at the spacing that's chosen, as the
+  ticket asks. A larger stock may choose a narrower spacing, at which they're refused as too close.
+  The alternative is to keep the wider spacing that passes, which would accept designs that are
+  refused today.
 
 ## Rules that must always hold
 1. No two standing tiles overlap.
@@ -75,8 +75,8 @@
   usual tile with gaps of 10 to 32 mm. A corner with no room for it is refused.
 - A tile reaches as far as it's tall, across its own width.
 - Middle lines that just touch count as crossing. A fork's middle lines run from its path's last
-  point to each tile of its last row, and belong to that path. Of several crossings, the first in the
-  file is named. Only a mistake in the file or a corner with no room is reported ahead of it.
+  point to each tile of its last row, and belong to that path. Of several crossings, the first in
+  the file is named. Only a mistake in the file or a corner with no room is reported ahead of it.
 - Paths that are drawn too close together are refused with the place, and never moved. Ones that
   only graze are judged at the spacing that's chosen, so they may pass at one and not at another.
 - Finales tie for earliest only if they arrive in the same microsecond.
@@ -87,10 +87,11 @@
 ## Other rules, with spacers
 - Of two spacers that are equally fast, the wider comes first, in a path as in a fork.
 - The closing gaps are the fewest that any count of the last run's spacer leaves, with the runs
-  before it as they are. As a last resort, if nothing else lands it in time, a zigzag's path may have
-  extra ones: its run stops a little sooner, and the fewest equal gaps close what's then left.
-- A timing gap that my speeds can't close is acceptable if it's reported. Where every tile takes much
-  the same time, whatever its gap, less than one tile's time may be left despite room and stock.
+  before it as they are. As a last resort, if nothing else lands it in time, a zigzag's path may
+  have extra ones: its run stops a little sooner, and the fewest equal gaps close what's then left.
+- A timing gap that my speeds can't close is acceptable if it's reported. Where every tile takes
+  much the same time, whatever its gap, less than one tile's time may be left despite room and
+  stock.
 - An early path gets a third spacer only if two don't land it within the tolerance. One closing gap
   is preferred to several that would do as well. A path may be slowed just by a tile less and a
   wider closing gap.

@@ -1,14 +1,5 @@
 # Notes
 
-## Open questions about the spec
-- **May one tooth of a zigzag span two stripes?** It doesn't, since that would move the point where
-  one path ends and the next begins. So a straight of stripes that are each shorter than the advice
-  asks for gets no zigzag.
-- **Does rule 15 cover paths that graze?** They're judged at the spacing that's chosen, as the
-  ticket asks. A larger stock may choose a narrower spacing, at which they're refused as too close.
-  The alternative is to keep the wider spacing that passes, which would accept designs that are
-  refused today.
-
 ## Rules that must always hold
 1. No two standing tiles overlap.
 2. Apart from the one that I push, a tile falls only after a tile within reach has struck it.
@@ -28,7 +19,8 @@
 13. A fixed path has no zigzag, and its spacing never depends on my stock or on when the other
     branches arrive.
 14. Paths that cross never get a plan, whatever my stock, speeds, spacers or fixed paths.
-15. Owning more tiles never turns a plan that finishes together into one that doesn't.
+15. Owning more tiles never turns a plan that finishes together into one that doesn't. But paths
+    that graze are judged at the spacing that's chosen, even if a larger stock then gets a refusal.
 
 ## Other rules
 - The picture's name may be a link. It's followed, but refused if it leads to an existing file whose
@@ -53,6 +45,7 @@
   delay that its finales share, even if that needs a zigzag which the others could do without. If it
   has no room, a path further back may have lost its chance to another branch's spacing.
 - "About N more tiles" counts none for a fixed path.
+- A tooth never spans two paths, so stripes that are each too short for one get no zigzag.
 - A zigzag stands back to back with a neighbor only if the open straights aren't enough. It keeps
   clear of the paths before and after its own only if that leaves a smaller timing gap, or borrows
   fewer tiles.

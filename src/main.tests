@@ -16,7 +16,7 @@ const twins = """
   path south teal after trunk 1120,513.5
   """
 
-fn with_design(text: Str, scene: fn()) {
+pub fn with_design(text: Str, scene: fn()) {
   scenarios.run(main, autostart: false, files: [("in", text)], scene)
 }
 

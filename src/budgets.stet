@@ -6,7 +6,7 @@
 import ./delays { Budget }
 import ./design { Design, Stock }
 import ./plan { Plan, is_adjusted_from }
-import ./spacing
+import ./units
 
 // A plan as it's drawn at one starting gap, and how to slow it. The budget has tiles to spare.
 pub data Attempt { drawn: Plan, budget: Budget = Budget {} }
@@ -25,7 +25,7 @@ pub fn lower_bound(design: Design, drawn: Plan) -> Int {
     parent = design.paths[path].parent else continue
     if not early[path] or design.paths[path].is_fixed() { continue }
     time = max(run.track_time() + slack[path] - slack[parent] - design.tolerance, 0)
-    tiles += spacing.whole((spacing.seconds(time) / design.longest_step_time()).floor())
+    tiles += units.whole((units.seconds(time) / design.longest_step_time()).floor())
     tiles -= run.track_tiles()
   }
 

@@ -4,7 +4,7 @@ import vectors { vec2 }
 import ./design { Design }
 import ./geometry { Bounds, Point, Spot, spot_below }
 import ./layout { Course }
-import ./spacing
+import ./units
 
 // Two paths, or one with itself, by their positions in the design.
 pub data Crossing { first: Size, second: Size, at: Point }
@@ -49,7 +49,7 @@ fn middle_lines(design: Design, courses: [Course]) -> List<Chord> {
     }
 
     for piece in course.track.pieces {
-      count = max(1, spacing.whole((piece.turn.abs() / chord_turn).ceil()))
+      count = max(1, units.whole((piece.turn.abs() / chord_turn).ceil()))
       for step in 1..=count {
         extend(edit chords, path, edit end, piece.pose_at(piece.length * F64(step) / F64(count)).at)
       }

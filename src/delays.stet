@@ -1,5 +1,5 @@
 // Holds back the early branches until the latest one arrives.
-import ./design { Design, Micros }
+import ./design { Design }
 import ./layout { Course }
 import ./plan {
   Plan, Run, differs_only_where_early, is_adjusted_from, is_delayed_up_to, is_slowed, keeps_courses,
@@ -9,6 +9,7 @@ import ./room { Room }
 import ./spacers { Detour }
 import ./spacing { Allowance }
 import ./timing
+import ./units { Micros }
 import ./zigzag { Tooth }
 
 // Where a narrow gap is slow, it delays a path in less room, but with more tiles. To spend them
@@ -72,7 +73,7 @@ fn level_fork(design: Design, edit plan: Plan, fork: Size, goal: Goal, tactics: 
   }
 
   latest = plan.landings(design)[fork].last
-  step_time = spacing.micros(spacing.thriftiest(design).step_time(design.tile.thickness))
+  step_time = units.micros(spacing.thriftiest(design).step_time(design.tile.thickness))
   for start in [latest, min(latest + 2 * step_time, goal.target)] {
     level.target = start
     while latest <= level.target <= goal.target {
@@ -167,7 +168,7 @@ pub fn tiles_to_reach(
     if is_priced and slack > design.tolerance and not design.paths[path].is_fixed() { result >= 1 }
   }
 
-  step_time = spacing.micros(spacing.thriftiest(design).step_time(design.tile.thickness))
+  step_time = units.micros(spacing.thriftiest(design).step_time(design.tile.thickness))
   slack = plan.slack(design, target)
   var tiles = 0
   var delays = List<Micros>()  // How much later each path would end.

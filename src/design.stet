@@ -1,8 +1,7 @@
 // What the builder asks for. Lengths are in millimeters.
 import ./geometry { Point, Pose, Rectangle }
 import ./speeds { Measurement, Speeds }
-
-pub type Micros = Int
+import ./units { Micros }
 
 pub data TileSize { height: F64, width: F64, thickness: F64 }
 

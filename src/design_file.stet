@@ -1,8 +1,9 @@
 // Reads a design from the text that README.md describes.
 import vectors { vec2 }
-import ./design { Count, Design, DrawnPath, Floor, Micros, Stock, TileSize, max_stock }
+import ./design { Count, Design, DrawnPath, Floor, Stock, TileSize, max_stock }
 import ./geometry { Point }
 import ./speeds { Measurement, Speeds }
+import ./units { Micros }
 
 // `line` is none if the mistake is in the file as a whole.
 pub data Mistake { line: Int?, message: Text }

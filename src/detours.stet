@@ -9,7 +9,7 @@ pub type Detour { pub readonly length: F64, mix: Mix, tiles: Int }
 pub fn Detour.over(self, design: Design, length: F64, allowed: Allowance) -> List<Stretch>? {
   claim if result is some(laid) { allowed.covers(laid) and are_measured(design, laid, length) }
 
-  if (length - @length).abs() > room.negligible { return none }
+  if (length - @length).abs() > negligible { return none }
   laid = try @mix.lay(design, length, @tiles)
   if allowed.covers(laid) { laid } else { none }
 }
@@ -27,8 +27,8 @@ fn Mix.detours(
   last_time = step_time(design, @last)
   lead_time = @lead.sum(batch => batch.seconds(design))
   lead_length = @lead.sum(batch => batch.length(design))
-  left = spacing.seconds(allowed.time - spacing.safety_margin) - lead_time
-  slack = spacing.seconds(allowed.tolerance(design) - 2 * spacing.safety_margin)
+  left = units.seconds(allowed.time - spacing.safety_margin) - lead_time
+  slack = units.seconds(allowed.tolerance(design) - 2 * spacing.safety_margin)
 
   in_stock = allowed.tiles - @lead.sum(batch => batch.tiles) - closings
   span = longest - lead_length
@@ -40,8 +40,8 @@ fn Mix.detours(
   // A zigzag's length is never exact, so the gaps keep clear of those that she didn't measure, and
   // of those that fewer could close.
   fewer_span = F64(closings - 1) * longest_step(design) / F64(closings) - thickness
-  narrowest = max(design.speeds.narrowest_gap(), fewer_span) + room.negligible
-  widest = design.speeds.widest_gap() - room.negligible
+  narrowest = max(design.speeds.narrowest_gap(), fewer_span) + negligible
+  widest = design.speeds.widest_gap() - negligible
 
   var found = List<Detour>()
   for tiles in max(min(least, most), 1)..=most {
@@ -55,7 +55,7 @@ fn Mix.detours(
     // Where one is all but the last spacer, the path ends exactly on that.
     spacer = design.spacers[@last].gap
     if closings == 1 {
-      gaps = gaps.filter(gap => (gap - spacer).abs() > 2 * room.negligible) + [spacer]
+      gaps = gaps.filter(gap => (gap - spacer).abs() > 2 * negligible) + [spacer]
     }
 
     for gap in gaps {
@@ -81,7 +81,7 @@ fn Detour.rank(self, design: Design, allowed: Allowance, longest: F64) -> Rank? 
 
   // That's only for a time that falls between those that the spacer gives, and not to save tiles
   // or room.
-  has_tiles = F64(allowed.tiles) * step_time(design, @mix.last) >= spacing.seconds(allowed.time)
+  has_tiles = F64(allowed.tiles) * step_time(design, @mix.last) >= units.seconds(allowed.time)
   if stops_short and not (beyond_tolerance == 0 and has_tiles and longest == F64.infinity()) {
     return none
   }
@@ -104,7 +104,7 @@ pub fn plan_detour(
   var mixes = mixes_of_one_or_two(design, drawn_length, allowed), best: (Rank, Detour)? = none
   for closings in 1..=to_span_a_step + leeway {
     for detour in mixes.flat_map(mix => mix.detours(design, closings, allowed, longest)) {
-      if detour.length <= drawn_length + 10 * room.negligible { continue }
+      if detour.length <= drawn_length + 10 * negligible { continue }
       rank = detour.rank(design, allowed, longest) else continue
       if best is some((leader, chosen)) and (leader, chosen.length) <= (rank, detour.length) {
         continue

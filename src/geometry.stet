@@ -33,13 +33,15 @@ pub data Spot { x: Int, y: Int }
 // This is far beyond any display, and keeps sums of coordinates from overflowing.
 const horizon = 1 << 50
 
-fn whole(millimeters: F64) -> Int { millimeters.to_int_clamped(-horizon, horizon) }
+fn within_horizon(millimeters: F64) -> Int { millimeters.to_int_clamped(-horizon, horizon) }
 
 pub fn spot_below(point: Point) -> Spot {
-  Spot { x: whole(point.x.floor()), y: whole(point.y.floor()) }
+  Spot { x: within_horizon(point.x.floor()), y: within_horizon(point.y.floor()) }
 }
 
-fn spot_above(point: Point) -> Spot { Spot { x: whole(point.x.ceil()), y: whole(point.y.ceil()) } }
+fn spot_above(point: Point) -> Spot {
+  Spot { x: within_horizon(point.x.ceil()), y: within_horizon(point.y.ceil()) }
+}
 
 // An upright box, which includes its edges.
 pub data Bounds { low: Spot, high: Spot }

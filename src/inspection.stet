@@ -3,8 +3,8 @@ import ./design { Design, TileSize }
 import ./geometry { Bounds, Spot }
 import ./grid { Grid }
 import ./rules
-import ./spacing
 import ./tiles { Tile }
+import ./units
 
 // Tiles are named by their positions.
 pub type Fault =
@@ -72,7 +72,7 @@ fn find_clash(design: Design, tiles: [Tile]) -> Fault? {
 
   size = design.tile
   standing = tiles.map(tile => size.footprint(tile.pose).bounds())
-  var filed = Grid.new<Size>(spacing.whole(size.clearance().ceil())), widest = 0
+  var filed = Grid.new<Size>(units.whole(size.clearance().ceil())), widest = 0
   for index, bounds in standing {
     invariant every each in 0..index { filed.holds(standing[each].low, each) }
     invariant every each in 0..index {

@@ -1,8 +1,8 @@
 // Turns the drawn points into tracks, and joins the tracks with forks.
-import ./design { Design, Micros }
+import ./design { Design }
 import ./geometry { Pose, heading_of }
-import ./spacing
 import ./track { Track }
+import ./units { Micros }
 
 // A wedge of tiles at the end of a path. Row 0 is the path's last tile, each row has one more tile
 // than the row before, and each tile of the last row starts a branch. One lane needs no wedge.
@@ -132,7 +132,7 @@ fn fork_at(design: Design, apex: Pose, lanes: Int) -> Fork {
 
   fastest = design.fastest()
   row_step = fastest.gap + design.tile.thickness
-  row_time = spacing.micros(row_step / fastest.speed)
+  row_time = units.micros(row_step / fastest.speed)
   Fork { apex, lanes, row_step, lane_step: design.tile.width * 1.125, row_time }
 }
 

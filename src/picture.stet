@@ -2,12 +2,12 @@
 // doesn't animate shows every tile standing.
 import markup
 import vectors { vec2 }
-import ./design { Micros, TileSize }
+import ./design { TileSize }
 import ./geometry { Point }
 import ./setup_list
 import ./show { Show }
-import ./spacing
 import ./timing
+import ./units { Micros }
 import ./wording { number }
 import ./zigzag { Slot }
 
@@ -64,7 +64,7 @@ fn Cycle.animate(self, attribute: Attribute, frames: [(Micros, F64)]) -> Html {
 
   // Html takes no data in these attributes. They're safe here, since all that goes in is numbers.
   markup.any_html(
-    "<animate attributeName='{attribute.name}' dur='{spacing.seconds(@length())}s' "
+    "<animate attributeName='{attribute.name}' dur='{units.seconds(@length())}s' "
       + "keyTimes='{times}' values='{values}' repeatCount='indefinite'/>"
   )
 }
@@ -158,7 +158,7 @@ fn fall(show: Show, index: Size, next: Size?) -> List<(Micros, F64)> {
   tile = show.tiles[index]
   struck = show.tiles[
     next else {
-      time = spacing.micros(size.height / show.design.speeds.slowest().speed)
+      time = units.micros(size.height / show.design.speeds.slowest().speed)
       return [(tile.struck, 0.0), (tile.struck + time, 90.0.to_radians())]
     }
   ]

@@ -1,10 +1,11 @@
 // A plan says where each path runs and how its tiles are spaced.
-import ./design { Design, Micros }
+import ./design { Design }
 import ./layout { Course }
 import ./spacers
 import ./spacing { Stretch }
 import ./timing
 import ./track { Track }
+import ./units { Micros }
 import ./zigzag { Tooth }
 
 // A path with its zigzag and its tiles. The stretches cover its track from end to end.

@@ -1,12 +1,13 @@
 // Chooses the plan for a design.
 import ./budgets { Attempt }
 import ./delays { Budget }
-import ./design { Design, Micros, Stock }
+import ./design { Design, Stock }
 import ./layout { Course }
 import ./plan {
   Plan, differs_only_where_early, is_adjusted_from, is_delayed_up_to, keeps_fixed_paths,
 }
 import ./spacing
+import ./units { Micros }
 
 // It takes more tiles than she owns, even with the widest spacing on every path that isn't fixed.
 pub data TooFewTiles { needed: Int }

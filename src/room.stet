@@ -4,8 +4,8 @@ import ./design { Design, Floor, TileSize }
 import ./geometry { Bounds, Point, Pose, spot_below }
 import ./grid { Grid }
 import ./layout { Course }
-import ./spacing
 import ./track { Piece, Track }
+import ./units { negligible }
 import ./zigzag { Side, Slot, Tooth }
 
 // A pose that tiles will stand near. On a path's track it's `along` that, and in a fork it's not.
@@ -38,9 +38,6 @@ pub const narrowest_slot = 4.05
 const usual_slot = 4.5
 const easy_extra = 2.5
 
-// Lengths that differ by less than this many millimeters count as the same.
-pub const negligible = 0.001
-
 fn strands_of(design: Design, courses: [Course], uses_joins: Bool) -> List<Strand> {
   var strands = List<Strand>()
   for path, drawn in design.paths {
@@ -63,7 +60,7 @@ pub fn Room.around(design: Design, courses: [Course], uses_joins: Bool = true) -
   step = clearance / 5
   radius = layout.bend_radius(design)
   var room = Room {
-    marks: Grid.new<Mark>(spacing.whole((clearance + step).ceil())),
+    marks: Grid.new<Mark>(units.whole((clearance + step).ceil())),
     strands: strands_of(design, courses, uses_joins),
     tile,
     berth: clearance + step,
@@ -170,7 +167,7 @@ fn Room.slots(self, path: Size, drawn: Track, open_sides: [Side?]) -> List<Slot>
   var slots = List<Slot>()
   for straight in drawn.pieces.filter(piece => piece.is_straight()) {
     for (from, to) in @free_spans(path, straight, open_sides) {
-      count = max(1, spacing.whole(((to - from) / (usual_slot * @radius)).floor()))
+      count = max(1, units.whole(((to - from) / (usual_slot * @radius)).floor()))
       width = (to - from) / F64(count)
       for index in 0..count {
         distance = from + width * F64(index)

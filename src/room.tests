@@ -2,6 +2,7 @@ import ./inspection
 import ./plan
 import ./samples
 import ./tiles
+import ./spacing
 
 // Reserves a zigzag on the last path.
 fn teeth_for(lines: Str, extra: F64) -> List<Tooth> {

@@ -1,9 +1,9 @@
 // Spaces a length with the spacers that she owns, and closes it with whatever gap is left.
 part detours
 
-import ./design { Design, Micros }
-import ./room
-import ./spacing { Allowance, Stretch, are_measured, rounding, total_tiles, total_time, whole }
+import ./design { Design }
+import ./spacing { Allowance, Stretch, are_measured, rounding, total_tiles, total_time }
+import ./units { Micros, negligible, whole }
 
 // Tiles that are set with one spacer, which is a position in the design's spacers.
 data Batch { spacer: Size, tiles: Int }
@@ -83,8 +83,7 @@ fn Mix.lay(self, design: Design, length: F64, tiles: Int) -> List<Stretch>? {
 
   // A closing gap that's just the last spacer is set with it.
   exact = Batch { spacer: @last, tiles: tiles + 1 }
-  if (left - exact.length(design)).abs() <= room.negligible
-      and exact.over(design, left) is some(all) {
+  if (left - exact.length(design)).abs() <= negligible and exact.over(design, left) is some(all) {
     return stretches + [all]
   }
 
@@ -150,7 +149,7 @@ fn Mix.can_fit(self, design: Design, length: F64, tiles: Int) -> Bool {
 // Whether it would land within the tolerance, or later, given the slowest closing gap.
 fn Mix.can_last(self, design: Design, length: F64, allowed: Allowance) -> Bool {
   lag = 1 / design.speeds.slowest().speed - 1 / design.spacers[@last].speed
-  spacing.micros(@seconds(design, length) + longest_step(design) * lag)
+  units.micros(@seconds(design, length) + longest_step(design) * lag)
     >= allowed.time - allowed.tolerance(design)
 }
 
@@ -179,7 +178,7 @@ fn Mix.fast_counts(
   most = max(left / fast_step, 0)
   var about = 0.0
   if seconds_saved > 0 {
-    about = max(about, (seconds - spacing.seconds(allowed.time)) / seconds_saved)
+    about = max(about, (seconds - units.seconds(allowed.time)) / seconds_saved)
   }
 
   if tiles_saved > 0 {

@@ -144,7 +144,7 @@ test "if any counts of her spacers land a path within the tolerance, such counts
     length = 30 + 1500 * rng.float()
     (seconds, tiles) = rng.choice(every_way(design, length)) else continue
     allowed = Allowance {
-      time: spacing.micros(seconds) + rng.between(5, design.tolerance - 5),
+      time: units.micros(seconds) + rng.between(5, design.tolerance - 5),
       tiles: tiles + rng.below(2) * 1000,
     }
 
@@ -196,8 +196,8 @@ fn can_land(design: Design, time: Micros) -> Bool {
   var ways = List<(F64, F64)>()
   for first in design.spacers {
     for second in design.spacers {
-      for a in 0..=whole((spacing.seconds(time) / first.step_time(8)).floor()) {
-        left = spacing.seconds(time) - F64(a) * first.step_time(8)
+      for a in 0..=whole((units.seconds(time) / first.step_time(8)).floor()) {
+        left = units.seconds(time) - F64(a) * first.step_time(8)
         most = whole((left / second.step_time(8)).floor())
         for b in max(most - 4, 0)..=most {
           length = F64(a) * (first.gap + 8) + F64(b) * (second.gap + 8)
@@ -210,8 +210,7 @@ fn can_land(design: Design, time: Micros) -> Bool {
   any tenths in 100..=340 {
     step = F64(tenths) / 10 + 8
     design.speeds.at(step - 8) is some(speed) and ways.any(((length, left)) => {
-      length + step > 1000.1
-        and 100 <= spacing.micros(left - step / speed) <= design.tolerance - 100
+      length + step > 1000.1 and 100 <= units.micros(left - step / speed) <= design.tolerance - 100
     })
   }
 }

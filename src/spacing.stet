@@ -1,6 +1,7 @@
 // Chooses how many tiles stand along a given length, which sets how long it takes to topple.
-import ./design { Design, Micros }
+import ./design { Design }
 import ./speeds { Measurement }
+import ./units { Micros, whole }
 
 // Evenly spaced tiles. The first is one step past the start, and the last is on the end.
 // `duration` runs from the strike on the tile at the start to the strike on the last one.
@@ -10,11 +11,6 @@ pub data Stretch { tiles: Int, length: F64, gap: F64, duration: Micros, spacer: 
 
 // A gap this close to a measured one, in millimeters, differs only by a rounding error.
 pub const rounding = 1e-7
-
-pub fn micros(seconds: F64) -> Micros { whole((seconds * 1e6).round()) }
-pub fn seconds(time: Micros) -> F64 { F64(time) / 1e6 }
-
-pub fn whole(number: F64) -> Int { number.to_int() else panic("a design's numbers are bounded") }
 
 // Its gap is the one that its length and its tiles leave, and is within those that she measured.
 // It takes as long as her speed at that gap says.
@@ -86,7 +82,7 @@ pub fn at_gap(design: Design, length: F64, tiles: Int, gap: F64) -> Stretch? {
   if tiles < 1 { return none }
   exact = length / F64(tiles) - design.tile.thickness
   if not ((gap - exact).abs() <= rounding) { return none }
-  Stretch { tiles, length, gap, duration: micros(length / (try design.speeds.at(gap))) }
+  Stretch { tiles, length, gap, duration: units.micros(length / (try design.speeds.at(gap))) }
 }
 
 // The even spacing whose gap is nearest to `gap`, or none if no measured gap divides the length.
@@ -192,7 +188,7 @@ pub const safety_margin: Micros = 50
 // there are too few tiles for that, it's the length that they take longest over.
 pub fn length_to_fill(design: Design, drawn_length: F64, allowed: Allowance) -> F64? {
   thickness = design.tile.thickness
-  time = seconds(allowed.time - safety_margin)
+  time = units.seconds(allowed.time - safety_margin)
   thrifty = thriftiest(design)
   fewest = min(whole((time / thrifty.step_time(thickness)).floor()), allowed.tiles)
   quickest = design.speeds.measurements.map(each => each.step_time(thickness)).min()

@@ -1,8 +1,9 @@
 // Stands up the tiles of a plan.
-import ./design { Design, Micros }
+import ./design { Design }
 import ./geometry { Pose }
 import ./layout
 import ./plan { Plan, Run }
+import ./units { Micros }
 
 // `striker` is the position of the tile that knocks this one over, and is none for the one that's
 // pushed. `along` is how far the toppling has come since the push, and `struck` how long it took.

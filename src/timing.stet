@@ -1,6 +1,6 @@
 // When the toppling reaches each part of a tree of paths. `parents` has each path's parent, which
 // comes before it, and times are counted from the push.
-import ./design { Micros }
+import ./units { Micros }
 
 pub fn is_tree(parents: [Size?]) -> Bool {
   every path, parent in parents { (parent else -1) < path }

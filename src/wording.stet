@@ -1,14 +1,13 @@
 // How numbers are written for the builder.
-import ./design { Micros }
 import ./geometry { Point }
-import ./spacing
+import ./units { Micros }
 
 // Adding 0 keeps a number that rounds to zero from printing as -0.
 pub fn number(value: F64, places: Int) -> Text { "{value.round_to(places) + 0.0}" }
 
 pub fn point(at: Point) -> Text { "{number(at.x, 0)},{number(at.y, 0)}" }
 pub fn gap(millimeters: F64) -> Text { "{millimeters.to_fixed(2)} mm" }
-pub fn seconds(time: Micros) -> Text { "{spacing.seconds(time).to_fixed(3)} s" }
+pub fn seconds(time: Micros) -> Text { "{units.seconds(time).to_fixed(3)} s" }
 
 // This rounds up to a tenth, so that a timing gap never looks smaller than it is.
 pub fn milliseconds(time: Micros) -> Text {

@@ -62,6 +62,9 @@ pub fn Design.has_spacers(self) -> Bool { not @spacers.is_empty() }
 // The quickest way that she has to space tiles.
 pub fn Design.fastest(self) -> Measurement { @spacers.first() else @speeds.fastest() }
 
+// The furthest that one tile's center can be from the next one's, at any gap that she measured.
+pub fn Design.longest_step(self) -> F64 { @speeds.widest_gap() + @tile.thickness }
+
 // The most seconds that one tile can take, at any gap that she measured.
 pub fn Design.longest_step_time(self) -> F64 {
   @speeds.measurements.map(each => each.step_time(@tile.thickness)).max()

@@ -48,7 +48,7 @@ pub data NoRoomToBend { path: Size, reason: track.TooTight, radius: F64 }
 pub fn bend_radius(design: Design) -> F64 {
   tile = design.tile
   narrowest = design.speeds.narrowest_gap()
-  longest_step = design.speeds.widest_gap() + tile.thickness
+  longest_step = design.longest_step()
   for_reach = 1.25 * tile.clearance()
   for_angle = 2 * longest_step
   for_aim = longest_step * longest_step / tile.width

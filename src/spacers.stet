@@ -1,5 +1,5 @@
 // Spaces a length with the spacers that she owns, and closes it with whatever gap is left.
-part detours
+part spacer_detours
 
 import ./design { Design }
 import ./spacing { Allowance, Stretch, are_measured, rounding, total_tiles, total_time }
@@ -24,9 +24,6 @@ fn step(design: Design, spacer: Size) -> F64 { design.spacers[spacer].gap + desi
 fn step_time(design: Design, spacer: Size) -> F64 {
   design.spacers[spacer].step_time(design.tile.thickness)
 }
-
-// The most that a closing gap can span.
-fn longest_step(design: Design) -> F64 { design.speeds.widest_gap() + design.tile.thickness }
 
 fn Batch.seconds(self, design: Design) -> F64 { F64(@tiles) * step_time(design, @spacer) }
 fn Batch.length(self, design: Design) -> F64 { F64(@tiles) * step(design, @spacer) }
@@ -54,7 +51,7 @@ fn close(design: Design, length: F64) -> Stretch? {
     stretch.is_measured(design) and identical(stretch.length, length) and stretch.spacer is none
   }
 
-  spacing.even(design, length, whole(((length - rounding) / longest_step(design)).ceil()))
+  spacing.even(design, length, whole(((length - rounding) / design.longest_step()).ceil()))
 }
 
 // What's left of a length after a lead, which has at most two stretches.
@@ -143,19 +140,19 @@ fn Mix.tiles(self, design: Design, length: F64) -> F64 {
 
 // Whether it would take no more than this many tiles, given the widest closing gap.
 fn Mix.can_fit(self, design: Design, length: F64, tiles: Int) -> Bool {
-  @tiles(design, length - longest_step(design)) + 1 <= F64(tiles) + rounding
+  @tiles(design, length - design.longest_step()) + 1 <= F64(tiles) + rounding
 }
 
 // Whether it would land within the tolerance, or later, given the slowest closing gap.
 fn Mix.can_last(self, design: Design, length: F64, allowed: Allowance) -> Bool {
   lag = 1 / design.speeds.slowest().speed - 1 / design.spacers[@last].speed
-  units.micros(@seconds(design, length) + longest_step(design) * lag)
+  units.micros(@seconds(design, length) + design.longest_step() * lag)
     >= allowed.time - allowed.tolerance(design)
 }
 
-// Counts are tried at most this far on either side of an estimate, and a middle spacer up to this
-// many times. So a long path is as quick to search as a short one.
-const leeway = 64
+// A fast spacer's count is tried at most this far on either side of an estimate, so that a long
+// path is as quick to search as a short one.
+const furthest_from_estimate = 64
 
 // The least and the most tiles of a fast spacer to try before this mix, for the length to take all
 // that's allowed. A closing gap has its own length and speed, so there's no one answer.
@@ -190,10 +187,10 @@ fn Mix.fast_counts(
   // As many fast tiles as it takes to make up for any closing gap, even on a detour, where they
   // replace slow ones one for one.
   for_time = design.longest_step_time() / seconds_saved.abs()
-  for_tiles = longest_step(design) / last_step / tiles_saved.abs()
+  for_tiles = design.longest_step() / last_step / tiles_saved.abs()
   for_detour =
     design.longest_step_time() / (step_time(design, @last) - step_time(design, fast)).abs()
-  spread = min(max(max(for_time, for_tiles), for_detour) + 1, F64(leeway))
+  spread = min(max(max(for_time, for_tiles), for_detour) + 1, F64(furthest_from_estimate))
   (whole(max(about - spread, 1).floor()), whole(min(about + spread, most).ceil()))
 }
 
@@ -243,19 +240,23 @@ fn closing_gaps(stretches: [Stretch]) -> Int {
   stretches.sum(stretch => if stretch.spacer is none { stretch.tiles } else { 0 })
 }
 
-// Less is better. Landing within the tolerance comes first, then needing no second closing gap,
-// and then landing within half of it.
-fn shortcomings(design: Design, stretches: [Stretch], allowed: Allowance) -> (Micros, Int, Micros) {
+// How a spacing compares with others, field by field. Less is better. Landing within the tolerance
+// comes first, then needing no second closing gap, and then landing within half of it.
+data SpacingRank { beyond_tolerance: Micros, closings: Int, beyond_half: Micros }
+
+SpacingRank is Ordered
+
+fn SpacingRank.of(design: Design, stretches: [Stretch], allowed: Allowance) -> SpacingRank {
   early_by = allowed.time - total_time(stretches)
-  (
-    max(early_by - allowed.tolerance(design), 0),
-    max(closing_gaps(stretches), 1),
-    max(early_by - allowed.tolerance(design) / 2, 0),
-  )
+  SpacingRank {
+    beyond_tolerance: max(early_by - allowed.tolerance(design), 0),
+    closings: max(closing_gaps(stretches), 1),
+    beyond_half: max(early_by - allowed.tolerance(design) / 2, 0),
+  }
 }
 
 // The best way to lay one of these mixes that's allowed, unless `so_far` is as good.
-fn best_of(
+fn best_laid(
   design: Design,
   length: F64,
   allowed: Allowance,
@@ -283,21 +284,29 @@ fn best_of(
   }
 
   found.min_by(laid => {
-    (shortcomings(design, laid, allowed), laid.size, total_tiles(laid), closing_gaps(laid))
+    (SpacingRank.of(design, laid, allowed), laid.size, total_tiles(laid), closing_gaps(laid))
   })
 }
+
+// The middle one of three spacers is tried up to this many times, however long the path is.
+const most_middle_tiles = 64
 
 // Spaces a length to take as nearly the allowed time as it can, and no more. Returns none if every
 // spacing takes too long or too many tiles.
 pub fn fill_time(design: Design, length: F64, allowed: Allowance) -> List<Stretch>? {
   claim if result is some(laid) { allowed.covers(laid) and are_measured(design, laid, length) }
 
-  var best = best_of(design, length, allowed, mixes_of_one_or_two(design, length, allowed), none)
+  var best = best_laid(design, length, allowed, mixes_of_one_or_two(design, length, allowed), none)
 
-  for middle_tiles in 1..=leeway {
+  for middle_tiles in 1..=most_middle_tiles {
     if best is some(laid) and allowed.time - total_time(laid) <= allowed.tolerance(design) { break }
-    best =
-      best_of(design, length, allowed, mixes_of_three(design, length, allowed, middle_tiles), best)
+    best = best_laid(
+      design,
+      length,
+      allowed,
+      mixes_of_three(design, length, allowed, middle_tiles),
+      best,
+    )
   }
 
   best

@@ -117,18 +117,23 @@ pub fn fill_time(design: Design, length: F64, allowed: Allowance) -> List<Stretc
   claim if result is some(stretches) { allowed.covers(stretches) }
   claim if result is some(stretches) { are_measured(design, stretches, length) }
 
-  one_gap = best_of(design, even_spacings(design, length), allowed)
-  plain = one_gap else return best_of(design, split_spacings(design, length), allowed)
+  one_gap = nearest_in_time(design, even_spacings(design, length), allowed)
+  plain = one_gap else return nearest_in_time(design, split_spacings(design, length), allowed)
   unused = allowed.time - total_time(plain)
   if unused <= allowed.tolerance(design) / 2 { return plain }
 
   // One gap is easier to set up than two, so two have to do much better.
-  split = best_of(design, split_spacings(design, length), allowed) else return plain
+  split = nearest_in_time(design, split_spacings(design, length), allowed) else return plain
   if allowed.time - total_time(split) <= unused / 2 { split } else { plain }
 }
 
-// Among the spacings that come within half the tolerance, the best has the fewest tiles.
-fn best_of(design: Design, spacings: [List<Stretch>], allowed: Allowance) -> List<Stretch>? {
+// The allowed spacing that takes longest. Among those that come within half the tolerance, it's the
+// one with the fewest tiles.
+fn nearest_in_time(
+  design: Design,
+  spacings: [List<Stretch>],
+  allowed: Allowance,
+) -> List<Stretch>? {
   claim if result is some(stretches) { allowed.covers(stretches) }
   claim if result is some(stretches) { spacings.any(each => identical(each, stretches)) }
 

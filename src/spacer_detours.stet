@@ -34,12 +34,12 @@ fn Mix.detours(
   span = longest - lead_length
   most = min(whole(min(left / last_time, span / step(design, @last)).floor()), in_stock)
   for_time = (left - slack - F64(closings) * design.longest_step_time()) / last_time
-  for_room = (span - F64(closings) * longest_step(design)) / step(design, @last)
+  for_room = (span - F64(closings) * design.longest_step()) / step(design, @last)
   least = whole(min(for_time, for_room).floor())
 
   // A zigzag's length is never exact, so the gaps keep clear of those that she didn't measure, and
   // of those that fewer could close.
-  fewer_span = F64(closings - 1) * longest_step(design) / F64(closings) - thickness
+  fewer_span = F64(closings - 1) * design.longest_step() / F64(closings) - thickness
   narrowest = max(design.speeds.narrowest_gap(), fewer_span) + negligible
   widest = design.speeds.widest_gap() - negligible
 
@@ -69,14 +69,14 @@ fn Mix.detours(
 
 // How a detour compares with others, field by field. Less is better. One that `stops_short` has
 // more closing gaps than another count of its last spacer would leave.
-data Rank { beyond_tolerance: Micros, stops_short: Bool, closings: Int, beyond_half: Micros }
+data DetourRank { beyond_tolerance: Micros, stops_short: Bool, closings: Int, beyond_half: Micros }
 
-Rank is Ordered
+DetourRank is Ordered
 
 // Returns none if the detour won't do at all.
-fn Detour.rank(self, design: Design, allowed: Allowance, longest: F64) -> Rank? {
+fn Detour.rank(self, design: Design, allowed: Allowance, longest: F64) -> DetourRank? {
   laid = try @over(design, @length, allowed)
-  (beyond_tolerance, closings, beyond_half) = shortcomings(design, laid, allowed)
+  SpacingRank { beyond_tolerance, closings, beyond_half } = SpacingRank.of(design, laid, allowed)
   stops_short = closings > 1 and not @mix.last_counts(design, @length).has(@tiles)
 
   // That's only for a time that falls between those that the spacer gives, and not to save tiles
@@ -86,8 +86,11 @@ fn Detour.rank(self, design: Design, allowed: Allowance, longest: F64) -> Rank? 
     return none
   }
 
-  Rank { beyond_tolerance, stops_short, closings, beyond_half }
+  DetourRank { beyond_tolerance, stops_short, closings, beyond_half }
 }
+
+// A detour is tried with up to this many more closing gaps than it takes to span a step.
+const most_extra_closings = 64
 
 // The shortest detour over `drawn_length` that takes the allowed time. If there are too few tiles
 // for that, or it would be over `longest`, it's the one that takes the most time.
@@ -99,10 +102,10 @@ pub fn plan_detour(
 ) -> Detour? {
   // With this many closing gaps, their total can be anything across a whole step.
   range = design.speeds.widest_gap() - design.speeds.narrowest_gap()
-  to_span_a_step = whole(min(longest_step(design) / range, F64(allowed.tiles)).ceil())
+  to_span_a_step = whole(min(design.longest_step() / range, F64(allowed.tiles)).ceil())
 
-  var mixes = mixes_of_one_or_two(design, drawn_length, allowed), best: (Rank, Detour)? = none
-  for closings in 1..=to_span_a_step + leeway {
+  var mixes = mixes_of_one_or_two(design, drawn_length, allowed), best: (DetourRank, Detour)? = none
+  for closings in 1..=to_span_a_step + most_extra_closings {
     for detour in mixes.flat_map(mix => mix.detours(design, closings, allowed, longest)) {
       if detour.length <= drawn_length + 10 * negligible { continue }
       rank = detour.rank(design, allowed, longest) else continue

@@ -68,8 +68,8 @@ fn level_fork(design: Design, edit plan: Plan, fork: Size, goal: Goal, tactics: 
   claim is_slowed(design, old plan, plan, goal.early, goal.target)
 
   var level = goal
-  for path, drawn in design.paths {
-    level.early[path] = goal.early[path] and drawn.parent == fork
+  for path, sketch in design.paths {
+    level.early[path] = goal.early[path] and sketch.parent == fork
   }
 
   latest = plan.landings(design)[fork].last
@@ -138,8 +138,8 @@ fn fixed_endings(design: Design) -> List<Bool> {
     ends_fixed[finale] = design.paths[finale].is_fixed()
   }
 
-  for path, drawn in reverse design.paths {
-    if drawn.is_fixed() and ends_fixed[path] and drawn.parent is some(parent) {
+  for path, sketch in reverse design.paths {
+    if sketch.is_fixed() and ends_fixed[path] and sketch.parent is some(parent) {
       ends_fixed[parent] = true
     }
   }
@@ -277,14 +277,14 @@ fn Means.slow(edit self, design: Design, path: Size, run: Run, allowed: Allowanc
   }
 
   if design.has_spacers() { return @slow_with_spacers(design, path, run, allowed) }
-  drawn = run.course.track
+  bare_track = run.course.track
   var teeth = run.teeth
   if edit self is :zigzags(room) {
-    wanted = try spacing.length_to_fill(design, drawn.length, allowed)
-    teeth = room.reserve(path, drawn, wanted - drawn.length)
+    wanted = try spacing.length_to_fill(design, bare_track.length, allowed)
+    teeth = room.reserve(path, bare_track, wanted - bare_track.length)
   }
 
-  length = zigzag.with_teeth(drawn, teeth).length
+  length = zigzag.with_teeth(bare_track, teeth).length
   Run { ..run, teeth, stretches: try spacing.fill_time(design, length, allowed) }
 }
 
@@ -301,19 +301,19 @@ fn Means.slow_with_spacers(
   }
 
   course = run.course
-  drawn = course.track
+  bare_track = course.track
   :zigzags(room) = edit self else return respaced(design, course, [], allowed)
-  wanted = try spacers.plan_detour(design, drawn.length, allowed)
-  teeth = room.reserve(path, drawn, wanted.length - drawn.length)
+  wanted = try spacers.plan_detour(design, bare_track.length, allowed)
+  teeth = room.reserve(path, bare_track, wanted.length - bare_track.length)
   if detoured(design, course, teeth, wanted, allowed) is some(slowed) { return slowed }
 
   // The room fell short. With spacers a longer track needn't be slower, and may be too slow, so it
   // can be better not to use all that there is.
   in_full = respaced(design, course, teeth, allowed)
   if teeth.is_empty() { return in_full }
-  longest = zigzag.with_teeth(drawn, teeth).length
-  shorter = spacers.plan_detour(design, drawn.length, allowed, longest) else return in_full
-  lower_teeth = zigzag.lowered(teeth, shorter.length - drawn.length)
+  longest = zigzag.with_teeth(bare_track, teeth).length
+  shorter = spacers.plan_detour(design, bare_track.length, allowed, longest) else return in_full
+  lower_teeth = zigzag.lowered(teeth, shorter.length - bare_track.length)
   in_part = detoured(design, course, lower_teeth, shorter, allowed) else return in_full
   if in_full is some(full) and full.track_time() > in_part.track_time() { full } else { in_part }
 }
@@ -383,7 +383,7 @@ fn delay_paths(
   landings = plan.landings(design)
   var spare_tiles = goal.budget.tiles - plan.tile_count()
   var delays = List<Micros>()  // How much later than before each path now ends.
-  for path, drawn in design.paths {
+  for path, sketch in design.paths {
     invariant delays.size == path and plan.runs.size == design.paths.size
     invariant every done in 0..path { 0 <= delays[done] <= max(slack[done], 0) }
 
@@ -391,9 +391,9 @@ fn delay_paths(
     invariant every done in 0..path { is_later_by(design, old plan, plan, delays, done) }
 
     edit run = plan.runs[path]
-    var delay = if drawn.parent is some(parent) { delays[parent] } else { 0 }
-    var to_come = if drawn.parent is some(parent) { awaited[parent] } else { 0 }
-    if goal.early[path] and not drawn.is_fixed() {
+    var delay = if sketch.parent is some(parent) { delays[parent] } else { 0 }
+    var to_come = if sketch.parent is some(parent) { awaited[parent] } else { 0 }
+    if goal.early[path] and not sketch.is_fixed() {
       Tactic { goes_first, spending } = tactics[path]
 
       // Once the finales beyond it are level, it's up to this path to land them all.

@@ -24,9 +24,10 @@ pub const max_stock = 10_000_000  // The largest display ever toppled had under 
 pub type Count = Int where 0 <= it <= max_stock
 pub data Stock { name: Text, owned: Count, rgb: u32 }
 
-// `color` is a position in the design's stock, and `parent` that of an earlier path, whose end this
-// one starts from. Only the first path has no parent. `fixed_gap` is the one from its `fix` line.
-pub data DrawnPath {
+// A path as the design file gives it. `color` is a position in the design's stock, and `parent`
+// that of an earlier path, whose end this one starts from. Only the first path has no parent.
+// `fixed_gap` is the one from its `fix` line.
+pub data Sketch {
   name: Text,
   color: Size,
   parent: Size?,
@@ -34,7 +35,7 @@ pub data DrawnPath {
   fixed_gap: F64? = none,
 }
 
-pub fn DrawnPath.is_fixed(self) -> Bool { @fixed_gap is not none }
+pub fn Sketch.is_fixed(self) -> Bool { @fixed_gap is not none }
 
 // The floor runs from 0,0 to this corner.
 pub data Floor { width: F64, depth: F64 }
@@ -52,7 +53,7 @@ pub data Design {
   stock: List<Stock>,
   speeds: Speeds,
   spacers: List<Measurement>,
-  paths: List<DrawnPath>,
+  paths: List<Sketch>,
 }
   where (every index, path in paths { (path.parent else -1) < index })
     and every spacer in spacers { speeds.at(spacer.gap) == spacer.speed }

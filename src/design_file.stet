@@ -1,6 +1,6 @@
 // Reads a design from the text that README.md describes.
 import vectors { vec2 }
-import ./design { Count, Design, DrawnPath, Floor, Stock, TileSize, max_stock }
+import ./design { Count, Design, Sketch, Floor, Stock, TileSize, max_stock }
 import ./geometry { Point }
 import ./speeds { Measurement, Speeds }
 import ./units { Micros }
@@ -41,7 +41,7 @@ type Draft {
   spacers: SpacersLine? = none,
   stock: List<Stock> = [],
   measurements: List<Measurement> = [],
-  paths: List<DrawnPath> = [],
+  paths: List<Sketch> = [],
   fixes: List<FixLine> = [],
 }
 
@@ -230,7 +230,7 @@ fn Draft.add_path(edit self, words: [Str]) {
     fail usage("path NAME COLOR after PATH X,Y..., but {name} goes nowhere")
   }
 
-  @paths.push(DrawnPath { name, color, parent, points })
+  @paths.push(Sketch { name, color, parent, points })
 }
 
 fn Draft.fix_path(edit self, line: Int, words: [Str]) {

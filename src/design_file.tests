@@ -24,7 +24,7 @@ test "every kind of line is read" {
   expect design.speeds.narrowest_gap() == 12
   expect design.paths[0].points == [vec2(0.0, 0.0), vec2(500.0, -0.5)]
   expect design.paths[1]
-    == DrawnPath { name: "north", color: 1, parent: 0, points: [vec2(900.0, 400.0)] }
+    == Sketch { name: "north", color: 1, parent: 0, points: [vec2(900.0, 400.0)] }
 }
 
 test "the tile, the floor and the tolerance may be left out" {

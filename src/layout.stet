@@ -36,7 +36,8 @@ pub fn Fork.pose(self, row: Int, lane: Int) -> Pose {
   @apex.moved(F64(row) * @row_step, (F64(lane) - F64(row) / 2) * @lane_step)
 }
 
-// A path as it was drawn. `lane` is the one that it takes out of its parent's fork.
+// A path on the floor. Its track is bare, which means that it has no zigzag. `lane` is the one that
+// it takes out of its parent's fork.
 pub data Course { track: Track, lane: Int, fork: Fork }
 
 // The path, by its position in the design, can't bend as it's drawn.
@@ -138,7 +139,7 @@ fn fork_at(design: Design, apex: Pose, lanes: Int) -> Fork {
 
 fn trace_path(
   design: Design,
-  path: design.DrawnPath,
+  path: design.Sketch,
   earlier: [Course],
   lane: Int,
   radius: F64,

@@ -65,7 +65,7 @@ fn branch_length(lanes: Int, lane: Int, ahead: Int, off: Int, turn: Int, sign: F
 test "a fork and its mirror image are laid out alike, or both refused" {
   (lanes, lane) = each((2, 0), (3, 0), (3, 1), (4, 0), (4, 1))
   (ahead, off, turn) = (each(40, 80, 150, 400), each(-5, 0, 5), each(-400, 0, 400))
-  drawn = branch_length(lanes, lane, ahead, off, turn, 1)
+  length = branch_length(lanes, lane, ahead, off, turn, 1)
   mirrored = branch_length(lanes, lane, ahead, off, turn, -1)
-  expect (drawn else -1.0).is_near(mirrored else -1.0, 1e-6)
+  expect (length else -1.0).is_near(mirrored else -1.0, 1e-6)
 }

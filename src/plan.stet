@@ -170,8 +170,8 @@ pub fn Plan.landings(self, design: Design) -> List<timing.Span> {
 pub fn Plan.slack(self, design: Design, target: Micros) -> List<Micros> {
   claim result.size == @runs.size and result.size == design.paths.size
   claim every path, delay in result { @arrival(design, path) + delay <= target }
-  claim every path, drawn in design.paths {
-    if drawn.parent is some(parent) { result[parent] <= result[path] }
+  claim every path, sketch in design.paths {
+    if sketch.parent is some(parent) { result[parent] <= result[path] }
   }
 
   timing.latest_beyond(design.parents(), @arrivals(design)).map(latest => target - latest)
@@ -197,8 +197,8 @@ pub fn Plan.early_paths(self, design: Design) -> List<Bool> {
     }
   }
 
-  claim every path, drawn in design.paths {
-    if drawn.parent is some(parent) and result[parent] { result[path] }
+  claim every path, sketch in design.paths {
+    if sketch.parent is some(parent) and result[parent] { result[path] }
   }
 
   timing.early_paths(design.parents(), @arrivals(design), design.tolerance)
@@ -232,8 +232,8 @@ pub spec fn differs_only_where_early(before: Plan, after: Plan, early: [Bool]) -
 pub spec fn keeps_fixed_paths(design: Design, before: Plan, after: Plan) -> Bool {
   before.runs.size == design.paths.size
     and after.runs.size == design.paths.size
-    and every path, drawn in design.paths {
-      if drawn.fixed_gap is not none { identical(after.runs[path], before.runs[path]) }
+    and every path, sketch in design.paths {
+      if sketch.fixed_gap is not none { identical(after.runs[path], before.runs[path]) }
     }
 }
 

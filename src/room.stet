@@ -40,9 +40,9 @@ const easy_extra = 2.5
 
 fn strands_of(design: Design, courses: [Course], uses_joins: Bool) -> List<Strand> {
   var strands = List<Strand>()
-  for path, drawn in design.paths {
+  for path, sketch in design.paths {
     var strand = Strand { first: path, along: 0 }
-    if uses_joins and drawn.parent is some(parent) and courses[parent].fork.lanes == 1 {
+    if uses_joins and sketch.parent is some(parent) and courses[parent].fork.lanes == 1 {
       strand = strands[parent]
       strand.along += courses[parent].track.length
     }
@@ -163,9 +163,9 @@ fn Room.free_spans(self, path: Size, straight: Piece, open_sides: [Side?]) -> Li
   spans
 }
 
-fn Room.slots(self, path: Size, drawn: Track, open_sides: [Side?]) -> List<Slot> {
+fn Room.slots(self, path: Size, bare_track: Track, open_sides: [Side?]) -> List<Slot> {
   var slots = List<Slot>()
-  for straight in drawn.pieces.filter(piece => piece.is_straight()) {
+  for straight in bare_track.pieces.filter(piece => piece.is_straight()) {
     for (from, to) in @free_spans(path, straight, open_sides) {
       count = max(1, units.whole(((to - from) / (usual_slot * @radius)).floor()))
       width = (to - from) / F64(count)
@@ -236,11 +236,11 @@ fn Room.survey(self, path: Size, take slots: List<Slot>, extra: F64) -> Survey {
 
 // Returns teeth for a path, in order, that add `extra` to its length or as much as there's room
 // for. Later zigzags keep clear of them.
-pub fn Room.reserve(edit self, path: Size, drawn: Track, extra: F64) -> List<Tooth> {
+pub fn Room.reserve(edit self, path: Size, bare_track: Track, extra: F64) -> List<Tooth> {
   // Teeth stand back to back with a neighbor only if they have to.
-  var survey = @survey(path, @slots(path, drawn, [none]), extra)
+  var survey = @survey(path, @slots(path, bare_track, [none]), extra)
   if survey.capacities.sum() < extra - negligible {
-    survey = @survey(path, @slots(path, drawn, [none, :left, :right]), extra)
+    survey = @survey(path, @slots(path, bare_track, [none, :left, :right]), extra)
   }
 
   Survey { slots, side, capacities } = take survey

@@ -131,10 +131,10 @@ fn numbers(first: Int, end: Int) -> Text {
 }
 
 fn path_steps(show: Show, path: Size, first: Size) -> Text {
-  drawn = show.design.paths[path]
+  sketch = show.design.paths[path]
   run = show.plan.runs[path]
-  var text = "Path {drawn.name}", next = first
-  if drawn.parent is some(parent) {
+  var text = "Path {sketch.name}", next = first
+  if sketch.parent is some(parent) {
     start = show.tiles[first].striker else panic("only the first tile is pushed")
     text.add(", from tile {start + 1} of {show.design.paths[parent].name}\n")
   } else {

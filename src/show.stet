@@ -29,8 +29,8 @@ pub type Show {
   claim any gap: F64 { @drawn.starts_at(@design, gap) }
   claim differs_only_where_early(@drawn, @plan, @drawn.early_paths(@design))
   // A fixed path has no zigzag, and is spaced at its own gap whatever the other paths do.
-  claim every path, drawn in @design.paths {
-    if drawn.fixed_gap is some(gap) {
+  claim every path, sketch in @design.paths {
+    if sketch.fixed_gap is some(gap) {
       path < @plan.runs.size
         and @plan.runs[path].teeth.is_empty()
         and @plan.runs[path].is_spaced_at(@design, gap)

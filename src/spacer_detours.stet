@@ -92,11 +92,11 @@ fn Detour.rank(self, design: Design, allowed: Allowance, longest: F64) -> Detour
 // A detour is tried with up to this many more closing gaps than it takes to span a step.
 const most_extra_closings = 64
 
-// The shortest detour over `drawn_length` that takes the allowed time. If there are too few tiles
+// The shortest detour over `bare_length` that takes the allowed time. If there are too few tiles
 // for that, or it would be over `longest`, it's the one that takes the most time.
 pub fn plan_detour(
   design: Design,
-  drawn_length: F64,
+  bare_length: F64,
   allowed: Allowance,
   longest: F64 = F64.infinity(),
 ) -> Detour? {
@@ -104,10 +104,10 @@ pub fn plan_detour(
   range = design.speeds.widest_gap() - design.speeds.narrowest_gap()
   to_span_a_step = whole(min(design.longest_step() / range, F64(allowed.tiles)).ceil())
 
-  var mixes = mixes_of_one_or_two(design, drawn_length, allowed), best: (DetourRank, Detour)? = none
+  var mixes = mixes_of_one_or_two(design, bare_length, allowed), best: (DetourRank, Detour)? = none
   for closings in 1..=to_span_a_step + most_extra_closings {
     for detour in mixes.flat_map(mix => mix.detours(design, closings, allowed, longest)) {
-      if detour.length <= drawn_length + 10 * negligible { continue }
+      if detour.length <= bare_length + 10 * negligible { continue }
       rank = detour.rank(design, allowed, longest) else continue
       if best is some((leader, chosen)) and (leader, chosen.length) <= (rank, detour.length) {
         continue

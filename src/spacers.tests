@@ -221,9 +221,9 @@ test "a detour lands within the tolerance, even with one spacer, unless her spee
   var landed = 0
   for seed in 0..2000 {
     var rng = random.new(seed)
-    drawn = random_design(edit rng)
-    owned = drawn.spacers.first_items(if seed % 2 == 0 { 1 } else { 4 })
-    design = Design { ..drawn, spacers: owned, tolerance: 1000 }
+    sample = random_design(edit rng)
+    owned = sample.spacers.first_items(if seed % 2 == 0 { 1 } else { 4 })
+    design = Design { ..sample, spacers: owned, tolerance: 1000 }
     start = nearest(design, 1000, design.fastest().gap) else continue
     milliseconds = total_time(start) / 1000 + rng.between(3, 1000)
     allowed = Allowance { time: milliseconds * 1000, tiles: 9999 }

@@ -189,9 +189,9 @@ pub fn thriftiest(design: Design) -> Measurement {
 // A detour aims this far short of its time, so that rounding can't take it over.
 pub const safety_margin: Micros = 50
 
-// The shortest length over `drawn_length` that can be evenly spaced to take the allowed time. If
+// The shortest length over `bare_length` that can be evenly spaced to take the allowed time. If
 // there are too few tiles for that, it's the length that they take longest over.
-pub fn length_to_fill(design: Design, drawn_length: F64, allowed: Allowance) -> F64? {
+pub fn length_to_fill(design: Design, bare_length: F64, allowed: Allowance) -> F64? {
   thickness = design.tile.thickness
   time = units.seconds(allowed.time - safety_margin)
   thrifty = thriftiest(design)
@@ -206,7 +206,7 @@ pub fn length_to_fill(design: Design, drawn_length: F64, allowed: Allowance) -> 
     }
   }
 
-  if lengths.filter(length => length > drawn_length).min() is some(exact) { return exact }
+  if lengths.filter(length => length > bare_length).min() is some(exact) { return exact }
   longest = F64(fewest) * (thrifty.gap + thickness)
-  if longest > drawn_length { longest } else { none }
+  if longest > bare_length { longest } else { none }
 }

@@ -55,13 +55,13 @@ pub fn Tooth.track(self) -> Track {
   line
 }
 
-// The teeth have to be in order, and their slots on the straights of `drawn`.
-pub fn with_teeth(drawn: Track, teeth: [Tooth]) -> Track {
-  claim if teeth.is_empty() { identical(result, drawn) }
+// The teeth have to be in order, and their slots on the straights of `bare_track`.
+pub fn with_teeth(bare_track: Track, teeth: [Tooth]) -> Track {
+  claim if teeth.is_empty() { identical(result, bare_track) }
 
-  if teeth.is_empty() { return drawn }
-  var line = Track.new(drawn.start), next = 0
-  for piece in drawn.pieces {
+  if teeth.is_empty() { return bare_track }
+  var line = Track.new(bare_track.start), next = 0
+  for piece in bare_track.pieces {
     var done = piece.along
     end = piece.along + piece.length
     while teeth.get(next) is some(tooth) and tooth.slot.along + tooth.slot.width / 2 < end {

@@ -7,20 +7,20 @@ test "teeth add the length that's asked for, and the track still ends where it d
   second: Extra,
   side: Side,
 ) {
-  var drawn = Track.new(Pose { at: vec2(0.0, 0.0), heading: 0 })
-  drawn.follow([vec2(1000.0, 0.0), vec2(1000.0, 1000.0)], 80)
+  var bare_track = Track.new(Pose { at: vec2(0.0, 0.0), heading: 0 })
+  bare_track.follow([vec2(1000.0, 0.0), vec2(1000.0, 1000.0)], 80)
   teeth = [(100.0, first), (1100.0, second)].map(((along, extra)) => {
     Tooth.adding(
-      Slot { start: drawn.pose_at(along), along, width: 360, radius: 80 },
+      Slot { start: bare_track.pose_at(along), along, width: 360, radius: 80 },
       side,
       F64(extra),
     )
   })
 
-  longer = with_teeth(drawn, teeth)
-  expect longer.length.is_near(drawn.length + F64(first + second), 1e-4)
-  expect (longer.end.at - drawn.end.at).length() < 1e-4
-  expect longer.end.heading.is_near(drawn.end.heading, 1e-9)
+  longer = with_teeth(bare_track, teeth)
+  expect longer.length.is_near(bare_track.length + F64(first + second), 1e-4)
+  expect (longer.end.at - bare_track.end.at).length() < 1e-4
+  expect longer.end.heading.is_near(bare_track.end.heading, 1e-9)
 }
 
 test "a tooth points to its side" {

@@ -1,19 +1,16 @@
-// Fits a plan to the stock.
-//
-// Allowing a plan one more tile can spoil it, since the first path to ask may take what a later one
-// needed. So the plans that can land together are a series that's the same for any stock, and the
-// stock only says how far along it to go.
-import ./delays { Budget }
-import ./design { Design, Stock }
-import ./plan { Plan, is_adjusted_from }
-import ./units
+// What a plan may spend, and what a delay costs in tiles.
+import ./design { Design }
+import ./plan { Plan }
+import ./spacing
+import ./units { Micros }
 
-// A plan as it's drawn at one starting gap, and how to slow it. The budget has tiles to spare.
-pub data Attempt { drawn: Plan, budget: Budget = Budget {} }
+// Where a narrow gap is slow, it delays a path in less room, but with more tiles. To spend them
+// sparingly is to do without that.
+pub type Spending = freely | sparingly
 
-pub fn Attempt.with_tiles(self, design: Design, tiles: Int) -> Plan {
-  delays.adjust(design, @drawn, Budget { ..@budget, tiles })
-}
+// What the whole plan may take. The usual number of tiles is beyond any display. `uses_joins` is
+// whether it may take the floor where one path leads on to another with no fork.
+pub data Budget { tiles: Int = 1 << 48, spending: Spending = :freely, uses_joins: Bool = true }
 
 // No plan from this start lands together with fewer tiles. It supposes that each delay is made on
 // the first path that can share it, and at the gap where a tile takes longest.
@@ -32,112 +29,79 @@ pub fn lower_bound(design: Design, drawn: Plan) -> Int {
   tiles
 }
 
-// `best` takes no more tiles than `high`, and the search has given up on the budgets from `bottom`
-// to below `low`.
-data Search { bottom: Int, low: Int, high: Int, best: Plan }
+// The most delay that some paths have room for. Any other path has room for all that it needs.
+pub type Limits = Map<Int, Micros>
 
-fn Search.new(design: Design, attempt: Attempt) -> Search {
-  bottom = lower_bound(design, attempt.drawn)
-  best = delays.adjust(design, attempt.drawn, attempt.budget)
-  Search { bottom, low: bottom, high: best.tile_count(), best }
-}
-
-// The lowest budgets are tried in the smallest steps, since they're the most often worth having.
-// Returns none when there are no more to try.
-fn Search.narrowed(take self, design: Design, attempt: Attempt) -> Search? {
-  claim if result is some(next) {
-    @low <= next.low <= next.high <= @high and next.high - next.low < @high - @low
-  }
-
-  if not (@bottom <= @low < @high) { return none }
-  tiles = @low + min(@low - @bottom, @high - 1 - @low) / 2
-  trial = attempt.with_tiles(design, tiles)
-  if trial.tile_count() > tiles or not trial.is_together(design) {
-    return Search { ..self, low: tiles + 1 }
-  }
-
-  Search { ..self, high: max(trial.tile_count(), @low), best: trial }
-}
-
-// The fewest tiles that the search would come down to, if it went on to its end.
-spec fn Search.outcome(self, design: Design, attempt: Attempt) -> Int {
-  decreases max(@high - @low, 0)
-  claim min(@low, @high) <= result <= @high
-
-  if @narrowed(design, attempt) is some(next) { next.outcome(design, attempt) } else { @high }
-}
-
-// Whether this attempt lands together with this stock. If it does, so it does with any more.
-pub spec fn is_enough(design: Design, attempt: Attempt, stock: Int) -> Bool {
-  lower_bound(design, attempt.drawn) <= 2 * stock
-    and Search(design, attempt).best.is_together(design)
-    and Search(design, attempt).outcome(design, attempt) <= stock
-}
-
-// The first plan in the series that the stock is enough for. The series begins with one that has
-// all the tiles that it wants, and if that lands together, goes on to those that do with fewer.
-pub fn first_affordable(design: Design, attempt: Attempt, stock: Int) -> Plan? {
-  claim if result is some(adjusted) {
-    is_adjusted_from(design, attempt.drawn, adjusted) and adjusted.tile_count() <= stock
-  }
-
-  claim (result is some(adjusted) and adjusted.is_together(design))
-    == is_enough(design, attempt, stock)
-
-  // A plan that's far beyond the stock could take far too long to make.
-  if lower_bound(design, attempt.drawn) > 2 * stock { return none }
-
-  var search = Search(design, attempt)
-  spec start = search
-  while search.best.is_together(design) and search.low <= stock < search.high {
-    invariant is_adjusted_from(design, attempt.drawn, search.best)
-      and search.best.tile_count() <= search.high
-    invariant search.bottom <= search.low
-    invariant search.best.is_together(design) == start.best.is_together(design)
-    invariant search.outcome(design, attempt) == start.outcome(design, attempt)
-
-    search = search.narrowed(design, attempt) else panic("there's a budget left to try")
-  }
-
-  if search.high <= stock { search.best } else { none }
-}
-
-// Shares out a stock that can't close the timing gap. Now and then that closes it after all, by
-// luck. One more tile could spoil such a plan, so it's passed over for one with a tile less.
-// Returns none if the paths themselves take too many.
-pub fn rationed(design: Design, attempt: Attempt, stock: Int) -> Plan? {
-  claim if result is some(adjusted) {
-    is_adjusted_from(design, attempt.drawn, adjusted) and adjusted.tile_count() <= stock
-  }
-
-  claim if result is some(adjusted) { not adjusted.is_together(design) }
-
-  var tiles = stock
-  loop {
-    adjusted = attempt.with_tiles(design, tiles)
-    if adjusted.tile_count() > tiles { return none }
-    if not adjusted.is_together(design) { return adjusted }
-    tiles = adjusted.tile_count() - 1
-  }
-}
-
-// The series is the same whatever she owns.
-pub proof fn stock_is_ignored(design: Design, stock: List<Stock>, attempt: Attempt, tiles: Int) {
-  claim is_enough(design, attempt, tiles) == is_enough(Design { ..design, stock }, attempt, tiles)
-
-  outcome_ignores_stock(design, stock, attempt, Search(design, attempt))
-}
-
-proof fn outcome_ignores_stock(
+// About how many more tiles it would take for no finale to land before `target`, as far as the
+// paths that aren't fixed can see to that.
+pub fn tiles_to_reach(
   design: Design,
-  stock: List<Stock>,
-  attempt: Attempt,
-  search: Search,
-) {
-  decreases max(search.high - search.low, 0)
-  claim search.outcome(design, attempt) == search.outcome(Design { ..design, stock }, attempt)
-
-  if search.narrowed(design, attempt) is some(next) {
-    outcome_ignores_stock(design, stock, attempt, next)
+  plan: Plan,
+  target: Micros,
+  spending: Spending,
+  limits: Limits = Map(),
+) -> Int {
+  // At the same spacing, a gap that's over the tolerance can't be closed for nothing.
+  spec is_priced = spending == :sparingly
+    and limits.is_empty()
+    and design.tolerance >= 0
+    and plan.runs.all(run => run.track_tiles() >= 1 and run.track_time() >= 1)
+  claim every path, slack in plan.slack(design, target) {
+    if is_priced and slack > design.tolerance and not design.paths[path].is_fixed() { result >= 1 }
   }
+
+  step_time = units.micros(spacing.thriftiest(design).step_time(design.tile.thickness))
+  slack = plan.slack(design, target)
+  var tiles = 0
+  var delays = List<Micros>()  // How much later each path would end.
+  for path, run in plan.runs {
+    invariant if is_priced {
+      tiles >= 1 or every done in 0..path {
+        delays[done] == 0 and (slack[done] <= design.tolerance or design.paths[done].is_fixed())
+      }
+    }
+
+    var delay = if design.paths[path].parent is some(parent) { delays[parent] } else { 0 }
+    early_by = slack[path] - delay
+    if early_by > design.tolerance and not design.paths[path].is_fixed() {
+      added = min(early_by, limits.get(path) else early_by)
+      delay += added
+      time = run.track_time() + added
+      needed = match spending {
+        :freely => time.ceil_div(step_time)
+        :sparingly => run.tiles_lasting(time)
+      }
+
+      tiles += max(needed - run.track_tiles(), 0)
+    }
+
+    delays.push(delay)
+  }
+
+  tiles
+}
+
+// The latest time, up to `target`, that the spare tiles can bring all the early branches to. If
+// the first branch took all it wanted, the next might get none, and the gap would be no smaller.
+pub fn affordable_target(
+  design: Design,
+  plan: Plan,
+  target: Micros,
+  budget: Budget,
+  limits: Limits,
+) -> Micros {
+  claim result <= target
+
+  spare_tiles = budget.tiles - plan.tile_count()
+  var low = min(0, target), high = target
+  while low < high {
+    middle = (low + high + 1) / 2
+    if tiles_to_reach(design, plan, middle, budget.spending, limits) <= spare_tiles {
+      low = middle
+    } else {
+      high = middle - 1
+    }
+  }
+
+  low
 }

@@ -1,4 +1,5 @@
 // Holds back the early branches until the latest one arrives.
+import ./budgets { Budget, Spending }
 import ./design { Design }
 import ./layout { Course }
 import ./plan {
@@ -12,21 +13,17 @@ import ./timing
 import ./units { Micros }
 import ./zigzag { Tooth }
 
-// Where a narrow gap is slow, it delays a path in less room, but with more tiles. To spend them
-// sparingly is to do without that.
-pub type Spending = freely | sparingly
-
-// What the whole plan may take. The usual number of tiles is beyond any display. `uses_joins` is
-// whether it may take the floor where one path leads on to another with no fork.
-pub data Budget { tiles: Int = 1 << 48, spending: Spending = :freely, uses_joins: Bool = true }
-
-fn Budget.room_around(self, design: Design, plan: Plan) -> Room {
-  Room.around(design, plan.runs.map(run => run.course), @uses_joins)
+fn room_around(design: Design, plan: Plan, budget: Budget) -> Room {
+  Room.around(design, plan.runs.map(run => run.course), budget.uses_joins)
 }
 
-// Less is better. Keeping to the budget comes first, and the timing gap second.
-fn Budget.shortcomings(self, design: Design, plan: Plan) -> (Bool, Micros) {
-  (plan.tile_count() > @tiles, plan.timing_gap(design))
+// How one try compares with another, field by field. Less is better.
+data TryRank { is_over_budget: Bool, timing_gap: Micros }
+
+TryRank is Ordered
+
+fn TryRank.of(design: Design, plan: Plan, budget: Budget) -> TryRank {
+  TryRank { is_over_budget: plan.tile_count() > budget.tiles, timing_gap: plan.timing_gap(design) }
 }
 
 // Which paths may be slowed, and when their finales should land.
@@ -57,7 +54,7 @@ pub fn adjust(design: Design, drawn: Plan, budget: Budget = Budget {}) -> Plan {
   }
 
   second_try = slow_down(design, leveled, goal, tactics)
-  is_better = budget.shortcomings(design, second_try) < budget.shortcomings(design, first_try)
+  is_better = TryRank.of(design, second_try, budget) < TryRank.of(design, first_try, budget)
   if is_better { second_try } else { first_try }
 }
 
@@ -100,7 +97,7 @@ fn slow_down(design: Design, start: Plan, goal: Goal, tactics: [Tactic]) -> Plan
   if adjusted.is_together(design) { return adjusted }
 
   affordable = Goal { ..goal, target: zigzag_target(design, adjusted, goal, tactics, awaited) }
-  room = goal.budget.room_around(design, start)
+  room = room_around(design, start, goal.budget)
   delay_paths(design, edit adjusted, affordable, tactics, edit awaited, :zigzags(room))
   adjusted
 }
@@ -147,85 +144,9 @@ fn fixed_endings(design: Design) -> List<Bool> {
   ends_fixed
 }
 
-// The most delay that some paths have room for. Any other path has room for all that it needs.
-pub type Limits = Map<Int, Micros>
-
-// About how many more tiles it would take for no finale to land before `target`, as far as the
-// paths that aren't fixed can see to that.
-pub fn tiles_to_reach(
-  design: Design,
-  plan: Plan,
-  target: Micros,
-  spending: Spending,
-  limits: Limits = Map(),
-) -> Int {
-  // At the same spacing, a gap that's over the tolerance can't be closed for nothing.
-  spec is_priced = spending == :sparingly
-    and limits.is_empty()
-    and design.tolerance >= 0
-    and plan.runs.all(run => run.track_tiles() >= 1 and run.track_time() >= 1)
-  claim every path, slack in plan.slack(design, target) {
-    if is_priced and slack > design.tolerance and not design.paths[path].is_fixed() { result >= 1 }
-  }
-
-  step_time = units.micros(spacing.thriftiest(design).step_time(design.tile.thickness))
-  slack = plan.slack(design, target)
-  var tiles = 0
-  var delays = List<Micros>()  // How much later each path would end.
-  for path, run in plan.runs {
-    invariant if is_priced {
-      tiles >= 1 or every done in 0..path {
-        delays[done] == 0 and (slack[done] <= design.tolerance or design.paths[done].is_fixed())
-      }
-    }
-
-    var delay = if design.paths[path].parent is some(parent) { delays[parent] } else { 0 }
-    early_by = slack[path] - delay
-    if early_by > design.tolerance and not design.paths[path].is_fixed() {
-      added = min(early_by, limits.get(path) else early_by)
-      delay += added
-      time = run.track_time() + added
-      needed = match spending {
-        :freely => time.ceil_div(step_time)
-        :sparingly => run.tiles_lasting(time)
-      }
-
-      tiles += max(needed - run.track_tiles(), 0)
-    }
-
-    delays.push(delay)
-  }
-
-  tiles
-}
-
-// The latest time, up to `target`, that the spare tiles can bring all the early branches to. If
-// the first branch took all it wanted, the next might get none, and the gap would be no smaller.
-fn affordable_target(
-  design: Design,
-  plan: Plan,
-  target: Micros,
-  budget: Budget,
-  limits: Limits,
-) -> Micros {
-  claim result <= target
-
-  spare_tiles = budget.tiles - plan.tile_count()
-  var low = min(0, target), high = target
-  while low < high {
-    middle = (low + high + 1) / 2
-    if tiles_to_reach(design, plan, middle, budget.spending, limits) <= spare_tiles {
-      low = middle
-    } else {
-      high = middle - 1
-    }
-  }
-
-  low
-}
-
-// The same for the zigzags to aim at. A delay on a shared path is paid for once, but whatever that
-// has no room for is paid for on each branch. Where that matters, the room is tried out first.
+// The latest time that the budget lets the zigzags aim at. A delay on a shared path is paid for
+// once, but whatever that has no room for is paid for on each branch. Where that matters, the room
+// is tried out first.
 fn zigzag_target(
   design: Design,
   plan: Plan,
@@ -241,12 +162,12 @@ fn zigzag_target(
     path => goal.early[path] and plan.runs[path].course.fork.lanes > 0,
   )
   shared = List.filled_by(is_shared.size, path => path).filter(path => is_shared[path])
-  hoped = affordable_target(design, plan, goal.target, budget, Limits())
+  hoped = budgets.affordable_target(design, plan, goal.target, budget, budgets.Limits())
   no_room = Map.of(shared, path => (path, 0))
-  if affordable_target(design, plan, hoped, budget, no_room) == hoped { return hoped }
+  if budgets.affordable_target(design, plan, hoped, budget, no_room) == hoped { return hoped }
 
   var trial = copy plan, to_come = copy awaited
-  room = budget.room_around(design, plan)
+  room = room_around(design, plan, budget)
   delay_paths(
     design,
     edit trial,
@@ -257,7 +178,7 @@ fn zigzag_target(
   )
   limits =
     Map.of(shared, path => (path, trial.runs[path].track_time() - plan.runs[path].track_time()))
-  affordable_target(design, plan, hoped, budget, limits)
+  budgets.affordable_target(design, plan, hoped, budget, limits)
 }
 
 // The most tiles that a run may have, if it's to take `time`.

@@ -1,7 +1,8 @@
 // Chooses the plan for a design.
-import ./budgets { Attempt }
-import ./delays { Budget }
+import ./budgets { Budget }
+import ./delays
 import ./design { Design, Stock }
+import ./fitting { Attempt }
 import ./layout { Course }
 import ./plan {
   Plan, differs_only_where_early, is_adjusted_from, is_delayed_up_to, keeps_fixed_paths,
@@ -111,7 +112,7 @@ fn best_of(design: Design, choices: [Choice]) -> Choice {
 // Whether some plan lands together with this many tiles, if the paths themselves fit them.
 pub spec fn can_land(design: Design, courses: [Course], stock: Int) -> Bool {
   (attempts(design, courses) returns all
-      and all.any(attempt => budgets.is_enough(design, attempt, stock)))
+      and all.any(attempt => fitting.is_enough(design, attempt, stock)))
     or (plan.as_drawn(design, courses, widest_gap(design)) returns widest
       and delays.adjust(design, widest, Budget { tiles: 0 }).is_together(design))
 }
@@ -147,9 +148,9 @@ pub fn choose(design: Design, courses: [Course]) -> Choice {
 
     invariant every each in too_large { is_as_drawn(design, courses, each.drawn) }
     invariant choices.any(choice => choice.adjusted.is_together(design))
-      == all[..done].any(each => budgets.is_enough(design, each, owned))
+      == all[..done].any(each => fitting.is_enough(design, each, owned))
 
-    adjusted = budgets.first_affordable(design, attempt, owned) else {
+    adjusted = fitting.first_affordable(design, attempt, owned) else {
       too_large.push(attempt)
       continue
     }
@@ -169,7 +170,7 @@ pub fn choose(design: Design, courses: [Course]) -> Choice {
 
     invariant every choice in choices { not choice.adjusted.is_together(design) }
 
-    adjusted = budgets.rationed(design, attempt, owned) else continue
+    adjusted = fitting.rationed(design, attempt, owned) else continue
     choices.push(Choice { drawn: attempt.drawn, adjusted })
   }
 
@@ -191,10 +192,10 @@ pub proof fn more_tiles_never_spoil(design: Design, stock: List<Stock>, courses:
 
   if attempts(design, courses) returns all {
     prove every attempt in all {
-      budgets.is_enough(design, attempt, design.tiles_owned())
-        == budgets.is_enough(richer, attempt, design.tiles_owned())
+      fitting.is_enough(design, attempt, design.tiles_owned())
+        == fitting.is_enough(richer, attempt, design.tiles_owned())
     } by {
-      budgets.stock_is_ignored(design, stock, attempt, design.tiles_owned())
+      fitting.stock_is_ignored(design, stock, attempt, design.tiles_owned())
     }
   }
 }
@@ -228,5 +229,5 @@ pub fn tiles_to_close(design: Design, adjusted: Plan, is_stock_short: Bool) -> I
 
   counted.tile_count()
     - adjusted.tile_count()
-    + delays.tiles_to_reach(design, counted, counted.last_arrival(design), :sparingly)
+    + budgets.tiles_to_reach(design, counted, counted.last_arrival(design), :sparingly)
 }

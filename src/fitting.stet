@@ -1,0 +1,126 @@
+// Fits a plan to the stock.
+//
+// Allowing a plan one more tile can spoil it, since the first path to ask may take what a later one
+// needed. So the plans that can land together are a series that's the same for any stock, and the
+// stock only says how far along it to go.
+import ./budgets { Budget, lower_bound }
+import ./delays
+import ./design { Design, Stock }
+import ./plan { Plan, is_adjusted_from }
+
+// A plan as it's drawn at one starting gap, and how to slow it. The budget has tiles to spare.
+pub data Attempt { drawn: Plan, budget: Budget = Budget {} }
+
+pub fn Attempt.with_tiles(self, design: Design, tiles: Int) -> Plan {
+  delays.adjust(design, @drawn, Budget { ..@budget, tiles })
+}
+
+// `best` takes no more tiles than `high`, and the search has given up on the budgets from `bottom`
+// to below `low`.
+data Search { bottom: Int, low: Int, high: Int, best: Plan }
+
+fn Search.new(design: Design, attempt: Attempt) -> Search {
+  bottom = lower_bound(design, attempt.drawn)
+  best = delays.adjust(design, attempt.drawn, attempt.budget)
+  Search { bottom, low: bottom, high: best.tile_count(), best }
+}
+
+// The lowest budgets are tried in the smallest steps, since they're the most often worth having.
+// Returns none when there are no more to try.
+fn Search.narrowed(take self, design: Design, attempt: Attempt) -> Search? {
+  claim if result is some(next) {
+    @low <= next.low <= next.high <= @high and next.high - next.low < @high - @low
+  }
+
+  if not (@bottom <= @low < @high) { return none }
+  tiles = @low + min(@low - @bottom, @high - 1 - @low) / 2
+  trial = attempt.with_tiles(design, tiles)
+  if trial.tile_count() > tiles or not trial.is_together(design) {
+    return Search { ..self, low: tiles + 1 }
+  }
+
+  Search { ..self, high: max(trial.tile_count(), @low), best: trial }
+}
+
+// The fewest tiles that the search would come down to, if it went on to its end.
+spec fn Search.outcome(self, design: Design, attempt: Attempt) -> Int {
+  decreases max(@high - @low, 0)
+  claim min(@low, @high) <= result <= @high
+
+  if @narrowed(design, attempt) is some(next) { next.outcome(design, attempt) } else { @high }
+}
+
+// Whether this attempt lands together with this stock. If it does, so it does with any more.
+pub spec fn is_enough(design: Design, attempt: Attempt, stock: Int) -> Bool {
+  lower_bound(design, attempt.drawn) <= 2 * stock
+    and Search(design, attempt).best.is_together(design)
+    and Search(design, attempt).outcome(design, attempt) <= stock
+}
+
+// The first plan in the series that the stock is enough for. The series begins with one that has
+// all the tiles that it wants, and if that lands together, goes on to those that do with fewer.
+pub fn first_affordable(design: Design, attempt: Attempt, stock: Int) -> Plan? {
+  claim if result is some(adjusted) {
+    is_adjusted_from(design, attempt.drawn, adjusted) and adjusted.tile_count() <= stock
+  }
+
+  claim (result is some(adjusted) and adjusted.is_together(design))
+    == is_enough(design, attempt, stock)
+
+  // A plan that's far beyond the stock could take far too long to make.
+  if lower_bound(design, attempt.drawn) > 2 * stock { return none }
+
+  var search = Search(design, attempt)
+  spec start = search
+  while search.best.is_together(design) and search.low <= stock < search.high {
+    invariant is_adjusted_from(design, attempt.drawn, search.best)
+      and search.best.tile_count() <= search.high
+    invariant search.bottom <= search.low
+    invariant search.best.is_together(design) == start.best.is_together(design)
+    invariant search.outcome(design, attempt) == start.outcome(design, attempt)
+
+    search = search.narrowed(design, attempt) else panic("there's a budget left to try")
+  }
+
+  if search.high <= stock { search.best } else { none }
+}
+
+// Shares out a stock that can't close the timing gap. Now and then that closes it after all, by
+// luck. One more tile could spoil such a plan, so it's passed over for one with a tile less.
+// Returns none if the paths themselves take too many.
+pub fn rationed(design: Design, attempt: Attempt, stock: Int) -> Plan? {
+  claim if result is some(adjusted) {
+    is_adjusted_from(design, attempt.drawn, adjusted) and adjusted.tile_count() <= stock
+  }
+
+  claim if result is some(adjusted) { not adjusted.is_together(design) }
+
+  var tiles = stock
+  loop {
+    adjusted = attempt.with_tiles(design, tiles)
+    if adjusted.tile_count() > tiles { return none }
+    if not adjusted.is_together(design) { return adjusted }
+    tiles = adjusted.tile_count() - 1
+  }
+}
+
+// The series is the same whatever she owns.
+pub proof fn stock_is_ignored(design: Design, stock: List<Stock>, attempt: Attempt, tiles: Int) {
+  claim is_enough(design, attempt, tiles) == is_enough(Design { ..design, stock }, attempt, tiles)
+
+  outcome_ignores_stock(design, stock, attempt, Search(design, attempt))
+}
+
+proof fn outcome_ignores_stock(
+  design: Design,
+  stock: List<Stock>,
+  attempt: Attempt,
+  search: Search,
+) {
+  decreases max(search.high - search.low, 0)
+  claim search.outcome(design, attempt) == search.outcome(Design { ..design, stock }, attempt)
+
+  if search.narrowed(design, attempt) is some(next) {
+    outcome_ignores_stock(design, stock, attempt, next)
+  }
+}

@@ -8,9 +8,10 @@ import ./units { Micros }
 // sparingly is to do without that.
 pub type Spending = freely | sparingly
 
-// What the whole plan may take. The usual number of tiles is beyond any display. `uses_joins` is
-// whether it may take the floor where one path leads on to another with no fork.
-pub data Budget { tiles: Int = 1 << 48, spending: Spending = :freely, uses_joins: Bool = true }
+// The most tiles that a plan may take, if there's a limit, and how it spends them.
+pub data Budget { tiles: Int? = none, spending: Spending = :freely }
+
+pub fn Budget.allows(self, tiles: Int) -> Bool { not (@tiles is some(limit) and tiles > limit) }
 
 // No plan from this start lands together with fewer tiles. It supposes that each delay is made on
 // the first path that can share it, and at the gap where a tile takes longest.
@@ -92,7 +93,8 @@ pub fn affordable_target(
 ) -> Micros {
   claim result <= target
 
-  spare_tiles = budget.tiles - plan.tile_count()
+  limit = budget.tiles else return target
+  spare_tiles = limit - plan.tile_count()
   var low = min(0, target), high = target
   while low < high {
     middle = (low + high + 1) / 2

@@ -13,8 +13,8 @@ import ./timing
 import ./units { Micros }
 import ./zigzag { Tooth }
 
-fn room_around(design: Design, plan: Plan, budget: Budget) -> Room {
-  Room.around(design, plan.runs.map(run => run.course), budget.uses_joins)
+fn room_around(design: Design, plan: Plan, goal: Goal) -> Room {
+  Room.around(design, plan.runs.map(run => run.course), goal.uses_joins)
 }
 
 // How one try compares with another, field by field. Less is better.
@@ -23,11 +23,14 @@ data TryRank { is_over_budget: Bool, timing_gap: Micros }
 TryRank is Ordered
 
 fn TryRank.of(design: Design, plan: Plan, budget: Budget) -> TryRank {
-  TryRank { is_over_budget: plan.tile_count() > budget.tiles, timing_gap: plan.timing_gap(design) }
+  TryRank {
+    is_over_budget: not budget.allows(plan.tile_count()),
+    timing_gap: plan.timing_gap(design),
+  }
 }
 
 // Which paths may be slowed, and when their finales should land.
-data Goal { early: List<Bool>, target: Micros, budget: Budget }
+data Goal { early: List<Bool>, target: Micros, budget: Budget, uses_joins: Bool }
 
 // How one path is slowed. If it `goes_first`, the paths after it wait for its zigzag.
 data Tactic { goes_first: Bool, spending: Spending }
@@ -37,10 +40,21 @@ type Means = respacing | zigzags(Room)
 // A path can't be slowed once any finale beyond it is on time, so a neighbor's spacing can leave a
 // finale with more to make up than it can. Or tiles that were spared may be the only way to slow
 // it. So if a finale is left early, there's a second try.
-pub fn adjust(design: Design, drawn: Plan, budget: Budget = Budget {}) -> Plan {
+pub fn adjust(
+  design: Design,
+  drawn: Plan,
+  budget: Budget = Budget {},
+  uses_joins: Bool = true,
+) -> Plan {
   claim is_adjusted_from(design, drawn, result)
 
-  goal = Goal { early: drawn.early_paths(design), target: drawn.last_arrival(design), budget }
+  goal = Goal {
+    early: drawn.early_paths(design),
+    target: drawn.last_arrival(design),
+    budget,
+    uses_joins,
+  }
+
   usual = fixed_endings(design).map(goes_first => Tactic { goes_first, spending: budget.spending })
   first_try = slow_down(design, drawn, goal, usual)
   tactics = favoring_early_finales(design, first_try, goal.early, usual)
@@ -97,7 +111,7 @@ fn slow_down(design: Design, start: Plan, goal: Goal, tactics: [Tactic]) -> Plan
   if adjusted.is_together(design) { return adjusted }
 
   affordable = Goal { ..goal, target: zigzag_target(design, adjusted, goal, tactics, awaited) }
-  room = room_around(design, start, goal.budget)
+  room = room_around(design, start, goal)
   delay_paths(design, edit adjusted, affordable, tactics, edit awaited, :zigzags(room))
   adjusted
 }
@@ -167,11 +181,11 @@ fn zigzag_target(
   if budgets.affordable_target(design, plan, hoped, budget, no_room) == hoped { return hoped }
 
   var trial = copy plan, to_come = copy awaited
-  room = room_around(design, plan, budget)
+  room = room_around(design, plan, goal)
   delay_paths(
     design,
     edit trial,
-    Goal { early: is_shared, target: hoped, budget },
+    Goal { ..goal, early: is_shared, target: hoped },
     tactics,
     edit to_come,
     :zigzags(room),
@@ -182,12 +196,12 @@ fn zigzag_target(
 }
 
 // The most tiles that a run may have, if it's to take `time`.
-fn Means.most_tiles(self, spending: Spending, run: Run, time: Micros, spare_tiles: Int) -> Int {
-  all = run.track_tiles() + max(spare_tiles, 0)
+fn Means.most_tiles(self, spending: Spending, run: Run, time: Micros, spare_tiles: Int?) -> Int? {
+  all = spare_tiles.map(spare => run.track_tiles() + max(spare, 0))
   match (spending, self) {
     (:freely, _) => all
     (:sparingly, :respacing) => run.track_tiles()
-    (:sparingly, :zigzags(_)) => min(all, run.tiles_lasting(time))
+    (:sparingly, :zigzags(_)) => min(all else run.tiles_lasting(time), run.tiles_lasting(time))
   }
 }
 
@@ -266,7 +280,7 @@ fn Means.delay(
   time: Micros,
   spread: Micros,
   spending: Spending,
-  edit spare_tiles: Int,
+  edit spare_tiles: Int?,
 ) {
   claim (old run).track_time() <= run.track_time() <= max((old run).track_time(), time)
   claim identical(run.course, (old run).course)
@@ -275,7 +289,7 @@ fn Means.delay(
   if time - run.track_time() + spread <= design.tolerance { return }
   allowed = Allowance { time, tiles: @most_tiles(spending, run, time, spare_tiles), spread }
   if @slow(design, path, run, allowed) is some(slowed) and slowed.track_time() > run.track_time() {
-    spare_tiles -= slowed.track_tiles() - run.track_tiles()
+    spare_tiles = spare_tiles.map(spare => spare + run.track_tiles() - slowed.track_tiles())
     run = slowed
   }
 }
@@ -302,7 +316,7 @@ fn delay_paths(
 
   slack = plan.slack(design, goal.target)
   landings = plan.landings(design)
-  var spare_tiles = goal.budget.tiles - plan.tile_count()
+  var spare_tiles = goal.budget.tiles.map(limit => limit - plan.tile_count())
   var delays = List<Micros>()  // How much later than before each path now ends.
   for path, sketch in design.paths {
     invariant delays.size == path and plan.runs.size == design.paths.size

@@ -8,11 +8,13 @@ import ./delays
 import ./design { Design, Stock }
 import ./plan { Plan, is_adjusted_from }
 
-// A plan as it's drawn at one starting gap, and how to slow it. The budget has tiles to spare.
-pub data Attempt { drawn: Plan, budget: Budget = Budget {} }
+// A plan as it's drawn at one starting gap, and how to slow it. The budget has no limit yet.
+// `uses_joins` is whether it may take the floor where one path leads on to another with no fork.
+pub data Attempt { drawn: Plan, budget: Budget = Budget {}, uses_joins: Bool = true }
 
-pub fn Attempt.with_tiles(self, design: Design, tiles: Int) -> Plan {
-  delays.adjust(design, @drawn, Budget { ..@budget, tiles })
+// With none, it takes all the tiles that it wants.
+pub fn Attempt.with_tiles(self, design: Design, tiles: Int?) -> Plan {
+  delays.adjust(design, @drawn, Budget { ..@budget, tiles }, @uses_joins)
 }
 
 // `best` takes no more tiles than `high`, and the search has given up on the budgets from `bottom`
@@ -21,7 +23,7 @@ data Search { bottom: Int, low: Int, high: Int, best: Plan }
 
 fn Search.new(design: Design, attempt: Attempt) -> Search {
   bottom = lower_bound(design, attempt.drawn)
-  best = delays.adjust(design, attempt.drawn, attempt.budget)
+  best = attempt.with_tiles(design, none)
   Search { bottom, low: bottom, high: best.tile_count(), best }
 }
 

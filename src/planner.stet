@@ -78,7 +78,7 @@ fn attempts(design: Design, courses: [Course]) -> List<Attempt> {
     drawn = plan.as_drawn(design, courses, gap)
     usual.push(Attempt { drawn, budget })
     if has_early_join(design, drawn) {
-      last_resorts.push(Attempt { drawn, budget: Budget { ..budget, uses_joins: false } })
+      last_resorts.push(Attempt { drawn, budget, uses_joins: false })
     }
   }
 

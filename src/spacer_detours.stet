@@ -30,9 +30,10 @@ fn Mix.detours(
   left = units.seconds(allowed.time - spacing.safety_margin) - lead_time
   slack = units.seconds(allowed.tolerance(design) - 2 * spacing.safety_margin)
 
-  in_stock = allowed.tiles - @lead.sum(batch => batch.tiles) - closings
+  other_tiles = @lead.sum(batch => batch.tiles) + closings
   span = longest - lead_length
-  most = min(whole(min(left / last_time, span / step(design, @last)).floor()), in_stock)
+  most_useful = whole(min(left / last_time, span / step(design, @last)).floor())
+  most = allowed.capped(other_tiles + most_useful) - other_tiles
   for_time = (left - slack - F64(closings) * design.longest_step_time()) / last_time
   for_room = (span - F64(closings) * design.longest_step()) / step(design, @last)
   least = whole(min(for_time, for_room).floor())
@@ -81,7 +82,7 @@ fn Detour.rank(self, design: Design, allowed: Allowance, longest: F64) -> Detour
 
   // That's only for a time that falls between those that the spacer gives, and not to save tiles
   // or room.
-  has_tiles = F64(allowed.tiles) * step_time(design, @mix.last) >= units.seconds(allowed.time)
+  has_tiles = allowed.tile_limit() * step_time(design, @mix.last) >= units.seconds(allowed.time)
   if stops_short and not (beyond_tolerance == 0 and has_tiles and longest == F64.infinity()) {
     return none
   }
@@ -102,7 +103,7 @@ pub fn plan_detour(
 ) -> Detour? {
   // With this many closing gaps, their total can be anything across a whole step.
   range = design.speeds.widest_gap() - design.speeds.narrowest_gap()
-  to_span_a_step = whole(min(design.longest_step() / range, F64(allowed.tiles)).ceil())
+  to_span_a_step = whole(min(design.longest_step() / range, allowed.tile_limit()).ceil())
 
   var mixes = mixes_of_one_or_two(design, bare_length, allowed), best: (DetourRank, Detour)? = none
   for closings in 1..=to_span_a_step + most_extra_closings {

@@ -138,9 +138,9 @@ fn Mix.tiles(self, design: Design, length: F64) -> F64 {
   F64(@lead.sum(batch => batch.tiles)) + @left(design, length) / step(design, @last)
 }
 
-// Whether it would take no more than this many tiles, given the widest closing gap.
-fn Mix.can_fit(self, design: Design, length: F64, tiles: Int) -> Bool {
-  @tiles(design, length - design.longest_step()) + 1 <= F64(tiles) + rounding
+// Whether it would take no more tiles than are allowed, given the widest closing gap.
+fn Mix.can_fit(self, design: Design, length: F64, allowed: Allowance) -> Bool {
+  @tiles(design, length - design.longest_step()) + 1 <= allowed.tile_limit() + rounding
 }
 
 // Whether it would land within the tolerance, or later, given the slowest closing gap.
@@ -179,7 +179,7 @@ fn Mix.fast_counts(
   }
 
   if tiles_saved > 0 {
-    about = max(about, (tiles - F64(allowed.tiles)) / tiles_saved)
+    about = max(about, (tiles - allowed.tile_limit()) / tiles_saved)
   }
 
   about = min(about, most)
@@ -232,7 +232,7 @@ fn mixes_of_three(design: Design, length: F64, allowed: Allowance, middle_tiles:
   }
 
   mixes.filter(
-    mix => mix.can_fit(design, length, allowed.tiles) and mix.can_last(design, length, allowed)
+    mix => mix.can_fit(design, length, allowed) and mix.can_last(design, length, allowed)
   )
 }
 

@@ -99,15 +99,21 @@ pub fn nearest(design: Design, length: F64, gap: F64) -> Stretch? {
 pub fn total_tiles(stretches: [Stretch]) -> Int { stretches.sum(stretch => stretch.tiles) }
 pub fn total_time(stretches: [Stretch]) -> Micros { stretches.sum(stretch => stretch.duration) }
 
-// The most that a path may take. `spread` is how much of the tolerance the finales beyond it have
-// used up, by landing apart.
-pub data Allowance { time: Micros, tiles: Int, spread: Micros = 0 }
+// The most that a path may take. Its tiles may have no limit. `spread` is how much of the tolerance
+// the finales beyond it have used up, by landing apart.
+pub data Allowance { time: Micros, tiles: Int?, spread: Micros = 0 }
 
 // How far short of its time the path may fall.
 pub fn Allowance.tolerance(self, design: Design) -> Micros { design.tolerance - @spread }
 
+// As many of the wanted tiles as it allows.
+pub fn Allowance.capped(self, wanted: Int) -> Int { min(wanted, @tiles else wanted) }
+
+// The limit on tiles, to compare an estimate with.
+pub fn Allowance.tile_limit(self) -> F64 { @tiles.map(tiles => F64(tiles)) else F64.infinity() }
+
 pub fn Allowance.covers(self, stretches: [Stretch]) -> Bool {
-  total_time(stretches) <= @time and total_tiles(stretches) <= @tiles
+  total_time(stretches) <= @time and not (@tiles is some(limit) and total_tiles(stretches) > limit)
 }
 
 // Spaces a length to take as nearly the allowed time as it can, and no more. Returns none if every
@@ -195,12 +201,12 @@ pub fn length_to_fill(design: Design, bare_length: F64, allowed: Allowance) -> F
   thickness = design.tile.thickness
   time = units.seconds(allowed.time - safety_margin)
   thrifty = thriftiest(design)
-  fewest = min(whole((time / thrifty.step_time(thickness)).floor()), allowed.tiles)
+  fewest = allowed.capped(whole((time / thrifty.step_time(thickness)).floor()))
   quickest = design.speeds.measurements.map(each => each.step_time(thickness)).min()
     else panic("there are measurements")
 
   var lengths = List<F64>()
-  for tiles in max(fewest, 1)..=min(whole((time / quickest).ceil()), allowed.tiles) {
+  for tiles in max(fewest, 1)..=allowed.capped(whole((time / quickest).ceil())) {
     for gap in design.speeds.gaps_taking(time / F64(tiles), thickness) {
       lengths.push(F64(tiles) * (gap + thickness))
     }

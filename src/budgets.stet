@@ -1,6 +1,6 @@
 // What a plan may spend, and what a delay costs in tiles.
 import ./design { Design }
-import ./plan { Plan }
+import ./plan { Plan, Run }
 import ./spacing
 import ./units { Micros }
 
@@ -8,10 +8,37 @@ import ./units { Micros }
 // sparingly is to do without that.
 pub type Spending = freely | sparingly
 
-// The most tiles that a plan may take, if there's a limit, and how it spends them.
+// The most tiles that a plan or a run may take, if there's a limit, and how it spends them.
 pub data Budget { tiles: Int? = none, spending: Spending = :freely }
 
 pub fn Budget.allows(self, tiles: Int) -> Bool { not (@tiles is some(limit) and tiles > limit) }
+
+// What's left once this many tiles are used.
+pub fn Budget.less(self, used: Int) -> Budget {
+  Budget { ..self, tiles: @tiles.map(limit => limit - used) }
+}
+
+// A run may always keep the tiles that it has, even if the plan is over its budget.
+fn Budget.tiles_for(self, run: Run) -> Int? { @tiles.map(limit => max(limit, run.track_tiles())) }
+
+// The most tiles that a run with this budget may have, once it's respaced.
+pub fn Budget.tiles_to_respace(self, run: Run) -> Int? {
+  match @spending {
+    :freely => @tiles_for(run)
+    :sparingly => run.track_tiles()
+  }
+}
+
+// The same, once a zigzag has made it take `time`.
+pub fn Budget.tiles_to_zigzag(self, run: Run, time: Micros) -> Int? {
+  match @spending {
+    :freely => @tiles_for(run)
+    :sparingly => {
+      at_same_rate = run.tiles_lasting(time)
+      min(at_same_rate, @tiles_for(run) else at_same_rate)
+    }
+  }
+}
 
 // No plan from this start lands together with fewer tiles. It supposes that each delay is made on
 // the first path that can share it, and at the gap where a tile takes longest.

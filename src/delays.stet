@@ -1,17 +1,15 @@
 // Holds back the early branches until the latest one arrives.
 import ./budgets { Budget, Spending }
 import ./design { Design }
-import ./layout { Course }
 import ./plan {
-  Plan, Run, differs_only_where_early, is_adjusted_from, is_delayed_up_to, is_slowed, keeps_courses,
+  Plan, differs_only_where_early, is_adjusted_from, is_delayed_up_to, is_slowed, keeps_courses,
   keeps_fixed_paths,
 }
 import ./room { Room }
-import ./spacers { Detour }
-import ./spacing { Allowance }
+import ./slowing { Need }
+import ./spacing
 import ./timing
 import ./units { Micros }
-import ./zigzag { Tooth }
 
 fn room_around(design: Design, plan: Plan, goal: Goal) -> Room {
   Room.around(design, plan.runs.map(run => run.course), goal.uses_joins)
@@ -195,105 +193,6 @@ fn zigzag_target(
   budgets.affordable_target(design, plan, hoped, budget, limits)
 }
 
-// The most tiles that a run may have, if it's to take `time`.
-fn Means.most_tiles(self, spending: Spending, run: Run, time: Micros, spare_tiles: Int?) -> Int? {
-  all = spare_tiles.map(spare => run.track_tiles() + max(spare, 0))
-  match (spending, self) {
-    (:freely, _) => all
-    (:sparingly, :respacing) => run.track_tiles()
-    (:sparingly, :zigzags(_)) => min(all else run.tiles_lasting(time), run.tiles_lasting(time))
-  }
-}
-
-fn Means.slow(edit self, design: Design, path: Size, run: Run, allowed: Allowance) -> Run? {
-  claim if result is some(slowed) { allowed.covers(slowed.stretches) }
-  claim if result is some(slowed) {
-    identical(slowed.course, run.course) and slowed.is_measured(design)
-  }
-
-  if design.has_spacers() { return @slow_with_spacers(design, path, run, allowed) }
-  bare_track = run.course.track
-  var teeth = run.teeth
-  if edit self is :zigzags(room) {
-    wanted = try spacing.length_to_fill(design, bare_track.length, allowed)
-    teeth = room.reserve(path, bare_track, wanted - bare_track.length)
-  }
-
-  length = zigzag.with_teeth(bare_track, teeth).length
-  Run { ..run, teeth, stretches: try spacing.fill_time(design, length, allowed) }
-}
-
-fn Means.slow_with_spacers(
-  edit self,
-  design: Design,
-  path: Size,
-  run: Run,
-  allowed: Allowance,
-) -> Run? {
-  claim if result is some(slowed) { allowed.covers(slowed.stretches) }
-  claim if result is some(slowed) {
-    identical(slowed.course, run.course) and slowed.is_measured(design)
-  }
-
-  course = run.course
-  bare_track = course.track
-  :zigzags(room) = edit self else return respaced(design, course, [], allowed)
-  wanted = try spacers.plan_detour(design, bare_track.length, allowed)
-  teeth = room.reserve(path, bare_track, wanted.length - bare_track.length)
-  if detoured(design, course, teeth, wanted, allowed) is some(slowed) { return slowed }
-
-  // The room fell short. With spacers a longer track needn't be slower, and may be too slow, so it
-  // can be better not to use all that there is.
-  in_full = respaced(design, course, teeth, allowed)
-  if teeth.is_empty() { return in_full }
-  longest = zigzag.with_teeth(bare_track, teeth).length
-  shorter = spacers.plan_detour(design, bare_track.length, allowed, longest) else return in_full
-  lower_teeth = zigzag.lowered(teeth, shorter.length - bare_track.length)
-  in_part = detoured(design, course, lower_teeth, shorter, allowed) else return in_full
-  if in_full is some(full) and full.track_time() > in_part.track_time() { full } else { in_part }
-}
-
-// A run with these teeth, and whichever spacers best fill the allowance.
-fn respaced(design: Design, course: Course, teeth: List<Tooth>, allowed: Allowance) -> Run? {
-  length = zigzag.with_teeth(course.track, teeth).length
-  Run { course, teeth, stretches: try spacers.fill_time(design, length, allowed) }
-}
-
-// The same with the detour's own spacers, if the teeth make it just as long as that.
-fn detoured(
-  design: Design,
-  course: Course,
-  teeth: List<Tooth>,
-  detour: Detour,
-  allowed: Allowance,
-) -> Run? {
-  length = zigzag.with_teeth(course.track, teeth).length
-  Run { course, teeth, stretches: try detour.over(design, length, allowed) }
-}
-
-// Slows a run toward `time`, unless it's within the tolerance of that already.
-fn Means.delay(
-  edit self,
-  design: Design,
-  path: Size,
-  edit run: Run,
-  time: Micros,
-  spread: Micros,
-  spending: Spending,
-  edit spare_tiles: Int?,
-) {
-  claim (old run).track_time() <= run.track_time() <= max((old run).track_time(), time)
-  claim identical(run.course, (old run).course)
-  claim if (old run).is_measured(design) { run.is_measured(design) }
-
-  if time - run.track_time() + spread <= design.tolerance { return }
-  allowed = Allowance { time, tiles: @most_tiles(spending, run, time, spare_tiles), spread }
-  if @slow(design, path, run, allowed) is some(slowed) and slowed.track_time() > run.track_time() {
-    spare_tiles = spare_tiles.map(spare => spare + run.track_tiles() - slowed.track_tiles())
-    run = slowed
-  }
-}
-
 // Slows each early path that would still land before the target by more than the tolerance, from
 // the push outward. So a delay that several finales need is made once, on the path that they share.
 // A fixed path leaves its delay to the paths after it.
@@ -316,7 +215,7 @@ fn delay_paths(
 
   slack = plan.slack(design, goal.target)
   landings = plan.landings(design)
-  var spare_tiles = goal.budget.tiles.map(limit => limit - plan.tile_count())
+  var tile_count = plan.tile_count()
   var delays = List<Micros>()  // How much later than before each path now ends.
   for path, sketch in design.paths {
     invariant delays.size == path and plan.runs.size == design.paths.size
@@ -335,16 +234,18 @@ fn delay_paths(
       apart = landings[path].length()
       spread = if goes_first and apart <= design.tolerance { apart } else { 0 }
       before = run.track_time()
-      var time = before + slack[path] - delay
-      if to_come > 0 and means is :respacing {
-        time -= to_come
-      } else if to_come > 0 {
+      other_tiles = tile_count - run.track_tiles()
+      budget = Budget { ..goal.budget.less(other_tiles), spending }
+      need = Need { time: before + slack[path] - delay, spread, budget }
+      if edit means is :zigzags(room) {
         // The zigzag that it waited for may have fallen short.
-        var respacing = Means.respacing
-        respacing.delay(design, path, edit run, time, spread, spending, edit spare_tiles)
+        if to_come > 0 { slowing.respace(design, edit run, need) }
+        slowing.add_zigzag(design, edit run, need, edit room, path)
+      } else {
+        slowing.respace(design, edit run, Need { ..need, time: need.time - to_come })
       }
 
-      means.delay(design, path, edit run, time, spread, spending, edit spare_tiles)
+      tile_count = other_tiles + run.track_tiles()
       delay += run.track_time() - before
       early_by = slack[path] - delay
       if goes_first and early_by + spread > design.tolerance { to_come = early_by }

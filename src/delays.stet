@@ -1,8 +1,8 @@
 // Holds back the early branches until the latest one arrives.
-import ./budgets { Budget, Spending }
+import ./budgets { Budget }
 import ./design { Design }
 import ./plan {
-  Plan, differs_only_where_early, is_adjusted_from, is_delayed_up_to, is_slowed, keeps_courses,
+  Plan, Run, differs_only_where_early, is_adjusted_from, is_delayed_up_to, is_slowed,
   keeps_fixed_paths,
 }
 import ./room { Room }
@@ -10,10 +10,6 @@ import ./slowing { Need }
 import ./spacing
 import ./timing
 import ./units { Micros }
-
-fn room_around(design: Design, plan: Plan, goal: Goal) -> Room {
-  Room.around(design, plan.runs.map(run => run.course), goal.uses_joins)
-}
 
 // How one try compares with another, field by field. Less is better.
 data TryRank { is_over_budget: Bool, timing_gap: Micros }
@@ -27,13 +23,14 @@ fn TryRank.of(design: Design, plan: Plan, budget: Budget) -> TryRank {
   }
 }
 
-// Which paths may be slowed, and when their finales should land.
-data Goal { early: List<Bool>, target: Micros, budget: Budget, uses_joins: Bool }
+// Which paths may be slowed, when their finales should land, and what the whole plan may spend. A
+// fixed path is never slowed, even if it's marked.
+data Goal { may_slow: List<Bool>, target: Micros, budget: Budget }
 
-// How one path is slowed. If it `goes_first`, the paths after it wait for its zigzag.
-data Tactic { goes_first: Bool, spending: Spending }
-
-type Means = respacing | zigzags(Room)
+// If a path `goes_first`, the paths after it wait for its zigzag. If it `is_exempt`, it spends
+// freely though the budget is sparing. `uses_joins` is whether zigzags may take the floor where one
+// path leads on to another with no fork.
+data Tactics { goes_first: List<Bool>, is_exempt: List<Bool>, uses_joins: Bool }
 
 // A path can't be slowed once any finale beyond it is on time, so a neighbor's spacing can leave a
 // finale with more to make up than it can. Or tiles that were spared may be the only way to slow
@@ -46,23 +43,23 @@ pub fn adjust(
 ) -> Plan {
   claim is_adjusted_from(design, drawn, result)
 
-  goal = Goal {
-    early: drawn.early_paths(design),
-    target: drawn.last_arrival(design),
-    budget,
+  goal = Goal { may_slow: drawn.early_paths(design), target: drawn.last_arrival(design), budget }
+
+  usual = Tactics {
+    goes_first: fixed_endings(design),
+    is_exempt: List.filled(design.paths.size, false),
     uses_joins,
   }
 
-  usual = fixed_endings(design).map(goes_first => Tactic { goes_first, spending: budget.spending })
   first_try = slow_down(design, drawn, goal, usual)
-  tactics = favoring_early_finales(design, first_try, goal.early, usual)
+  tactics = favoring_early_finales(design, first_try, goal, usual)
   if tactics == usual { return first_try }
 
   var leveled = drawn
-  for path, tactic in reverse tactics {
-    invariant is_slowed(design, drawn, leveled, goal.early, goal.target)
+  for path, goes_first in reverse tactics.goes_first {
+    invariant is_slowed(design, drawn, leveled, goal.may_slow, goal.target)
 
-    if tactic.goes_first { level_fork(design, edit leveled, path, goal, tactics) }
+    if goes_first { level_fork(design, edit leveled, path, goal, tactics) }
   }
 
   second_try = slow_down(design, leveled, goal, tactics)
@@ -72,13 +69,13 @@ pub fn adjust(
 
 // Respaces the branches of a fork so that its finales land together, if that can be done. A short
 // path's time goes up in steps, so even the latest may have to be slowed for another to match it.
-fn level_fork(design: Design, edit plan: Plan, fork: Size, goal: Goal, tactics: [Tactic]) {
-  require goal.early.size == plan.runs.size
-  claim is_slowed(design, old plan, plan, goal.early, goal.target)
+fn level_fork(design: Design, edit plan: Plan, fork: Size, goal: Goal, tactics: Tactics) {
+  require goal.may_slow.size == plan.runs.size
+  claim is_slowed(design, old plan, plan, goal.may_slow, goal.target)
 
   var level = goal
   for path, sketch in design.paths {
-    level.early[path] = goal.early[path] and sketch.parent == fork
+    level.may_slow[path] = goal.may_slow[path] and sketch.parent == fork
   }
 
   latest = plan.landings(design)[fork].last
@@ -86,8 +83,8 @@ fn level_fork(design: Design, edit plan: Plan, fork: Size, goal: Goal, tactics: 
   for start in [latest, min(latest + 2 * step_time, goal.target)] {
     level.target = start
     while latest <= level.target <= goal.target {
-      var trial = copy plan, awaited = List.filled(design.paths.size, 0)
-      delay_paths(design, edit trial, level, tactics, edit awaited, :respacing)
+      var trial = copy plan
+      _ = respace_paths(design, edit trial, level, tactics)
       landing = trial.landings(design)[fork]
       if landing.length() <= design.tolerance {
         plan = trial
@@ -99,37 +96,24 @@ fn level_fork(design: Design, edit plan: Plan, fork: Size, goal: Goal, tactics: 
   }
 }
 
-// Spacing is tried on every path before any gets a zigzag, since it takes no room, and often frees
-// the tiles that a zigzag needs.
-fn slow_down(design: Design, start: Plan, goal: Goal, tactics: [Tactic]) -> Plan {
-  claim is_slowed(design, start, result, goal.early, goal.target)
-
-  var adjusted = start, awaited = List.filled(design.paths.size, 0)
-  delay_paths(design, edit adjusted, goal, tactics, edit awaited, :respacing)
-  if adjusted.is_together(design) { return adjusted }
-
-  affordable = Goal { ..goal, target: zigzag_target(design, adjusted, goal, tactics, awaited) }
-  room = room_around(design, start, goal)
-  delay_paths(design, edit adjusted, affordable, tactics, edit awaited, :zigzags(room))
-  adjusted
-}
-
 // A finale that's still early gets all the help there is, from each path on its way that can be
 // slowed. But a fixed one is only waited for on the last such path.
 fn favoring_early_finales(
   design: Design,
   adjusted: Plan,
-  was_early: [Bool],
-  take tactics: List<Tactic>,
-) -> List<Tactic> {
+  goal: Goal,
+  take tactics: Tactics,
+) -> Tactics {
+  is_sparing = goal.budget.spending == :sparingly
   is_early = adjusted.early_paths(design)
   for finale in timing.finales(design.parents()) {
     if not is_early[finale] or design.paths[finale].is_fixed() { continue }
-    tactics[finale].spending = :freely
+    tactics.is_exempt[finale] = is_sparing
     var path = finale
-    while design.paths[path].parent is some(parent) and was_early[parent] {
+    while design.paths[path].parent is some(parent) and goal.may_slow[parent] {
       if not design.paths[parent].is_fixed() {
-        tactics[parent] = Tactic { goes_first: true, spending: :freely }
+        tactics.goes_first[parent] = true
+        tactics.is_exempt[parent] = is_sparing
       }
 
       path = parent
@@ -156,6 +140,20 @@ fn fixed_endings(design: Design) -> List<Bool> {
   ends_fixed
 }
 
+// Spacing is tried on every path before any gets a zigzag, since it takes no room, and often frees
+// the tiles that a zigzag needs.
+fn slow_down(design: Design, start: Plan, goal: Goal, tactics: Tactics) -> Plan {
+  claim is_slowed(design, start, result, goal.may_slow, goal.target)
+
+  var adjusted = start
+  has_waited = respace_paths(design, edit adjusted, goal, tactics)
+  if adjusted.is_together(design) { return adjusted }
+
+  affordable = Goal { ..goal, target: zigzag_target(design, adjusted, goal, tactics, has_waited) }
+  zigzag_paths(design, edit adjusted, affordable, tactics, has_waited)
+  adjusted
+}
+
 // The latest time that the budget lets the zigzags aim at. A delay on a shared path is paid for
 // once, but whatever that has no room for is paid for on each branch. Where that matters, the room
 // is tried out first.
@@ -163,60 +161,93 @@ fn zigzag_target(
   design: Design,
   plan: Plan,
   goal: Goal,
-  tactics: [Tactic],
-  awaited: [Micros],
+  tactics: Tactics,
+  has_waited: [Bool],
 ) -> Micros {
   claim result <= goal.target
 
   budget = goal.budget
   is_shared = List.filled_by(
     plan.runs.size,
-    path => goal.early[path] and plan.runs[path].course.fork.lanes > 0,
+    path => goal.may_slow[path] and plan.runs[path].course.fork.lanes > 0,
   )
   shared = List.filled_by(is_shared.size, path => path).filter(path => is_shared[path])
   hoped = budgets.affordable_target(design, plan, goal.target, budget, budgets.Limits())
   no_room = Map.of(shared, path => (path, 0))
   if budgets.affordable_target(design, plan, hoped, budget, no_room) == hoped { return hoped }
 
-  var trial = copy plan, to_come = copy awaited
-  room = room_around(design, plan, goal)
-  delay_paths(
-    design,
-    edit trial,
-    Goal { ..goal, early: is_shared, target: hoped },
-    tactics,
-    edit to_come,
-    :zigzags(room),
-  )
+  var trial = copy plan
+  only_shared = Goal { may_slow: is_shared, target: hoped, budget }
+  zigzag_paths(design, edit trial, only_shared, tactics, has_waited)
   limits =
     Map.of(shared, path => (path, trial.runs[path].track_time() - plan.runs[path].track_time()))
   budgets.affordable_target(design, plan, hoped, budget, limits)
 }
 
-// Slows each early path that would still land before the target by more than the tolerance, from
-// the push outward. So a delay that several finales need is made once, on the path that they share.
-// A fixed path leaves its delay to the paths after it.
-//
-// If a path `goes_first`, respacing leaves the rest of its delay for its zigzag, and not for the
-// paths after it. It notes in `awaited` how much is still to come by the end of each path.
-fn delay_paths(
+// If a path goes first and its spacing isn't enough, the rest of its delay is left for its zigzag,
+// and not for the paths after it. Returns which paths have waited for such a zigzag.
+fn respace_paths(design: Design, edit plan: Plan, goal: Goal, tactics: Tactics) -> List<Bool> {
+  require goal.may_slow.size == plan.runs.size
+  claim is_slowed(design, old plan, plan, goal.may_slow, goal.target)
+
+  var has_waited = List<Bool>()
+  var to_come = List<Delay>()  // What zigzags have yet to add, by the end of each path.
+  walk(design, edit plan, goal, tactics, (path, edit run, wanted) => {
+    var awaited = at_parent(design, to_come, path)
+    has_waited.push(awaited > 0)
+    if wanted is some(need) {
+      slowing.respace(design, edit run, Need { ..need, time: need.time - awaited })
+      if tactics.goes_first[path] and not need.is_met_by(design, run) {
+        awaited = need.time - run.track_time()
+      }
+    }
+
+    to_come.push(awaited)
+  })
+
+  has_waited
+}
+
+fn zigzag_paths(design: Design, edit plan: Plan, goal: Goal, tactics: Tactics, has_waited: [Bool]) {
+  require goal.may_slow.size == plan.runs.size
+  claim is_slowed(design, old plan, plan, goal.may_slow, goal.target)
+
+  var room = Room.around(design, plan.runs.map(run => run.course), tactics.uses_joins)
+  walk(design, edit plan, goal, tactics, (path, edit run, wanted) => {
+    need = wanted else return
+
+    // The zigzag that it waited for may have fallen short.
+    if has_waited[path] { slowing.respace(design, edit run, need) }
+    slowing.add_zigzag(design, edit run, need, edit room, path)
+  })
+}
+
+type Delay = Micros where it >= 0
+
+// The delay at the end of the path before this one, or 0 for the first path.
+fn at_parent(design: Design, delays: [Delay], path: Size) -> Delay {
+  if design.paths[path].parent is some(parent) { delays[parent] } else { 0 }
+}
+
+// Goes from the push outward, and has `slow` meet what each path still needs, if it may be slowed.
+// So a delay that several finales need is made once, on the path that they share. A fixed path
+// leaves its delay to the paths after it.
+fn walk(
   design: Design,
   edit plan: Plan,
   goal: Goal,
-  tactics: [Tactic],
-  edit awaited: [Micros],
-  take means: Means,
+  tactics: Tactics,
+  slow: fn(Size, edit Run, Need?),
 ) {
-  require goal.early.size == plan.runs.size
-  claim differs_only_where_early(old plan, plan, goal.early)
-  claim keeps_courses(design, old plan, plan)
+  require goal.may_slow.size == plan.runs.size
+  claim differs_only_where_early(old plan, plan, goal.may_slow)
   claim keeps_fixed_paths(design, old plan, plan)
   claim is_delayed_up_to(design, old plan, plan, goal.target)
 
   slack = plan.slack(design, goal.target)
   landings = plan.landings(design)
   var tile_count = plan.tile_count()
-  var delays = List<Micros>()  // How much later than before each path now ends.
+  var delays = List<Delay>()  // How much later than before each path now ends.
   for path, sketch in design.paths {
     invariant delays.size == path and plan.runs.size == design.paths.size
     invariant every done in 0..path { 0 <= delays[done] <= max(slack[done], 0) }
@@ -225,34 +256,20 @@ fn delay_paths(
     invariant every done in 0..path { is_later_by(design, old plan, plan, delays, done) }
 
     edit run = plan.runs[path]
-    var delay = if sketch.parent is some(parent) { delays[parent] } else { 0 }
-    var to_come = if sketch.parent is some(parent) { awaited[parent] } else { 0 }
-    if goal.early[path] and not sketch.is_fixed() {
-      Tactic { goes_first, spending } = tactics[path]
-
-      // Once the finales beyond it are level, it's up to this path to land them all.
-      apart = landings[path].length()
-      spread = if goes_first and apart <= design.tolerance { apart } else { 0 }
-      before = run.track_time()
-      other_tiles = tile_count - run.track_tiles()
-      budget = Budget { ..goal.budget.less(other_tiles), spending }
-      need = Need { time: before + slack[path] - delay, spread, budget }
-      if edit means is :zigzags(room) {
-        // The zigzag that it waited for may have fallen short.
-        if to_come > 0 { slowing.respace(design, edit run, need) }
-        slowing.add_zigzag(design, edit run, need, edit room, path)
-      } else {
-        slowing.respace(design, edit run, Need { ..need, time: need.time - to_come })
+    (before, other_tiles) = (run.track_time(), tile_count - run.track_tiles())
+    delay = at_parent(design, delays, path)
+    var need: Need? = none
+    if goal.may_slow[path] and not sketch.is_fixed() {
+      need = Need {
+        time: before + slack[path] - delay,
+        spread: tactics.spread(design, path, landings[path]),
+        budget: tactics.budget(path, goal.budget.less(other_tiles)),
       }
-
-      tile_count = other_tiles + run.track_tiles()
-      delay += run.track_time() - before
-      early_by = slack[path] - delay
-      if goes_first and early_by + spread > design.tolerance { to_come = early_by }
     }
 
-    if means is :respacing { awaited[path] = to_come }
-    delays.push(delay)
+    slow(path, edit run, need)
+    tile_count = other_tiles + run.track_tiles()
+    delays.push(delay + run.track_time() - before)
   }
 
   prove every path in 0..design.paths.size {
@@ -262,12 +279,22 @@ fn delay_paths(
   }
 }
 
+// Once the finales beyond a path that goes first are level, it's up to that path to land them all.
+// So it only has the part of the tolerance that they haven't used up.
+fn Tactics.spread(self, design: Design, path: Size, landing: timing.Span) -> Micros {
+  if @goes_first[path] and landing.length() <= design.tolerance { landing.length() } else { 0 }
+}
+
+fn Tactics.budget(self, path: Size, left: Budget) -> Budget {
+  if @is_exempt[path] { Budget { ..left, spending: :freely } } else { left }
+}
+
 // The path's own run takes longer by the part of its delay that its parent hasn't made.
 spec fn is_later_by(
   design: Design,
   before: Plan,
   after: Plan,
-  delays: [Micros],
+  delays: [Delay],
   path: Size,
 ) -> Bool {
   path < min(min(before.runs.size, after.runs.size), min(design.paths.size, delays.size))
@@ -275,7 +302,7 @@ spec fn is_later_by(
       == delays[path] - if design.paths[path].parent is some(parent) { delays[parent] } else { 0 }
 }
 
-proof fn delays_add_up(design: Design, before: Plan, after: Plan, delays: [Micros], path: Size) {
+proof fn delays_add_up(design: Design, before: Plan, after: Plan, delays: [Delay], path: Size) {
   require every each in 0..=path { is_later_by(design, before, after, delays, each) }
   decreases path
   claim path < delays.size

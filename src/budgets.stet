@@ -78,7 +78,7 @@ pub fn tiles_to_reach(
     if is_priced and slack > design.tolerance and not design.paths[path].is_fixed() { result >= 1 }
   }
 
-  step_time = units.micros(spacing.thriftiest(design).step_time(design.tile.thickness))
+  step_time = spacing.thriftiest_step_time(design)
   slack = plan.slack(design, target)
   var tiles = 0
   var delays = List<Micros>()  // How much later each path would end.

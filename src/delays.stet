@@ -1,148 +1,26 @@
-// Holds back the early branches until the latest one arrives.
+// Walks the tree of paths, and slows each early one by what its finales still need.
 import ./budgets { Budget }
 import ./design { Design }
 import ./plan {
-  Plan, Run, differs_only_where_early, is_adjusted_from, is_delayed_up_to, is_slowed,
-  keeps_fixed_paths,
+  Plan, Run, differs_only_where_early, is_delayed_up_to, is_slowed, keeps_fixed_paths,
 }
 import ./room { Room }
 import ./slowing { Need }
-import ./spacing
 import ./timing
 import ./units { Micros }
 
-// How one try compares with another, field by field. Less is better.
-data TryRank { is_over_budget: Bool, timing_gap: Micros }
-
-TryRank is Ordered
-
-fn TryRank.of(design: Design, plan: Plan, budget: Budget) -> TryRank {
-  TryRank {
-    is_over_budget: not budget.allows(plan.tile_count()),
-    timing_gap: plan.timing_gap(design),
-  }
-}
-
 // Which paths may be slowed, when their finales should land, and what the whole plan may spend. A
 // fixed path is never slowed, even if it's marked.
-data Goal { may_slow: List<Bool>, target: Micros, budget: Budget }
+pub data Goal { may_slow: List<Bool>, target: Micros, budget: Budget }
 
 // If a path `goes_first`, the paths after it wait for its zigzag. If it `is_exempt`, it spends
 // freely though the budget is sparing. `uses_joins` is whether zigzags may take the floor where one
 // path leads on to another with no fork.
-data Tactics { goes_first: List<Bool>, is_exempt: List<Bool>, uses_joins: Bool }
-
-// A path can't be slowed once any finale beyond it is on time, so a neighbor's spacing can leave a
-// finale with more to make up than it can. Or tiles that were spared may be the only way to slow
-// it. So if a finale is left early, there's a second try.
-pub fn adjust(
-  design: Design,
-  drawn: Plan,
-  budget: Budget = Budget {},
-  uses_joins: Bool = true,
-) -> Plan {
-  claim is_adjusted_from(design, drawn, result)
-
-  goal = Goal { may_slow: drawn.early_paths(design), target: drawn.last_arrival(design), budget }
-
-  usual = Tactics {
-    goes_first: fixed_endings(design),
-    is_exempt: List.filled(design.paths.size, false),
-    uses_joins,
-  }
-
-  first_try = slow_down(design, drawn, goal, usual)
-  tactics = favoring_early_finales(design, first_try, goal, usual)
-  if tactics == usual { return first_try }
-
-  var leveled = drawn
-  for path, goes_first in reverse tactics.goes_first {
-    invariant is_slowed(design, drawn, leveled, goal.may_slow, goal.target)
-
-    if goes_first { level_fork(design, edit leveled, path, goal, tactics) }
-  }
-
-  second_try = slow_down(design, leveled, goal, tactics)
-  is_better = TryRank.of(design, second_try, budget) < TryRank.of(design, first_try, budget)
-  if is_better { second_try } else { first_try }
-}
-
-// Respaces the branches of a fork so that its finales land together, if that can be done. A short
-// path's time goes up in steps, so even the latest may have to be slowed for another to match it.
-fn level_fork(design: Design, edit plan: Plan, fork: Size, goal: Goal, tactics: Tactics) {
-  require goal.may_slow.size == plan.runs.size
-  claim is_slowed(design, old plan, plan, goal.may_slow, goal.target)
-
-  var level = goal
-  for path, sketch in design.paths {
-    level.may_slow[path] = goal.may_slow[path] and sketch.parent == fork
-  }
-
-  latest = plan.landings(design)[fork].last
-  step_time = units.micros(spacing.thriftiest(design).step_time(design.tile.thickness))
-  for start in [latest, min(latest + 2 * step_time, goal.target)] {
-    level.target = start
-    while latest <= level.target <= goal.target {
-      var trial = copy plan
-      _ = respace_paths(design, edit trial, level, tactics)
-      landing = trial.landings(design)[fork]
-      if landing.length() <= design.tolerance {
-        plan = trial
-        return
-      }
-
-      level.target = landing.first + design.tolerance
-    }
-  }
-}
-
-// A finale that's still early gets all the help there is, from each path on its way that can be
-// slowed. But a fixed one is only waited for on the last such path.
-fn favoring_early_finales(
-  design: Design,
-  adjusted: Plan,
-  goal: Goal,
-  take tactics: Tactics,
-) -> Tactics {
-  is_sparing = goal.budget.spending == :sparingly
-  is_early = adjusted.early_paths(design)
-  for finale in timing.finales(design.parents()) {
-    if not is_early[finale] or design.paths[finale].is_fixed() { continue }
-    tactics.is_exempt[finale] = is_sparing
-    var path = finale
-    while design.paths[path].parent is some(parent) and goal.may_slow[parent] {
-      if not design.paths[parent].is_fixed() {
-        tactics.goes_first[parent] = true
-        tactics.is_exempt[parent] = is_sparing
-      }
-
-      path = parent
-    }
-  }
-
-  tactics
-}
-
-// Which paths are followed by fixed ones all the way to a finale, or are a fixed finale themselves.
-// They always go first, since a fixed finale can make up nothing.
-fn fixed_endings(design: Design) -> List<Bool> {
-  var ends_fixed = List.filled(design.paths.size, false)
-  for finale in timing.finales(design.parents()) {
-    ends_fixed[finale] = design.paths[finale].is_fixed()
-  }
-
-  for path, sketch in reverse design.paths {
-    if sketch.is_fixed() and ends_fixed[path] and sketch.parent is some(parent) {
-      ends_fixed[parent] = true
-    }
-  }
-
-  ends_fixed
-}
+pub data Tactics { goes_first: List<Bool>, is_exempt: List<Bool>, uses_joins: Bool }
 
 // Spacing is tried on every path before any gets a zigzag, since it takes no room, and often frees
 // the tiles that a zigzag needs.
-fn slow_down(design: Design, start: Plan, goal: Goal, tactics: Tactics) -> Plan {
+pub fn slow_down(design: Design, start: Plan, goal: Goal, tactics: Tactics) -> Plan {
   claim is_slowed(design, start, result, goal.may_slow, goal.target)
 
   var adjusted = start
@@ -186,7 +64,7 @@ fn zigzag_target(
 
 // If a path goes first and its spacing isn't enough, the rest of its delay is left for its zigzag,
 // and not for the paths after it. Returns which paths have waited for such a zigzag.
-fn respace_paths(design: Design, edit plan: Plan, goal: Goal, tactics: Tactics) -> List<Bool> {
+pub fn respace_paths(design: Design, edit plan: Plan, goal: Goal, tactics: Tactics) -> List<Bool> {
   require goal.may_slow.size == plan.runs.size
   claim is_slowed(design, old plan, plan, goal.may_slow, goal.target)
 

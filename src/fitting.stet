@@ -4,9 +4,9 @@
 // needed. So the plans that can land together are a series that's the same for any stock, and the
 // stock only says how far along it to go.
 import ./budgets { Budget, lower_bound }
-import ./delays
 import ./design { Design, Stock }
 import ./plan { Plan, is_adjusted_from }
+import ./tactics
 
 // A plan as it's drawn at one starting gap, and how to slow it. The budget has no limit yet.
 // `uses_joins` is whether it may take the floor where one path leads on to another with no fork.
@@ -14,7 +14,7 @@ pub data Attempt { drawn: Plan, budget: Budget = Budget {}, uses_joins: Bool = t
 
 // With none, it takes all the tiles that it wants.
 pub fn Attempt.with_tiles(self, design: Design, tiles: Int?) -> Plan {
-  delays.adjust(design, @drawn, Budget { ..@budget, tiles }, @uses_joins)
+  tactics.adjust(design, @drawn, Budget { ..@budget, tiles }, @uses_joins)
 }
 
 // `best` takes no more tiles than `high`, and the search has given up on the budgets from `bottom`

@@ -1,6 +1,5 @@
 // Chooses the plan for a design.
 import ./budgets { Budget }
-import ./delays
 import ./design { Design, Stock }
 import ./fitting { Attempt }
 import ./layout { Course }
@@ -8,6 +7,7 @@ import ./plan {
   Plan, differs_only_where_early, is_adjusted_from, is_delayed_up_to, keeps_fixed_paths,
 }
 import ./spacing
+import ./tactics
 import ./units { Micros }
 
 // It takes more tiles than she owns, even with the widest spacing on every path that isn't fixed.
@@ -114,7 +114,7 @@ pub spec fn can_land(design: Design, courses: [Course], stock: Int) -> Bool {
   (attempts(design, courses) returns all
       and all.any(attempt => fitting.is_enough(design, attempt, stock)))
     or (plan.as_drawn(design, courses, widest_gap(design)) returns widest
-      and delays.adjust(design, widest, Budget { tiles: 0 }).is_together(design))
+      and tactics.adjust(design, widest, Budget { tiles: 0 }).is_together(design))
 }
 
 // The fastest spacing leaves the least for zigzags to make up, but a wider one may suit the stock.
@@ -175,7 +175,7 @@ pub fn choose(design: Design, courses: [Course]) -> Choice {
   }
 
   // With no tiles to spend, the widest spacing fits any stock that's accepted.
-  frugal = Choice { drawn: widest, adjusted: delays.adjust(design, widest, Budget { tiles: 0 }) }
+  frugal = Choice { drawn: widest, adjusted: tactics.adjust(design, widest, Budget { tiles: 0 }) }
   if frugal.adjusted.is_together(design) { return frugal }
   best = if choices.is_empty() { frugal } else { best_of(design, choices) }
   Choice { ..best, is_stock_short: not too_large.is_empty() }

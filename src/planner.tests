@@ -89,7 +89,7 @@ test "a tooth grows to make up for one that was crowded out" {
     path p5 red after p0 1500,3500
     """)
   drawn = plan.as_drawn(design, layout.lay_out(design), 22)
-  expect delays.adjust(design, drawn).timing_gap(design) <= 50_000
+  expect tactics.adjust(design, drawn).timing_gap(design) <= 50_000
 }
 
 test "with a short stock the latest path starts wider too, and that sets the time" {

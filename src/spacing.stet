@@ -192,6 +192,10 @@ pub fn thriftiest(design: Design) -> Measurement {
   gaps.max_by(each => each.step_time(design.tile.thickness)) else panic("there are measurements")
 }
 
+pub fn thriftiest_step_time(design: Design) -> Micros {
+  units.micros(thriftiest(design).step_time(design.tile.thickness))
+}
+
 // A detour aims this far short of its time, so that rounding can't take it over.
 pub const safety_margin: Micros = 50
 

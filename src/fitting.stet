@@ -7,6 +7,7 @@ import ./budgets { Budget, lower_bound }
 import ./design { Design, Stock }
 import ./plan { Plan, is_adjusted_from }
 import ./tactics
+import ./units { Micros }
 
 // A plan as it's drawn at one starting gap, and how to slow it. The budget has no limit yet.
 // `uses_joins` is whether it may take the floor where one path leads on to another with no fork.
@@ -15,6 +16,116 @@ pub data Attempt { drawn: Plan, budget: Budget = Budget {}, uses_joins: Bool = t
 // With none, it takes all the tiles that it wants.
 pub fn Attempt.with_tiles(self, design: Design, tiles: Int?) -> Plan {
   tactics.adjust(design, @drawn, Budget { ..@budget, tiles }, @uses_joins)
+}
+
+// If `is_stock_short`, there's a timing gap, and some other plan takes more tiles than she owns.
+pub data Choice { drawn: Plan, adjusted: Plan, is_stock_short: Bool = false }
+
+pub fn Choice.lands(self, design: Design) -> Bool { @adjusted.is_together(design) }
+
+// The choice is one of these attempts, adjusted.
+spec fn Choice.is_from(self, design: Design, attempts: [Attempt]) -> Bool {
+  attempts.any(attempt => identical(attempt.drawn, @drawn))
+    and is_adjusted_from(design, @drawn, @adjusted)
+}
+
+// The best plan that her stock allows. `widest` is the plan as drawn at the widest gap.
+pub fn best_fit(design: Design, attempts: [Attempt], widest: Plan) -> Choice {
+  claim result.is_from(design, attempts) or identical(result.drawn, widest)
+  claim is_adjusted_from(design, result.drawn, result.adjusted)
+  claim result.lands(design)
+    == (attempts.any(attempt => is_enough(design, attempt, design.tiles_owned()))
+      or frugal(design, widest).lands(design))
+
+  Tried { affordable, too_large } = try_attempts(design, attempts)
+  if affordable.any(choice => choice.lands(design)) { return best_choice(design, affordable) }
+
+  last_resort = frugal(design, widest)
+  if last_resort.lands(design) { return last_resort }
+
+  // Nothing lands, so it's the smallest timing gap that counts.
+  choices = affordable + ration_each(design, too_large)
+  best = if choices.is_empty() { last_resort } else { best_choice(design, choices) }
+  Choice { ..best, is_stock_short: not too_large.is_empty() }
+}
+
+// The plans that the stock is enough for, and the attempts that gave none.
+data Tried { affordable: List<Choice> = [], too_large: List<Attempt> = [] }
+
+// It stops at a plan that none could better.
+fn try_attempts(design: Design, attempts: [Attempt]) -> Tried {
+  claim every choice in result.affordable { choice.is_from(design, attempts) }
+  claim every large in result.too_large { attempts.any(attempt => identical(attempt, large)) }
+  claim result.affordable.any(choice => choice.lands(design))
+    == attempts.any(attempt => is_enough(design, attempt, design.tiles_owned()))
+
+  owned = design.tiles_owned()
+  var tried = Tried {}
+  for done, attempt in attempts {
+    invariant every choice in tried.affordable { choice.is_from(design, attempts) }
+    invariant every large in tried.too_large { attempts.any(each => identical(each, large)) }
+    invariant tried.affordable.any(choice => choice.lands(design))
+      == attempts[..done].any(each => is_enough(design, each, owned))
+
+    adjusted = first_affordable(design, attempt, owned) else {
+      tried.too_large.push(attempt)
+      continue
+    }
+
+    rank = PlanRank.of(design, adjusted)
+    tried.affordable.push(Choice { drawn: attempt.drawn, adjusted })
+    if rank == flawless { break }
+  }
+
+  tried
+}
+
+fn ration_each(design: Design, attempts: [Attempt]) -> List<Choice> {
+  claim every choice in result {
+    choice.is_from(design, attempts) and not choice.lands(design)
+  }
+
+  attempts.filter_map(attempt => {
+    Choice { drawn: attempt.drawn, adjusted: try rationed(design, attempt, design.tiles_owned()) }
+  })
+}
+
+// With no tiles to spend, the widest spacing fits any stock that's accepted.
+pub fn frugal(design: Design, widest: Plan) -> Choice {
+  Choice { drawn: widest, adjusted: tactics.adjust(design, widest, Budget { tiles: 0 }) }
+}
+
+fn best_choice(design: Design, choices: [Choice]) -> Choice {
+  claim choices.any(choice => identical(choice, result))
+  claim result.lands(design) == choices.any(choice => choice.lands(design))
+
+  choices.min_by(choice => PlanRank.of(design, choice.adjusted)) else panic("there's a choice")
+}
+
+// How a plan compares with others, field by field. Less is better. Finishing together comes first,
+// and her choice of colors second.
+data PlanRank { beyond_tolerance: Micros, borrowed_tiles: Int }
+
+PlanRank is Ordered
+
+const flawless = PlanRank { beyond_tolerance: 0, borrowed_tiles: 0 }
+
+fn PlanRank.of(design: Design, adjusted: Plan) -> PlanRank {
+  PlanRank {
+    beyond_tolerance: adjusted.beyond_tolerance(design),
+    borrowed_tiles: borrowed_tiles(design, adjusted),
+  }
+}
+
+// How many tiles wouldn't get their path's color.
+fn borrowed_tiles(design: Design, adjusted: Plan) -> Int {
+  var left = design.stock.map(color => Int(color.owned))
+  left[design.paths[0].color] -= 1  // The tile that's pushed.
+  for path, run in adjusted.runs {
+    left[design.paths[path].color] -= run.track_tiles() + run.course.fork.added_tiles()
+  }
+
+  left.sum(tiles => max(-tiles, 0))
 }
 
 // `best` takes no more tiles than `high`, and the search has given up on the budgets from `bottom`
@@ -61,7 +172,7 @@ pub spec fn is_enough(design: Design, attempt: Attempt, stock: Int) -> Bool {
 
 // The first plan in the series that the stock is enough for. The series begins with one that has
 // all the tiles that it wants, and if that lands together, goes on to those that do with fewer.
-pub fn first_affordable(design: Design, attempt: Attempt, stock: Int) -> Plan? {
+fn first_affordable(design: Design, attempt: Attempt, stock: Int) -> Plan? {
   claim if result is some(adjusted) {
     is_adjusted_from(design, attempt.drawn, adjusted) and adjusted.tile_count() <= stock
   }
@@ -90,7 +201,7 @@ pub fn first_affordable(design: Design, attempt: Attempt, stock: Int) -> Plan? {
 // Shares out a stock that can't close the timing gap. Now and then that closes it after all, by
 // luck. One more tile could spoil such a plan, so it's passed over for one with a tile less.
 // Returns none if the paths themselves take too many.
-pub fn rationed(design: Design, attempt: Attempt, stock: Int) -> Plan? {
+fn rationed(design: Design, attempt: Attempt, stock: Int) -> Plan? {
   claim if result is some(adjusted) {
     is_adjusted_from(design, attempt.drawn, adjusted) and adjusted.tile_count() <= stock
   }

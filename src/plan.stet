@@ -161,6 +161,11 @@ pub fn Plan.timing_gap(self, design: Design) -> Micros {
 
 pub fn Plan.is_together(self, design: Design) -> Bool { @timing_gap(design) <= design.tolerance }
 
+// How far the timing gap is over the tolerance, or 0 if the finales land together.
+pub fn Plan.beyond_tolerance(self, design: Design) -> Micros {
+  max(@timing_gap(design) - design.tolerance, 0)
+}
+
 // For each path, when the first and the last of the finales that it leads to land.
 pub fn Plan.landings(self, design: Design) -> List<timing.Span> {
   timing.landings(design.parents(), @arrivals(design))

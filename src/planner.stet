@@ -1,20 +1,13 @@
 // Chooses the plan for a design.
 import ./budgets { Budget }
 import ./design { Design, Stock }
-import ./fitting { Attempt }
+import ./fitting { Attempt, Choice }
 import ./layout { Course }
-import ./plan {
-  Plan, differs_only_where_early, is_adjusted_from, is_delayed_up_to, keeps_fixed_paths,
-}
+import ./plan { Plan, differs_only_where_early, is_delayed_up_to, keeps_fixed_paths }
 import ./spacing
-import ./tactics
-import ./units { Micros }
 
 // It takes more tiles than she owns, even with the widest spacing on every path that isn't fixed.
 pub data TooFewTiles { needed: Int }
-
-// If `is_stock_short`, there's a timing gap, and some other plan takes more tiles than she owns.
-pub data Choice { drawn: Plan, adjusted: Plan, is_stock_short: Bool = false }
 
 const widenings = 8
 
@@ -85,36 +78,12 @@ fn attempts(design: Design, courses: [Course]) -> List<Attempt> {
   usual + last_resorts
 }
 
-// How many tiles wouldn't get their path's color.
-fn borrowed_tiles(design: Design, adjusted: Plan) -> Int {
-  var left = design.stock.map(color => Int(color.owned))
-  left[design.paths[0].color] -= 1  // The tile that's pushed.
-  for path, run in adjusted.runs {
-    left[design.paths[path].color] -= run.track_tiles() + run.course.fork.added_tiles()
-  }
-
-  left.sum(tiles => max(-tiles, 0))
-}
-
-// Less is better. Finishing together comes first, and her choice of colors second.
-fn shortcomings(design: Design, adjusted: Plan) -> (Micros, Int) {
-  (max(adjusted.timing_gap(design) - design.tolerance, 0), borrowed_tiles(design, adjusted))
-}
-
-fn best_of(design: Design, choices: [Choice]) -> Choice {
-  claim choices.any(choice => identical(choice, result))
-  claim result.adjusted.is_together(design)
-    == choices.any(choice => choice.adjusted.is_together(design))
-
-  choices.min_by(choice => shortcomings(design, choice.adjusted)) else panic("there's a choice")
-}
-
 // Whether some plan lands together with this many tiles, if the paths themselves fit them.
 pub spec fn can_land(design: Design, courses: [Course], stock: Int) -> Bool {
   (attempts(design, courses) returns all
       and all.any(attempt => fitting.is_enough(design, attempt, stock)))
     or (plan.as_drawn(design, courses, widest_gap(design)) returns widest
-      and tactics.adjust(design, widest, Budget { tiles: 0 }).is_together(design))
+      and fitting.frugal(design, widest).lands(design))
 }
 
 // The fastest spacing leaves the least for zigzags to make up, but a wider one may suit the stock.
@@ -134,51 +103,9 @@ pub fn choose(design: Design, courses: [Course]) -> Choice {
     result.adjusted.is_together(design) == can_land(design, courses, design.tiles_owned())
   }
 
-  owned = design.tiles_owned()
   widest = plan.as_drawn(design, courses, widest_gap(design))
-  if widest.tile_count() > owned { fail TooFewTiles { needed: widest.tile_count() } }
-
-  all = attempts(design, courses)
-  var choices = List<Choice>(), too_large = List<Attempt>()
-  for done, attempt in all {
-    invariant every choice in choices {
-      is_as_drawn(design, courses, choice.drawn)
-        and is_adjusted_from(design, choice.drawn, choice.adjusted)
-    }
-
-    invariant every each in too_large { is_as_drawn(design, courses, each.drawn) }
-    invariant choices.any(choice => choice.adjusted.is_together(design))
-      == all[..done].any(each => fitting.is_enough(design, each, owned))
-
-    adjusted = fitting.first_affordable(design, attempt, owned) else {
-      too_large.push(attempt)
-      continue
-    }
-
-    choice = Choice { drawn: attempt.drawn, adjusted }
-    if shortcomings(design, adjusted) == (0, 0) { return choice }
-    choices.push(choice)
-  }
-
-  if choices.any(choice => choice.adjusted.is_together(design)) { return best_of(design, choices) }
-
-  for attempt in too_large {
-    invariant every choice in choices {
-      is_as_drawn(design, courses, choice.drawn)
-        and is_adjusted_from(design, choice.drawn, choice.adjusted)
-    }
-
-    invariant every choice in choices { not choice.adjusted.is_together(design) }
-
-    adjusted = fitting.rationed(design, attempt, owned) else continue
-    choices.push(Choice { drawn: attempt.drawn, adjusted })
-  }
-
-  // With no tiles to spend, the widest spacing fits any stock that's accepted.
-  frugal = Choice { drawn: widest, adjusted: tactics.adjust(design, widest, Budget { tiles: 0 }) }
-  if frugal.adjusted.is_together(design) { return frugal }
-  best = if choices.is_empty() { frugal } else { best_of(design, choices) }
-  Choice { ..best, is_stock_short: not too_large.is_empty() }
+  if widest.tile_count() > design.tiles_owned() { fail TooFewTiles { needed: widest.tile_count() } }
+  fitting.best_fit(design, attempts(design, courses), widest)
 }
 
 // Owning more tiles never turns a plan that finishes together into one that doesn't.
@@ -214,7 +141,7 @@ fn best_with_more_tiles(design: Design, courses: [Course]) -> Plan {
     plans.push(attempt.with_tiles(design, tiles))
   }
 
-  plans.min_by(each => (shortcomings(design, each).0, each.tile_count()))
+  plans.min_by(each => (each.beyond_tolerance(design), each.tile_count()))
     else panic("there's an attempt")
 }
 

@@ -1,6 +1,7 @@
 import ./design_file
 import ./layout
 import ./samples
+import ./tactics
 
 // One long branch, and two that are mirror images and need long zigzags.
 fn chosen_with(stock: Str, fixes: Str = "") -> (Design, Plan) {

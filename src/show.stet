@@ -2,6 +2,7 @@
 import ./colors
 import ./crossings
 import ./design { Design }
+import ./fitting { Choice }
 import ./inspection { Fault }
 import ./layout
 import ./plan { Plan, differs_only_where_early }
@@ -112,7 +113,7 @@ pub fn build(design: Design) -> Show {
 }
 
 // A crossing is looked for first, so that it's refused as one whatever her stock and her speeds.
-fn choose_plan(design: Design) -> planner.Choice {
+fn choose_plan(design: Design) -> Choice {
   courses = layout.lay_out(design)
   crossings.check(design, courses)
   planner.choose(design, courses)

@@ -14,12 +14,11 @@ import ./units { Micros }
 pub data Attempt { drawn: Plan, budget: Budget = Budget {}, uses_joins: Bool = true }
 
 // With none, it takes all the tiles that it wants.
-pub fn Attempt.with_tiles(self, design: Design, tiles: Int?) -> Plan {
+fn Attempt.with_tiles(self, design: Design, tiles: Int?) -> Plan {
   tactics.adjust(design, @drawn, Budget { ..@budget, tiles }, @uses_joins)
 }
 
-// If `is_stock_short`, there's a timing gap, and some other plan takes more tiles than she owns.
-pub data Choice { drawn: Plan, adjusted: Plan, is_stock_short: Bool = false }
+pub data Choice { drawn: Plan, adjusted: Plan, shortage: Shortage? = none }
 
 pub fn Choice.lands(self, design: Design) -> Bool { @adjusted.is_together(design) }
 
@@ -46,7 +45,7 @@ pub fn best_fit(design: Design, attempts: [Attempt], widest: Plan) -> Choice {
   // Nothing lands, so it's the smallest timing gap that counts.
   choices = affordable + ration_each(design, too_large)
   best = if choices.is_empty() { last_resort } else { best_choice(design, choices) }
-  Choice { ..best, is_stock_short: not too_large.is_empty() }
+  Choice { ..best, shortage: if too_large.is_empty() { none } else { Shortage { attempts } } }
 }
 
 // The plans that the stock is enough for, and the attempts that gave none.
@@ -126,6 +125,23 @@ fn borrowed_tiles(design: Design, adjusted: Plan) -> Int {
   }
 
   left.sum(tiles => max(-tiles, 0))
+}
+
+// None of these attempts landed together, and some of them take more tiles than she owns.
+pub type Shortage { attempts: List<Attempt> }
+
+// Makes the attempts again with a larger stock, so it may be slow. Returns the best plan, and the
+// smallest of those that are as good.
+pub fn Shortage.best_with_tiles(self, design: Design, tiles: Int) -> Plan {
+  var plans = List<Plan>()
+  for attempt in @attempts.sorted_by(each => lower_bound(design, each.drawn)) {
+    fewest = lower_bound(design, attempt.drawn)
+    if plans.any(each => each.is_together(design) and each.tile_count() <= fewest) { break }
+    plans.push(attempt.with_tiles(design, tiles))
+  }
+
+  plans.min_by(each => (each.beyond_tolerance(design), each.tile_count()))
+    else panic("there's an attempt")
 }
 
 // `best` takes no more tiles than `high`, and the search has given up on the budgets from `bottom`

@@ -1,6 +1,7 @@
 import cli
 import io
 import system
+import ./advice
 import ./design_file
 import ./picture
 import ./setup_list
@@ -46,7 +47,7 @@ fn run(options: Options) {
 
   (source, target) = (options.design.path(), options.picture.path())
   if not ends_in_svg(target.display()) { fail WrongPicture.not_svg }
-  planned = show.build(design_file.parse(io.read_text(source)))
+  show.Built { show: planned, shortage } = show.build(design_file.parse(io.read_text(source)))
   if io.is_same_file(source, target) { fail WrongPicture.is_design }
 
   // A save follows links, so the file that it would replace may have another name.
@@ -55,8 +56,11 @@ fn run(options: Options) {
   }
 
   io.save(target, picture.draw(planned))
+
+  // With a short stock this makes more plans, which is slow, so it waits for the picture.
+  advised = advice.work_out(planned.design, planned.plan, shortage)
   io.with_stdout(add => {
-    add(setup_list.write(planned))
+    add(setup_list.write(planned, advised))
     if options.tiles { add("\n{setup_list.tile_table(planned)}") }
   })
 }

@@ -1,7 +1,7 @@
 import ./samples
 
 test "each tile is drawn standing, and starts to fall at its time" {
-  svg = draw(show.build(samples.straight()))
+  svg = draw(show.build(samples.straight()).show)
   expect svg.count("<rect id=\"tile") == 51
   line = svg.lines().first_where(each => each.contains("\"tile11\"")) else panic("it's drawn")
   expect line.contains(
@@ -13,13 +13,13 @@ test "each tile is drawn standing, and starts to fall at its time" {
 }
 
 test "a tile meets the next one's face just as that one is struck" {
-  planned = show.build(samples.straight())
+  planned = show.build(samples.straight()).show
   (time, angle) = fall(planned, 10, 11)[1]
   expect time == planned.tiles[11].struck
   expect extent(planned.design.tile, angle).1.is_near(16, 1e-9)
 }
 
 test "a name can't add markup" {
-  svg = draw(show.build(samples.with_lines("path <b>&co red 0,0 1000,0")))
+  svg = draw(show.build(samples.with_lines("path <b>&co red 0,0 1000,0")).show)
   expect svg.contains("&lt;b&gt;&amp;co") and not svg.contains("<b>")
 }

@@ -126,35 +126,3 @@ pub proof fn more_tiles_never_spoil(design: Design, stock: List<Stock>, courses:
     }
   }
 }
-
-// Beyond this many more tiles, a plan would take too long to make just to count them.
-const most_counted = 1_000_000
-
-// The best plan that a larger stock would give, and the smallest of those that are as good.
-fn best_with_more_tiles(design: Design, courses: [Course]) -> Plan {
-  tiles = design.tiles_owned() + most_counted
-  all = attempts(design, courses) catch plan.TooShort(_) { panic("they were drawn once already") }
-  var plans = List<Plan>()
-  for attempt in all.sorted_by(each => budgets.lower_bound(design, each.drawn)) {
-    fewest = budgets.lower_bound(design, attempt.drawn)
-    if plans.any(each => each.is_together(design) and each.tile_count() <= fewest) { break }
-    plans.push(attempt.with_tiles(design, tiles))
-  }
-
-  plans.min_by(each => (each.beyond_tolerance(design), each.tile_count()))
-    else panic("there's an attempt")
-}
-
-// About how many more tiles it would take to close the timing gap. If the stock is short, they're
-// counted in the plan that a larger one would give. What there's no room for is only estimated.
-pub fn tiles_to_close(design: Design, adjusted: Plan, is_stock_short: Bool) -> Int {
-  var counted = adjusted
-  if is_stock_short {
-    ample = best_with_more_tiles(design, adjusted.runs.map(run => run.course))
-    if ample.tile_count() > design.tiles_owned() { counted = ample }
-  }
-
-  counted.tile_count()
-    - adjusted.tile_count()
-    + budgets.tiles_to_reach(design, counted, counted.last_arrival(design), :sparingly)
-}

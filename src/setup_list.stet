@@ -1,8 +1,8 @@
 // The text that the builder works from. Tiles are numbered from 1, a path at a time.
 import unicode
+import ./advice { Advice }
 import ./design { Design }
 import ./layout
-import ./planner
 import ./room
 import ./show { Show }
 import ./spacing { Stretch }
@@ -10,13 +10,14 @@ import ./timing
 import ./wording
 import ./zigzag { Tooth }
 
-pub fn write(show: Show) -> Text {
+pub fn write(show: Show, advice: Advice?) -> Text {
   claim result.contains(verdict(show))
 
   size = show.design.tile
   var text = "{show.tiles.size} tiles of {size.height} x {size.width} x {size.thickness} mm. "
   text.add("Places are x,y in mm, and gaps are face to face.\n\n")
-  text.add("{finale_table(show)}\n{verdict(show)}\n{advice(show)}\n{stock_table(show)}")
+  text.add("{finale_table(show)}\n{verdict(show)}\n{advice_lines(show, advice)}\n")
+  text.add(stock_table(show))
   if show.design.has_spacers() { text.add("\n{spacer_table(show)}") }
 
   var first = 0
@@ -60,23 +61,19 @@ pub fn verdict(show: Show) -> Text {
   "Timing gap: {wording.milliseconds(gap)}, {comparison} the tolerance of {tolerance}."
 }
 
-// What a timing gap that's over the tolerance would take to close, or why it can't be closed.
-fn advice(show: Show) -> Text {
+fn advice_lines(show: Show, advice: Advice?) -> Text {
   design = show.design
-  if show.plan.is_together(design) { return "" }
-
-  times = show.plan.arrivals(design)
-  earliest =
-    timing.finales(design.parents()).min_by(path => times[path]) else panic("there's a finale")
-  if design.paths[earliest].is_fixed() {
-    return "Path {design.paths[earliest].name} is fixed, so it can't be slowed.\n"
+  match advice {
+    none => ""
+    some(:fixed_finale(path)) => "Path {design.paths[path].name} is fixed, so it can't be slowed.\n"
+    some(:more_tiles(tiles)) => {
+      more = tiles.with_noun("more tile", "more tiles")
+      left = design.tiles_owned() - show.tiles.size
+      straight = (room.narrowest_slot * layout.bend_radius(design)).ceil()
+      "Closing it takes about {more}, and the stock has {left} left.\n"
+        + "A zigzag also needs a straight of {straight} mm, clear of forks, with free floor beside it.\n"
+    }
   }
-
-  more = planner.tiles_to_close(design, show.plan, show.is_stock_short)
-  left = design.tiles_owned() - show.tiles.size
-  straight = (room.narrowest_slot * layout.bend_radius(design)).ceil()
-  "Closing it takes about {more.with_noun("more tile", "more tiles")}, and the stock has {left} left.\n"
-    + "A zigzag also needs a straight of {straight} mm, clear of forks, with free floor beside it.\n"
 }
 
 fn stock_table(show: Show) -> Text {

@@ -2,7 +2,7 @@
 import ./colors
 import ./crossings
 import ./design { Design }
-import ./fitting { Choice }
+import ./fitting { Choice, Shortage }
 import ./inspection { Fault }
 import ./layout
 import ./plan { Plan, differs_only_where_early }
@@ -13,12 +13,11 @@ import ./tiles { Tile }
 import ./wording
 
 // `drawn` is the plan before any path was delayed. `colors` has each tile's color, as a position in
-// the design's stock. `is_stock_short` says whether more tiles might close a timing gap.
+// the design's stock.
 pub type Show {
   pub readonly design: Design,
   pub readonly drawn: Plan,
   pub readonly plan: Plan,
-  pub readonly is_stock_short: Bool,
   pub readonly tiles: List<Tile>,
   pub readonly colors: List<Size>,
 }
@@ -74,9 +73,12 @@ pub type Show {
 // Why the design can't be built, in words for the builder.
 pub data Refusal { message: Text }
 
-pub fn build(design: Design) -> Show {
+// A show, and what it takes to advise her if the stock was too small for its finales to land.
+pub data Built { show: Show, shortage: Shortage? }
+
+pub fn build(design: Design) -> Built {
   // A show's claims are about its own design, so that has to be hers.
-  claim if succeeds { identical(result.design, design) }
+  claim if succeeds { identical(result.show.design, design) }
 
   chosen = choose_plan(design) catch e {
     fail Refusal {
@@ -102,14 +104,8 @@ pub fn build(design: Design) -> Show {
   }
 
   painted = colors.paint(placed.map(tile => design.paths[tile.path].color), design.stock)
-  Show {
-    design,
-    drawn: chosen.drawn,
-    plan: chosen.adjusted,
-    is_stock_short: chosen.is_stock_short,
-    tiles: placed,
-    colors: painted,
-  }
+  show = Show { design, drawn: chosen.drawn, plan: chosen.adjusted, tiles: placed, colors: painted }
+  Built { show, shortage: chosen.shortage }
 }
 
 // A crossing is looked for first, so that it's refused as one whatever her stock and her speeds.

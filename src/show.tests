@@ -11,9 +11,9 @@ fn refusal(design: Design) -> Text {
 }
 
 test "tiles are spaced wider when the stock is short" {
-  expect build(with_stock("stock red 51")).tiles.size == 51
-  expect build(with_stock("stock red 50")).tiles.size == 45
-  expect build(with_stock("stock red 26")).tiles.size == 26
+  expect build(with_stock("stock red 51")).show.tiles.size == 51
+  expect build(with_stock("stock red 50")).show.tiles.size == 45
+  expect build(with_stock("stock red 26")).show.tiles.size == 26
   expect refusal(with_stock("stock red 25"))
     == "the paths take 26 tiles even at the widest gap, and the stock has 25"
 }

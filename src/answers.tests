@@ -1,8 +1,9 @@
-// Whole answers, as the owner expects them: the list, the message, the exit code and the picture.
+// Whole answers, as the owner expects them: the list, the exit code and the picture.
 import codec
 import sha256
 import server/scenarios { CommandResult, read_file, read_file_bytes, run_command }
 import ./main { with_design }
+import ./samples
 
 // A picture is too long to write out, so it's known by its SHA-256.
 fn expect_answer(design: Str, picture: Str, list: Str, options: Str = "") {
@@ -73,35 +74,8 @@ test "--tiles lists every tile of another size" with scenarios {
   expect_answer(text, picture, list, "--tiles")
 }
 
-test "a tile that's just over the floor's edge is refused, and no picture is written"
-    with scenarios {
-  text = """
-    floor 403 200
-    stock red 50
-    speed 12 1000
-    speed 32 500
-    path a red 100,100 400,100
-    """
-  with_design(text, () => {
-    expect run_command("in out.svg") == CommandResult {
-      exit_code: 1,
-      stderr: "dominoes: the tile of a at 400,100 would be off the floor\n",
-    }
-
-    expect read_file("out.svg") is none
-  })
-}
-
 test "a color that runs out borrows from each of the others in turn" with scenarios {
-  text = """
-    stock red 8
-    stock blue 5
-    stock green 30
-    speed 12 1000
-    speed 32 500
-    spacers 12
-    path a red 0,0 400,0
-    """
+  text = samples.file(8, "stock blue 5\nstock green 30\nspacers 12\npath a red 0,0 400,0")
   list = """
     21 tiles of 48 x 24 x 8 mm. Places are x,y in mm, and gaps are face to face.
 
@@ -133,15 +107,12 @@ test "a color that runs out borrows from each of the others in turn" with scenar
 }
 
 test "a gap that's just the tolerance is within it" with scenarios {
-  text = """
+  text = samples.file(200, """
     tolerance 200
-    stock red 200
-    speed 12 1000
-    speed 32 500
     path trunk red 100,500 500,500
     path north red after trunk 1120,486.5
     path south red after trunk 920,513.5
-    """
+    """)
   list = """
     73 tiles of 48 x 24 x 8 mm. Places are x,y in mm, and gaps are face to face.
 
@@ -177,19 +148,7 @@ test "a gap that's just the tolerance is within it" with scenarios {
 }
 
 test "one of several stripes takes a zigzag" with scenarios {
-  text = """
-    stock red 5000
-    speed 10 940
-    speed 14 980
-    speed 32 660
-    path trunk red 0,0 400,0
-    path long red after trunk 800,-1500 4500,-1500
-    path a red after trunk 700,200
-    path b red after a 1150,200
-    path c red after b 1600,200
-    path d red after c 2050,200
-    path e red after d 2450,200
-    """
+  text = samples.stripes()
   list = """
     352 tiles of 48 x 24 x 8 mm. Places are x,y in mm, and gaps are face to face.
 
@@ -246,18 +205,7 @@ test "one of several stripes takes a zigzag" with scenarios {
 }
 
 test "the finales after a second fork land together, with spacers" with scenarios {
-  text = """
-    stock red 5000
-    speed 10 940
-    speed 14 980
-    speed 32 660
-    path trunk red 0,0 400,0
-    path long red after trunk 800,-1500 4500,-1500
-    path a red after trunk 700,300 2900,300
-    path b red after a 3300,150
-    path c red after a 3180,450
-    spacers 14 20 32
-    """
+  text = samples.second_fork("spacers 14 20 32")
   list = """
     367 tiles of 48 x 24 x 8 mm. Places are x,y in mm, and gaps are face to face.
 
@@ -322,17 +270,7 @@ test "the finales after a second fork land together, with spacers" with scenario
 }
 
 test "a short stock lands together, where a narrow gap is slow" with scenarios {
-  text = """
-    stock red 500
-    speed 8 600
-    speed 16 980
-    speed 32 800
-    path trunk red 0,0 400,0
-    path a red after trunk 800,-400 3200,-400
-    path b red after trunk 1300,0 2100,0
-    path c red after trunk 800,400
-    path d red after c 1700,400 4900,400
-    """
+  text = samples.hemmed_in(500)
   list = """
     478 tiles of 48 x 24 x 8 mm. Places are x,y in mm, and gaps are face to face.
 
@@ -389,18 +327,7 @@ test "a short stock lands together, where a narrow gap is slow" with scenarios {
 }
 
 test "a stock that's too short is shared, and the list says how many more it takes" with scenarios {
-  text = """
-    stock red 580
-    speed 10 940
-    speed 14 980
-    speed 32 660
-    path trunk red 0,0 400,0
-    path long red after trunk 800,-1500 6500,-1500
-    path a red after trunk 650,150
-    path b red after a 1100,0 2500,0
-    path c red after a 1100,1000 2500,1000
-    path d red after a 700,2000 700,3000
-    """
+  text = samples.after_short_path(580)
   list = """
     580 tiles of 48 x 24 x 8 mm. Places are x,y in mm, and gaps are face to face.
 

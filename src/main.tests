@@ -1,61 +1,58 @@
 // These tests run the real main on a simulated machine.
 import file_details
 import server/scenarios { CommandResult, main_host, read_file, run_command, write_file }
-
-// The two branches are mirror images, so they arrive together as they're drawn.
-const twins = """
-  tile 48 24 8
-  floor 2000 1000
-  tolerance 10
-  speed 12 1000
-  speed 32 500
-  stock red 53
-  stock teal 50 008080
-  path trunk red 100,500 500,500
-  path north red after trunk 1120,486.5
-  path south teal after trunk 1120,513.5
-  """
+import ./samples { after_short_path, speed_lines, twins }
 
 pub fn with_design(text: Str, scene: fn()) {
   scenarios.run(main, autostart: false, files: [("in", text)], scene)
 }
 
-test "the setup list has the arrivals, the stock and each path" with scenarios {
-  with_design(twins, () => {
-    expect run_command("in out.svg") == CommandResult {
-      stdout: """
-        83 tiles of 48 x 24 x 8 mm. Places are x,y in mm, and gaps are face to face.
-
-        Finale  As drawn  Arrives  Early by
-        north    1.020 s  1.020 s    0.0 ms
-        south    1.020 s  1.020 s    0.0 ms
-
-        Timing gap: 0.0 ms, within the tolerance of 10.0 ms.
-
-        Color  Used  Owned
-        red      53     53
-        teal     30     50
-
-        Path trunk
-          tile 1: push this one, at 100,500
-          tiles 2-21: gap 12.00 mm, to 500,500
-          tiles 22-23: fork row, gap 12.00 mm, side by side 3 mm apart
-          tile 23 is struck at 0.420 s
-          red: tiles 1-23
-
-        Path north, from tile 22 of trunk
-          tiles 24-53: gap 12.00 mm, to 1120,487
-          tile 53 is struck at 1.020 s
-          red: tiles 24-53
-
-        Path south, from tile 23 of trunk
-          tiles 54-83: gap 12.00 mm, to 1120,514
-          tile 83 is struck at 1.020 s
-          teal: tiles 54-83
-
-        """,
-    }
+pub fn expect_list(design: Str, list: Str) {
+  with_design(design, () => {
+    expect run_command("in out.svg") == CommandResult { stdout: list }
   })
+}
+
+pub fn expect_refusal(design: Str, message: Str) {
+  with_design(design, () => {
+    expect run_command("in out.svg")
+      == CommandResult { exit_code: 1, stderr: "dominoes: {message}\n" }
+    expect read_file("out.svg") is none
+  })
+}
+
+test "the setup list has the arrivals, the stock and each path" with scenarios {
+  expect_list(twins, """
+    83 tiles of 48 x 24 x 8 mm. Places are x,y in mm, and gaps are face to face.
+
+    Finale  As drawn  Arrives  Early by
+    north    1.020 s  1.020 s    0.0 ms
+    south    1.020 s  1.020 s    0.0 ms
+
+    Timing gap: 0.0 ms, within the tolerance of 10.0 ms.
+
+    Color  Used  Owned
+    red      53     53
+    teal     30     50
+
+    Path trunk
+      tile 1: push this one, at 100,500
+      tiles 2-21: gap 12.00 mm, to 500,500
+      tiles 22-23: fork row, gap 12.00 mm, side by side 3 mm apart
+      tile 23 is struck at 0.420 s
+      red: tiles 1-23
+
+    Path north, from tile 22 of trunk
+      tiles 24-53: gap 12.00 mm, to 1120,487
+      tile 53 is struck at 1.020 s
+      red: tiles 24-53
+
+    Path south, from tile 23 of trunk
+      tiles 54-83: gap 12.00 mm, to 1120,514
+      tile 83 is struck at 1.020 s
+      teal: tiles 54-83
+
+    """)
 }
 
 test "--tiles adds a row for every tile" with scenarios {
@@ -79,11 +76,12 @@ test "a design that's wrong exits with 1" with scenarios {
       "the tile of north at 1100,487 would be off the floor",
     ),
   )
-  with_design(text, () => {
-    expect run_command("in out.svg")
-      == CommandResult { exit_code: 1, stderr: "dominoes: {message}\n" }
-    expect read_file("out.svg") is none
-  })
+  expect_refusal(text, message)
+}
+
+test "a tile that's just over the floor's edge is refused" with scenarios {
+  text = samples.file(50, "floor 403 200\npath a red 100,100 400,100")
+  expect_refusal(text, "the tile of a at 400,100 would be off the floor")
 }
 
 test "a file that can't be read exits with 2" with scenarios {
@@ -258,13 +256,10 @@ test "the verdict agrees with its own figures, when the tolerance isn't in tenth
   })
 }
 
-const one_line = """
-  stock red 200
-  speed 12 1000
-  speed 32 500
+const one_line = samples.file(200, """
   path a red 0,0 400,0
   path b red after a 1000,0
-  """
+  """)
 
 test "a branch that repeats its start gives the same list and picture" with scenarios {
   (plain, repeated, count) = each(
@@ -286,21 +281,12 @@ test "a branch that repeats its start gives the same list and picture" with scen
   })
 }
 
-fn expect_list(design: Str, list: Str) {
-  with_design(design, () => {
-    expect run_command("in out.svg") == CommandResult { stdout: list }
-  })
-}
-
 test "the list names each spacer and closing gap, and counts them" with scenarios {
-  text = """
-    stock red 200
-    speed 12 1000
-    speed 32 500
+  text = samples.file(200, """
     spacers 32 12
     path a red 0,0 405,0
     path b red after a 435,0
-    """
+    """)
   expect_list(text, """
     22 tiles of 48 x 24 x 8 mm. Places are x,y in mm, and gaps are face to face.
 
@@ -333,15 +319,12 @@ test "the list names each spacer and closing gap, and counts them" with scenario
 }
 
 test "fork rows have the fastest spacer, and a path that ends exactly isn't closed" with scenarios {
-  text = """
-    stock red 200
-    speed 12 1000
-    speed 32 500
+  text = samples.file(200, """
     spacers 22 32
     path trunk red 100,500 490,500
     path north red after trunk 1120,486.5
     path south red after trunk 1120,513.5
-    """
+    """)
   expect_list(text, """
     56 tiles of 48 x 24 x 8 mm. Places are x,y in mm, and gaps are face to face.
 
@@ -413,13 +396,10 @@ test "a path may end with several closing gaps" with scenarios {
 }
 
 test "the next wider spacer is used if the stock is short" with scenarios {
-  text = """
-    stock red 25
-    speed 12 1000
-    speed 32 500
+  text = samples.file(25, """
     spacers 12 22 32
     path a red 0,0 600,0
-    """
+    """)
   expect_list(text, """
     21 tiles of 48 x 24 x 8 mm. Places are x,y in mm, and gaps are face to face.
 
@@ -447,37 +427,30 @@ test "the next wider spacer is used if the stock is short" with scenarios {
 }
 
 test "a design with spacers is refused for its stock, or for their line" with scenarios {
-  speeds = "speed 12 1000\nspeed 32 500\n"
   (text, message) = each(
     (
-      "stock red 13\n{speeds}spacers 12 22\npath a red 0,0 390,0",
+      samples.file(13, "spacers 12 22\npath a red 0,0 390,0"),
       "the paths take 14 tiles even with the widest spacer, and the stock has 13",
     ),
     (
-      "stock red 200\nspacers 12 34\n{speeds}path a red 0,0 400,0",
+      "stock red 200\nspacers 12 34\n{speed_lines}path a red 0,0 400,0",
       "line 2: a spacer has to be within the measured gaps, from 12 to 32, but is 34",
     ),
     (
-      "stock red 200\n{speeds}spacers 12 20 12.0\npath a red 0,0 400,0",
+      samples.file(200, "spacers 12 20 12.0\npath a red 0,0 400,0"),
       "line 4: there's already a spacer of 12.0",
     ),
   )
-  with_design(text, () => {
-    expect run_command("in out.svg")
-      == CommandResult { exit_code: 1, stderr: "dominoes: {message}\n" }
-  })
+  expect_refusal(text, message)
 }
 
 test "an early path is slowed by a second spacer" with scenarios {
-  text = """
-    stock red 200
-    speed 12 1000
-    speed 32 500
+  text = samples.file(200, """
     spacers 12 32
     path trunk red 100,500 500,500
     path north red after trunk 1130,486.5
     path south red after trunk 928,513.5
-    """
+    """)
   expect_list(text, """
     68 tiles of 48 x 24 x 8 mm. Places are x,y in mm, and gaps are face to face.
 
@@ -519,15 +492,12 @@ test "an early path is slowed by a second spacer" with scenarios {
 }
 
 test "a fixed path is spaced as near to its own gap as its length allows" with scenarios {
-  text = """
-    stock red 200
-    speed 12 1000
-    speed 32 500
+  text = samples.file(200, """
     path a red 0,0 400,0
     path b red after a 1010,0
     fix b 22
     path c red after b 1210,0
-    """
+    """)
   expect_list(text, """
     51 tiles of 48 x 24 x 8 mm. Places are x,y in mm, and gaps are face to face.
 
@@ -559,15 +529,12 @@ test "a fixed path is spaced as near to its own gap as its length allows" with s
 }
 
 test "the first path may be fixed, and its fork keeps the fastest gap" with scenarios {
-  text = """
-    stock red 200
-    speed 12 1000
-    speed 32 500
+  text = samples.file(200, """
     path trunk red 100,500 490,500
     path north red after trunk 1110,486.5
     path south red after trunk 1110,513.5
     fix trunk 22
-    """
+    """)
   expect_list(text, """
     76 tiles of 48 x 24 x 8 mm. Places are x,y in mm, and gaps are face to face.
 
@@ -601,16 +568,13 @@ test "the first path may be fixed, and its fork keeps the fastest gap" with scen
 }
 
 test "a fixed path that's the latest sets the time" with scenarios {
-  text = """
-    stock red 200
-    speed 12 1000
-    speed 32 500
+  text = samples.file(200, """
     spacers 12 32
     path trunk red 100,500 500,500
     path north red after trunk 1128,486.5
     path south red after trunk 940,513.5
     fix south 32
-    """
+    """)
   expect_list(text, """
     59 tiles of 48 x 24 x 8 mm. Places are x,y in mm, and gaps are face to face.
 
@@ -652,17 +616,14 @@ test "a fixed path that's the latest sets the time" with scenarios {
 }
 
 test "an early branch is slowed on the path after its fixed one" with scenarios {
-  text = """
-    stock red 200
-    speed 12 1000
-    speed 32 500
+  text = samples.file(200, """
     spacers 12 32
     path trunk red 100,500 500,500
     path north red after trunk 1330,486.5
     path south red after trunk 720,513.5
     path tail red after south 1128,513.5
     fix south 12
-    """
+    """)
   expect_list(text, """
     88 tiles of 48 x 24 x 8 mm. Places are x,y in mm, and gaps are face to face.
 
@@ -709,8 +670,6 @@ test "an early branch is slowed on the path after its fixed one" with scenarios 
 }
 
 const fixed_tail = """
-  speed 12 1000
-  speed 32 500
   spacers 12 22 32
   path a red 0,0 600,0
   path b red after a 1000,0
@@ -718,75 +677,67 @@ const fixed_tail = """
   """
 
 test "a short stock widens only the paths that aren't fixed" with scenarios {
-  expect_list(
-    "stock red 45\n{fixed_tail}",
-    """
-      41 tiles of 48 x 24 x 8 mm. Places are x,y in mm, and gaps are face to face.
+  text = samples.file(45, fixed_tail)
+  expect_list(text, """
+    41 tiles of 48 x 24 x 8 mm. Places are x,y in mm, and gaps are face to face.
 
-      Finale  As drawn  Arrives  Early by
-      b        1.200 s  1.200 s    0.0 ms
+    Finale  As drawn  Arrives  Early by
+    b        1.200 s  1.200 s    0.0 ms
 
-      Timing gap: 0.0 ms, within the tolerance of 10.0 ms.
+    Timing gap: 0.0 ms, within the tolerance of 10.0 ms.
 
-      Color  Used  Owned
-      red      41     45
+    Color  Used  Owned
+    red      41     45
 
-      Spacer    Tiles
-      12.00 mm     20
-      22.00 mm     20
-      32.00 mm      0
-      closing       0
+    Spacer    Tiles
+    12.00 mm     20
+    22.00 mm     20
+    32.00 mm      0
+    closing       0
 
-      Path a
-        tile 1: push this one, at 0,0
-        tiles 2-21: spacer 22.00 mm, to 600,0
-        tile 21 is struck at 0.800 s
-        red: tiles 1-21
+    Path a
+      tile 1: push this one, at 0,0
+      tiles 2-21: spacer 22.00 mm, to 600,0
+      tile 21 is struck at 0.800 s
+      red: tiles 1-21
 
-      Path b, from tile 21 of a
-        tiles 22-41: spacer 12.00 mm, to 1000,0
-        tile 41 is struck at 1.200 s
-        red: tiles 22-41
+    Path b, from tile 21 of a
+      tiles 22-41: spacer 12.00 mm, to 1000,0
+      tile 41 is struck at 1.200 s
+      red: tiles 22-41
 
-      """,
-  )
+    """)
 }
 
 test "a design with a fixed path is refused for its stock, or for that line" with scenarios {
   (text, message) = each(
     (
-      "stock red 35\n{fixed_tail}",
+      samples.file(35, fixed_tail),
       "the paths take 36 tiles even with the widest spacer, and the stock has 35",
     ),
     (
-      "stock red 35\n{fixed_tail.replace("spacers 12 22 32", "")}",
+      samples.file(35, fixed_tail.replace("spacers 12 22 32", "")),
       "the paths take 36 tiles even at the widest gap, and the stock has 35",
     ),
     (
-      "stock red 200\nspeed 12 1000\nspeed 32 500\npath a red 0,0 600,0\nfix a 22\nfix a 22\n",
+      samples.file(200, "path a red 0,0 600,0\nfix a 22\nfix a 22\n"),
       "line 6: there's already a fix line for a",
     ),
     (
-      "stock red 500\nspeed 12 1000\nspeed 32 500\nspacers 12 32\npath a red 0,0 600,0\nfix a 22\n",
+      samples.file(500, "spacers 12 32\npath a red 0,0 600,0\nfix a 22\n"),
       "line 6: a fixed gap has to be one of the spacers, but is 22",
     ),
   )
-  with_design(text, () => {
-    expect run_command("in out.svg")
-      == CommandResult { exit_code: 1, stderr: "dominoes: {message}\n" }
-  })
+  expect_refusal(text, message)
 }
 
 test "if the earliest finale is fixed, the list says so in place of its advice" with scenarios {
-  text = """
-    stock red 200
-    speed 12 1000
-    speed 32 500
+  text = samples.file(200, """
     path trunk red 100,500 500,500
     path north red after trunk 1120,486.5
     path south red after trunk 920,513.5
     fix south 12
-    """
+    """)
   expect_list(text, """
     73 tiles of 48 x 24 x 8 mm. Places are x,y in mm, and gaps are face to face.
 
@@ -828,15 +779,12 @@ fn expect_advice(design: Str, advice: Str) {
 }
 
 // North and south are mirror images with no room for a zigzag, so they tie at the widest gap.
-const tied = """
-  stock red 300
-  speed 12 1000
-  speed 32 500
+const tied = samples.file(300, """
   path trunk red 0,0 400,0
   path north red after trunk 640,-27
   path middle red after trunk 2440,0
   path south red after trunk 640,27
-  """
+  """)
 
 test "the advice goes by the earliest finale's own path, and on a tie by the first in the file"
     with scenarios {
@@ -856,60 +804,38 @@ test "a fixed finale that's early by just the tolerance needs no advice" with sc
   expect_advice("{level.replace("1120,513.5", "1110,513.5")}\nfix south 12", "")
 }
 
-// Most of the designs below begin with these lines.
-const usual_speeds = """
-  stock red 5000
-  speed 10 940
-  speed 14 980
-  speed 32 660
-
-  """
-
 test "paths that cross are refused, with their names and the place" with scenarios {
+  sisters = """
+    path a red after trunk 700,-300 1013,-300 1013,2500
+    path b red after trunk 600,307 3000,307
+    """
+  fixed_sisters = """
+    path trunk red 0,0 400,0
+    path a red after trunk 700,-300 1020,-300 1020,600
+    path b red after trunk 600,300 1700,300
+    fix a 32
+    fix b 32
+    """
+  doubling_back = """
+    spacers 32
+    path a red 0,0 600,0
+    path b red after a 1000,0 1000,410 296,410 296,-400
+    """
+  looped = "path a red 0,0 1500,0 1500,515 1010,515 1010,-500"
   (text, message) = each(
+    (samples.beside_long_path(5000, 6500, sisters), "path a would cross path b at 1013,307"),
     (
-      """
-        {usual_speeds}path trunk red 0,0 400,0
-        path long red after trunk 800,-1500 6500,-1500
-        path a red after trunk 700,-300 1013,-300 1013,2500
-        path b red after trunk 600,307 3000,307
-        """,
-      "path a would cross path b at 1013,307",
-    ),
-    (
-      """
-        {usual_speeds}path trunk red 0,0 400,0
-        path a red after trunk 700,-300 1020,-300 1020,600
-        path b red after trunk 600,300 1700,300
-        fix a 32
-        fix b 32
-        """,
+      samples.file(5000, fixed_sisters, samples.club_speed_lines),
       "path a would cross path b at 1020,300",
     ),
+    (samples.file(500, doubling_back), "path a would cross path b at 296,0"),
     (
-      """
-        stock red 500
-        speed 12 1000
-        speed 32 500
-        spacers 32
-        path a red 0,0 600,0
-        path b red after a 1000,0 1000,410 296,410 296,-400
-        """,
-      "path a would cross path b at 296,0",
-    ),
-    (
-      each(
-        "stock red 5000\nspeed 10 700\nspeed 32 900",
-        "stock red 500\nspeed 12 1000\nspeed 32 500",
-      ) + "\npath a red 0,0 1500,0 1500,515 1010,515 1010,-500",
+      samples.file(5000, looped, "speed 10 700\nspeed 32 900\n"),
       "path a would cross itself at 1010,0",
     ),
+    (samples.file(500, looped), "path a would cross itself at 1010,0"),
   )
-  with_design(text, () => {
-    expect run_command("in out.svg")
-      == CommandResult { exit_code: 1, stderr: "dominoes: {message}\n" }
-    expect read_file("out.svg") is none
-  })
+  expect_refusal(text, message)
 }
 
 test "a path may stop short of another, or draw a corner over it that's rounded off"
@@ -919,13 +845,10 @@ test "a path may stop short of another, or draw a corner over it that's rounded 
     (1200, "1600,0 1600,800 900,800 600,-10 300,800", 225, "12.11", "300,800", "4.506"),
   )
   first = end / 20 + 1
-  text = """
-    stock red 500
-    speed 12 1000
-    speed 32 500
+  text = samples.file(500, """
     path a red 0,0 {end},0
     path b red after a {points}
-    """
+    """)
   expect_list(text, """
     {tiles} tiles of 48 x 24 x 8 mm. Places are x,y in mm, and gaps are face to face.
 
@@ -949,19 +872,6 @@ test "a path may stop short of another, or draw a corner over it that's rounded 
       red: tiles {first + 1}-{tiles}
 
     """)
-}
-
-// Three early branches follow a path that's too short for a zigzag.
-fn after_short_path(stock: Int, spacers: Str) -> Text {
-  """
-    {usual_speeds.replace("5000", "{stock}")}{spacers}
-    path trunk red 0,0 400,0
-    path long red after trunk 800,-1500 6500,-1500
-    path a red after trunk 650,150
-    path b red after a 1100,0 2500,0
-    path c red after a 1100,1000 2500,1000
-    path d red after a 700,2000 700,3000
-    """
 }
 
 // The word at this position, in the line of the list that begins with `start`.

@@ -3,31 +3,34 @@ import ./layout
 import ./samples
 import ./tactics
 
+fn chosen(text: Str) -> (Design, Plan) {
+  design = design_file.parse(text)
+  (design, choose(design, layout.lay_out(design)).adjusted)
+}
+
 // One long branch, and two that are mirror images and need long zigzags.
-fn chosen_with(stock: Str, fixes: Str = "") -> (Design, Plan) {
-  design = design_file.parse("""
-    {samples.speed_lines}{stock}
+fn long_and_twins(stock: Int, lines: Str = "") -> Text {
+  samples.file(stock, """
     path trunk red 0,0 400,0
     path long red after trunk 8440,0
     path north red after trunk 900,-600 2000,-600
     path south red after trunk 900,600 2000,600
-    {fixes}
+    {lines}
     """)
-  (design, choose(design, layout.lay_out(design)).adjusted)
 }
 
 test "the fastest spacing is kept if the adjusted plan fits the stock" {
-  (design, adjusted) = chosen_with("stock red 626")
+  (design, adjusted) = chosen(long_and_twins(626))
   expect adjusted.runs[1].stretches[0].gap == 12 and adjusted.timing_gap(design) <= 10_000
 }
 
 test "a wider spacing is chosen if that keeps the colors she asked for" {
-  (design, adjusted) = chosen_with("stock red 620\nstock blue 500")
+  (design, adjusted) = chosen(long_and_twins(620, "stock blue 500"))
   expect adjusted.tile_count() <= 620 and adjusted.timing_gap(design) <= 10_000
 }
 
 test "too few tiles are shared between the early branches" {
-  (design, adjusted) = chosen_with("stock red 500")
+  (design, adjusted) = chosen(long_and_twins(500))
   arrivals = adjusted.arrivals(design)
   expect 498 <= adjusted.tile_count() <= 500
   expect adjusted.timing_gap(design) > 1_000_000
@@ -35,14 +38,14 @@ test "too few tiles are shared between the early branches" {
 }
 
 test "no spare tiles are kept for a fixed branch, which couldn't use them" {
-  (design, adjusted) = chosen_with("stock red 640", "fix long 12\nfix south 12")
+  (design, adjusted) = chosen(long_and_twins(640, "fix long 12\nfix south 12"))
   arrivals = adjusted.arrivals(design)
   expect adjusted.runs[3].teeth.is_empty() and arrivals[1] - arrivals[2] <= 10_000
 }
 
 // Packing `short` tighter would slow it enough, but would leave no tiles for `medium`.
 test "tiles aren't spent on a slow narrow gap while another branch needs them" {
-  design = design_file.parse("""
+  (design, adjusted) = chosen("""
     speed 12 700
     speed 32 1000
     stock red 330
@@ -51,12 +54,11 @@ test "tiles aren't spent on a slow narrow gap while another branch needs them" {
     path short red after trunk 900,-600 3300,-600
     path medium red after trunk 900,600 3400,600
     """)
-  adjusted = choose(design, layout.lay_out(design)).adjusted
   expect adjusted.tile_count() <= 330 and adjusted.timing_gap(design) <= 10_000
 }
 
 test "tiles that can't close the gap aren't left in the box, however her speeds rise and fall" {
-  design = design_file.parse("""
+  (design, adjusted) = chosen("""
     tile 30 15 3
     tolerance 50
     stock red 950
@@ -71,7 +73,6 @@ test "tiles that can't close the gap aren't left in the box, however her speeds 
     path p3 red after p0 -1013,-643 -3626,-2299
     path p4 red after p0 50,-1199 122,-2942
     """)
-  adjusted = choose(design, layout.lay_out(design)).adjusted
   expect adjusted.timing_gap(design) <= 50_000 or adjusted.tile_count() >= 945
 }
 
@@ -94,7 +95,7 @@ test "a tooth grows to make up for one that was crowded out" {
 }
 
 test "with a short stock the latest path starts wider too, and that sets the time" {
-  (design, adjusted) = chosen_with("stock red 500")
+  (design, adjusted) = chosen(long_and_twins(500))
   expect adjusted.runs[1].teeth.is_empty()
     and adjusted.runs[1].stretches is [only]
     and only.gap > 12
@@ -102,16 +103,17 @@ test "with a short stock the latest path starts wider too, and that sets the tim
 }
 
 test "an early branch that runs beside another zigzags into the open floor on its other side" {
-  design = samples.with_lines("""
+  text = samples.file(100_000, """
     path trunk red 0,0 400,0
     path near red after trunk 700,-30 2500,-30
     path far red after trunk 700,30 8000,30
     """)
-  expect choose(design, layout.lay_out(design)).adjusted.timing_gap(design) <= 10_000
+  (design, adjusted) = chosen(text)
+  expect adjusted.timing_gap(design) <= 10_000
 }
 
 test "a stock that's just what a larger one would use finishes together" {
-  design = design_file.parse("""
+  (design, adjusted) = chosen("""
     tile 48 24 7.5
     tolerance 1
     stock red 438
@@ -126,13 +128,12 @@ test "a stock that's just what a larger one would use finishes together" {
     path p5 red after p0 1500,2500 2264,2641 2793,2322
     path p6 red after p0 1500,3500 2852,3554
     """)
-  adjusted = choose(design, layout.lay_out(design)).adjusted
   expect adjusted.timing_gap(design) <= 1000 and adjusted.tile_count() <= 438
 }
 
 test "paths start with the fastest spacer or a wider one, and forks keep the fastest" {
   (stock, gap) = each((1000, 22.0), (60, 22.0), (59, 32.0))
-  design = design_file.parse("""
+  (_, adjusted) = chosen("""
     speed 12 800
     speed 22 1000
     speed 32 900
@@ -142,13 +143,13 @@ test "paths start with the fastest spacer or a wider one, and forks keep the fas
     path north red after trunk 1140,-13.5
     path south red after trunk 1140,13.5
     """)
-  runs = choose(design, layout.lay_out(design)).adjusted.runs
+  runs = adjusted.runs
   expect runs.all(run => run.stretches[0].gap == gap) and runs[0].course.fork.row_step == 30
 }
 
 // There's room for 16 mm less than p3 asks for, and at just that length its one spacer is too slow.
 test "a zigzag that's a little short of room is lowered to a length that suits the spacer" {
-  design = design_file.parse("""
+  (design, adjusted) = chosen("""
     tile 40 38 10
     floor 3609 4473
     stock red 6000
@@ -162,13 +163,12 @@ test "a zigzag that's a little short of room is lowered to a length that suits t
     path p4 red after p2 1653,2140 1403,1775 500,1183
     path p5 red after p0 2993,2021 1865,1062 1178,500
     """)
-  adjusted = choose(design, layout.lay_out(design)).adjusted
   expect not adjusted.runs[3].teeth.is_empty() and adjusted.timing_gap(design) < 27_000
 }
 
 // p7 waits for the delay that it shares with p6, but the rest is its own, and frees tiles.
 test "the tiles that a fixed finale's neighbor frees aren't left in the box" {
-  design = design_file.parse("""
+  (design, adjusted) = chosen("""
     tile 48 24 7.5
     stock red 988
     speed 13 1181
@@ -186,78 +186,41 @@ test "the tiles that a fixed finale's neighbor frees aren't left in the box" {
     path p9 red after p0 -3200,300 -10585,300
     fix p6 35
     """)
-  adjusted = choose(design, layout.lay_out(design)).adjusted
   expect adjusted.tile_count() == 988 and adjusted.timing_gap(design) < 500_000
 }
 
-// A trunk and one long branch, which the branches in `lines` have to wait for.
-fn beside_long_path(stock: Int, long_end: Int, lines: Str) -> Design {
-  design_file.parse("""
-    stock red {stock}
-    speed 10 940
-    speed 14 980
-    speed 32 660
-    path trunk red 0,0 400,0
-    path long red after trunk 800,-1500 {long_end},-1500
-    {lines}
-    """)
-}
-
-fn chosen(design: Design) -> Plan { choose(design, layout.lay_out(design)).adjusted }
-
 test "a straight that's drawn as stripes gets a zigzag" {
-  design = beside_long_path(5000, 4500, """
-    {each("", "spacers 14 20 32", "spacers 14")}
-    path a red after trunk 700,200
-    path b red after a 1150,200
-    path c red after b 1600,200
-    path d red after c 2050,200
-    path e red after d 2450,200
-    """)
-  expect chosen(design).timing_gap(design) <= 10_000
+  (design, adjusted) = chosen(samples.stripes(each("", "spacers 14 20 32", "spacers 14")))
+  expect adjusted.timing_gap(design) <= 10_000
 }
 
 test "a finale after a second fork isn't left early, though its neighbor could be slowed more" {
-  design = beside_long_path(5000, 4500, """
-    {each("", "spacers 14 20 32", "spacers 14 32", "spacers 10 12 14 17 20 24 28 32")}
-    path a red after trunk 700,300 2900,300
-    path b red after a 3300,150
-    path c red after a 3180,450
-    """)
-  expect chosen(design).timing_gap(design) <= 10_000
+  spacers = each("", "spacers 14 20 32", "spacers 14 32", "spacers 10 12 14 17 20 24 28 32")
+  (design, adjusted) = chosen(samples.second_fork(spacers))
+  expect adjusted.timing_gap(design) <= 10_000
 }
 
 // The owner chose to keep this as it is. Fixing c too would land it.
 test "a fixed finale isn't slowed further back, if the path before it has no room" {
-  design = beside_long_path(5000, 4500, """
+  text = samples.beside_long_path(5000, 4500, """
     path a red after trunk 700,300 1900,300
     path b red after a 2200,0 3800,0
     path c red after a 2200,600
     path d red after c 3700,600
     fix d 20
     """)
-  expect chosen(design).timing_gap(design).ceil_div(100) == 6553
+  (design, adjusted) = chosen(text)
+  expect adjusted.timing_gap(design).ceil_div(100) == 6553
 }
 
-// A narrow gap is slow here, and b has little room. So b needs the tiles that a could do without.
 test "more tiles don't spoil a plan that finishes together" {
-  design = design_file.parse("""
-    stock red {each(466, 467, 484, 500, 554, 555, 571, 572)}
-    speed 8 600
-    speed 16 980
-    speed 32 800
-    path trunk red 0,0 400,0
-    path a red after trunk 800,-400 3200,-400
-    path b red after trunk 1300,0 2100,0
-    path c red after trunk 800,400
-    path d red after c 1700,400 4900,400
-    """)
-  expect chosen(design).timing_gap(design) <= 10_000
+  (design, adjusted) = chosen(samples.hemmed_in(each(466, 467, 484, 500, 554, 555, 571, 572)))
+  expect adjusted.timing_gap(design) <= 10_000
 }
 
 // A tooth on p3, right up to p4, would take the floor that p5 needs.
 test "a zigzag keeps clear of a join, if it would be in another branch's way there" {
-  design = design_file.parse("""
+  (design, adjusted) = chosen("""
     tolerance 50
     stock red 5000
     speed 9 635
@@ -270,5 +233,5 @@ test "a zigzag keeps clear of a join, if it would be in another branch's way the
     path p4 red after p3 89,781
     path p5 red after p0 1716,106
     """)
-  expect chosen(design).is_together(design)
+  expect adjusted.is_together(design)
 }

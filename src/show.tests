@@ -1,8 +1,8 @@
 import ./design_file
 import ./samples
 
-fn with_stock(stock: Str) -> Design {
-  design_file.parse("{samples.speed_lines}{stock}\npath only red 0,0 1000,0")
+fn with_stock(stock: Int) -> Design {
+  design_file.parse(samples.file(stock, "path only red 0,0 1000,0"))
 }
 
 fn refusal(design: Design) -> Text {
@@ -11,10 +11,10 @@ fn refusal(design: Design) -> Text {
 }
 
 test "tiles are spaced wider when the stock is short" {
-  expect build(with_stock("stock red 51")).show.tiles.size == 51
-  expect build(with_stock("stock red 50")).show.tiles.size == 45
-  expect build(with_stock("stock red 26")).show.tiles.size == 26
-  expect refusal(with_stock("stock red 25"))
+  expect build(with_stock(51)).show.tiles.size == 51
+  expect build(with_stock(50)).show.tiles.size == 45
+  expect build(with_stock(26)).show.tiles.size == 26
+  expect refusal(with_stock(25))
     == "the paths take 26 tiles even at the widest gap, and the stock has 25"
 }
 

@@ -88,3 +88,11 @@ pub fn hemmed_in(stock: Int) -> Text {
     """
   file(stock, paths, "speed 8 600\nspeed 16 980\nspeed 32 800\n")
 }
+
+// A short stock can widen the first of these paths, but not the second.
+pub const fixed_tail = """
+  spacers 12 22 32
+  path a red 0,0 600,0
+  path b red after a 1000,0
+  fix b 12
+  """

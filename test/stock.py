@@ -3,62 +3,37 @@
 
 An argument sets the number of designs of each kind.
 """
-import cmath
 import itertools
-import math
 import multiprocessing
 import random
 import re
 import sys
 
 sys.dont_write_bytecode = True
-import rules
-
-
-class Hemmed(rules.Design):
-    """A short branch with little room, between two long ones. A narrow gap is the slowest, so a
-    branch can be slowed with more tiles or else with more room."""
-
-    def draw(self, rng):
-        self.height, self.width, self.thickness = 48, 24, 8
-        self.speeds = [(8, rng.randint(500, 700)), (16, 980), (32, rng.randint(750, 1000))]
-        if self.spacers:
-            self.spacers = [8, 32] + rng.sample([12, 16, 24], rng.randint(0, 1))
-        side = rng.randint(350, 550)
-        trunk = self.add_path(None, "red", [(0, 0), (400, 0)])
-        self.add_path(trunk, "red", [(800, -side), (rng.randint(2400, 3400), -side)])
-        self.add_path(trunk, "red", [(rng.randint(1800, 2400), 0)])
-        self.add_path(trunk, "red", [(800, side), (rng.randint(4000, 5000), side)])
-
-
-class Bush(rules.Design):
-    """Early branches with open floor, after one or two paths that may have no room for a zigzag,
-    and perhaps a sister of those. Its speeds fall as the gap widens."""
-
-    measure = rules.Sprig.measure
-
-    def draw(self, rng):
-        straight = self.zigzag_straight()
-        trunk = self.add_path(None, "red", [(-400, 0), (0, 0)])
-        self.add_path(trunk, "red", [(-2000, -5000), (-2000, -rng.randint(10_000, 14_000))])
-        stem, x = trunk, 0
-        for _ in range(rng.randint(1, 2)):
-            x += straight * rng.choice([0.9, 0.9, 0.9, 2.5])
-            stem = self.add_path(stem, "red", [(x, 0)])
-        for degrees in rng.sample([-60, 0, 60], rng.randint(2, 3)):
-            tips = (x + cmath.rect(far, math.radians(degrees))
-                    for far in (3000, rng.randint(4000, 5000)))
-            self.add_path(stem, "red", [(tip.real, tip.imag) for tip in tips])
-        if rng.random() < 0.5:
-            self.add_path(trunk, "red", [(-2000, 3000), (-2000, 4500)])
+from designs import SHADES, Bush, Fan, Hemmed, TurnedFan
+from output import run, teeth_of
 
 
 def run_with(design, stock):
     """The list or the refusal, if she owns this many tiles, all of the one color that's drawn."""
     design.stock = {"red": stock}
     design.colors = dict.fromkeys(design.colors, "red")
-    done = rules.run(design)[0]
+    done = run(design)[0]
     return done.stdout or done.stderr
+
+
+def check_exact_stock(seed, has_spacers):
+    """If she gets just the tiles that a plan from an ample stock uses, they're enough."""
+    design = Fan(random.Random(seed), has_spacers)
+    design.stock = dict.fromkeys(SHADES, 100_000)
+    ample = run(design)[0].stdout
+    if "within the tolerance" not in ample:
+        return False
+    design.stock = {color: int(re.search(rf"^{color} +(\d+)", ample, re.M)[1]) for color in SHADES}
+    exact = run(design)[0].stdout
+    assert "within the tolerance" in exact, f"seed {seed} has a gap:\n{design.text()}"
+    assert "has run out" not in exact, f"seed {seed} borrows:\n{design.text()}"
+    return True
 
 
 def check_more_tiles(kind, seed, has_spacers):
@@ -107,7 +82,7 @@ def check_short_stock(kind, seed, has_spacers):
     step = max(1000 * (gap + design.thickness) / speed for gap, speed in design.speeds)
     leeway = design.tolerance + len(design.parents) * step
     for name, time in early_by.items():
-        assert not rules.teeth_of(listing, name) or time > max(early_by.values()) - leeway, (
+        assert not teeth_of(listing, name) or time > max(early_by.values()) - leeway, (
             f"{name} has more than its share, {failure}")
 
     more = int(advice[1].replace(",", ""))
@@ -120,7 +95,10 @@ def check_short_stock(kind, seed, has_spacers):
 
 def main(count):
     with multiprocessing.Pool(4) as pool:
-        for kind in (Hemmed, rules.TurnedFan):
+        for has_spacers in (False, True):
+            seeds = [(seed, has_spacers) for seed in range(24 * count)]
+            assert sum(pool.starmap(check_exact_stock, seeds)) >= 8 * count
+        for kind in (Hemmed, TurnedFan):
             seeds = itertools.product([kind], range(count), (False, True))
             assert sum(pool.starmap(check_more_tiles, seeds, chunksize=1)) >= count
         seeds = itertools.product([Bush], range(3 * count), (False, True))

@@ -7,7 +7,8 @@ import re
 
 from designs import SHADES
 from geometry import meet, spare_room, strikes_cross
-from output import Tile, gaps_of, key_time, run, steps_of, teeth_of
+from output import (Tile, finales_of, gaps_of, key_time, listing_of, run, section_of, steps_in,
+                    teeth_of)
 
 
 def check_tiles(design, tiles):
@@ -36,22 +37,21 @@ def check_tiles(design, tiles):
 
 def check_steps(design, tiles, listing):
     """Each tile stands and falls as the gap in the setup list and her speeds say it should."""
-    steps = re.findall(r"tiles? (\d+)(?:-(\d+))?: (fork row, )?(?:gap|spacer|closing gap) ([\d.]+)",
-                       listing)
-    assert sum(int(last or first) - int(first) + 1 for first, last, _, _ in steps) == len(tiles) - 1
-    for first, last, is_fork, gap in steps:
-        step = float(gap) + design.thickness
+    steps = steps_in(listing)
+    assert sum(step.size for step in steps) == len(tiles) - 1
+    for first, last, is_fork, _, gap in steps:
+        pitch = gap + design.thickness
         # The list rounds the gap to a hundredth, which matters where her speeds change steeply.
-        ends = [end for end in (float(gap) - 0.005, float(gap), float(gap) + 0.005)
+        ends = [end for end in (gap - 0.005, gap, gap + 0.005)
                 if design.speeds[0][0] <= end <= design.speeds[-1][0]]
         times = [(end + design.thickness) / design.speed(end) for end in ends]
         assert times, f"a gap of {gap} wasn't measured"
-        for tile in tiles[int(first) - 1:int(last or first)]:
+        for tile in tiles[first - 1:last]:
             striker = tiles[tile.striker]
             assert min(times) - 5e-6 < tile.falls - striker.falls < max(times) + 5e-6
             # On a bend, the chord is up to 1.1% shorter than the arc.
             apart = math.dist((tile.x, tile.y), (striker.x, striker.y))
-            assert is_fork or step * 0.989 - 0.02 < apart < step + 0.02
+            assert is_fork or pitch * 0.989 - 0.02 < apart < pitch + 0.02
 
 
 def check_spacers(design, tiles, listing):
@@ -59,24 +59,23 @@ def check_spacers(design, tiles, listing):
     by_speed = sorted(design.spacers, key=lambda gap: (-round(design.speed(gap), 6), -gap))
     counts = dict.fromkeys([f"{gap:.2f} mm" for gap in sorted(design.spacers)] + ["closing"], 0)
     for name, points in design.points.items():
-        steps = []
-        for first, last, kind, gap in re.findall(
-                r"tiles? (\d+)(?:-(\d+))?: ([a-z, ]+) ([\d.]+) mm", steps_of(listing, name)):
-            count, gap = int(last or first) - int(first) + 1, float(gap)
-            counts["closing" if kind == "closing gap" else f"{gap:.2f} mm"] += count
-            if kind == "fork row, spacer":
-                assert gap == by_speed[0], "a fork doesn't have the fastest spacer"
+        for step in steps_in(section_of(listing, name)):
+            counts["closing" if step.kind == "closing gap" else f"{step.gap:.2f} mm"] += step.size
+            if step.is_fork:
+                assert (step.kind, step.gap) == ("spacer", by_speed[0]), (
+                    "a fork doesn't have the fastest spacer")
             else:
-                steps.append((kind, count, gap))
-                end = tiles[int(last or first) - 1]
+                end = tiles[step.last - 1]
         assert math.dist((end.x, end.y), [round(each) for each in points[-1]]) < 0.02
-        if steps[-1][0] == "closing gap":
+        stretches = gaps_of(listing, name)
+        if stretches[-1][1] == "closing gap":
             # They're the fewest for what they span. A zigzag's run may stop sooner, and leave more.
-            _, count, gap = steps.pop()
+            count, _, gap = stretches.pop()
             longest = design.speeds[-1][0] + design.thickness
-            assert (count - 1) * longest < count * (gap + 0.005 + design.thickness), "fewer would do"
-        gaps = [gap for _, _, gap in steps]
-        assert all(kind == "spacer" for kind, _, _ in steps) and len(steps) <= 3
+            assert (count - 1) * longest < count * (gap + 0.005 + design.thickness), (
+                "fewer would do")
+        gaps = [gap for _, _, gap in stretches]
+        assert all(kind == "spacer" for _, kind, _ in stretches) and len(stretches) <= 3
         assert gaps == [gap for gap in by_speed if gap in gaps], f"{name}'s spacers are wrong"
     table = re.search(r"\n\nSpacer +Tiles\n(.*?)\n\n", listing, re.S)[1]
     rows = [row.rsplit(None, 1) for row in table.splitlines()]
@@ -90,7 +89,7 @@ def check_fixed(design, listing):
     other.stock = dict.fromkeys(SHADES, 100_000)
     widest = max(design.spacers, default=design.speeds[-1][0])
     other.fixed = dict.fromkeys(design.parents, widest) | design.fixed
-    other_listing = run(other)[0].stdout
+    other_listing = listing_of(other)
     for name, wanted in design.fixed.items():
         assert not teeth_of(listing, name), f"{name} is fixed, but has a zigzag"
         gaps = gaps_of(listing, name)
@@ -124,7 +123,7 @@ def check_finales(tiles, listing, picture):
     texts = [each.text for each in picture.iterfind("{*}text")]
     assert texts[0].endswith(re.search("Timing gap: .*", listing)[0])
     ends = {tile.path: tile.falls for tile in tiles}
-    names = re.findall(r"^(p\d+) ", listing, re.M)
+    names = [finale.name for finale in finales_of(listing)]
     rings = [ring[0] for ring in picture.iterfind("{*}circle")]
     bars = [bar[0] for bar in picture.iterfind("{*}rect") if len(bar)]
     assert len(names) == len(rings) == len(bars)
@@ -134,13 +133,13 @@ def check_finales(tiles, listing, picture):
 
 
 def check_timing(design, tiles, listing):
-    rows = re.findall(r"^(p\d+) +([\d.]+) s +([\d.]+) s +([\d.]+) ms$", listing, re.M)
-    drawn = {name: float(time) for name, time, _, _ in rows}
+    finales = finales_of(listing)
+    drawn = {finale.name: finale.as_drawn for finale in finales}
     assert set(drawn) == design.finales()
     ends = {tile.path: tile.falls for tile in tiles if tile.path in drawn}
-    for name, _, time, early_by in rows:
-        assert abs(ends[name] - float(time)) < 6e-4
-        assert -0.01 < float(early_by) - 1000 * (max(ends.values()) - ends[name]) < 0.11
+    for name, _, time, early_by in finales:
+        assert abs(ends[name] - time) < 6e-4
+        assert -0.01 < early_by - 1000 * (max(ends.values()) - ends[name]) < 0.11
     assert abs(max(ends.values()) - max(drawn.values())) < 6e-4, "the last finale was delayed"
 
     gap, verdict = re.search(r"Timing gap: ([\d.]+) ms, (\w+)", listing).groups()

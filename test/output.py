@@ -1,4 +1,5 @@
 """Runs the built program, and reads the setup list and the picture that it writes."""
+import collections
 import math
 import os
 import re
@@ -22,22 +23,60 @@ def run(design):
         return done, xml.parse(f"{folder}/out.svg")
 
 
-def steps_of(listing, name):
+def listing_of(design):
+    """What the program prints, which is nothing if it refuses the design."""
+    return run(design)[0].stdout
+
+
+def is_together(listing):
+    return "within the tolerance" in listing
+
+
+def tile_count(listing):
+    return int(listing.split()[0])
+
+
+Finale = collections.namedtuple("Finale", "name as_drawn arrives early_by")
+
+
+def finales_of(listing):
+    """The rows of the first table. `early_by` is in milliseconds, and the others in seconds."""
+    rows = re.findall(r"^(p\d+) +([\d.]+) s +([\d.]+) s +([\d.]+) ms$", listing, re.M)
+    assert rows or not listing, "the list has no finales"
+    return [Finale(name, *map(float, times)) for name, *times in rows]
+
+
+def section_of(listing, name):
+    """The lines about one path."""
     return re.search(rf"^Path {name}\b.*(?:\n  .*)+", listing, re.M)[0]
 
 
-def teeth_of(listing, name):
-    """Where each tooth of a path's zigzag starts, comes to its tip and ends."""
-    steps = steps_of(listing, name)
-    return [[complex(*map(float, point.split(","))) for point in tooth]
-            for tooth in re.findall(r"zigzag: from (\S+) out to (\S+) and back to (\S+),", steps)]
+class Step(collections.namedtuple("Step", "first last is_fork kind gap")):
+    """Tiles that are set at one gap. They're numbered from 1, and `last` is one of them."""
+
+    @property
+    def size(self):
+        return self.last - self.first + 1
+
+
+def steps_in(text):
+    """The steps in a list, or in one section of it."""
+    pattern = r"tiles? (\d+)(?:-(\d+))?: (fork row, )?(gap|spacer|closing gap) ([\d.]+) mm"
+    return [Step(int(first), int(last or first), bool(fork), kind, float(gap))
+            for first, last, fork, kind, gap in re.findall(pattern, text)]
 
 
 def gaps_of(listing, name):
     """The count, the kind and the gap of each stretch of a path, without its fork."""
-    steps = re.findall(r"tiles? (\d+)(?:-(\d+))?: ([a-z ]+) ([\d.]+) mm", steps_of(listing, name))
-    return [(int(last or first) - int(first) + 1, kind, float(gap))
-            for first, last, kind, gap in steps]
+    return [(step.size, step.kind, step.gap)
+            for step in steps_in(section_of(listing, name)) if not step.is_fork]
+
+
+def teeth_of(listing, name):
+    """Where each tooth of a path's zigzag starts, comes to its tip and ends."""
+    pattern = r"zigzag: from (\S+) out to (\S+) and back to (\S+),"
+    return [[complex(*map(float, point.split(","))) for point in tooth]
+            for tooth in re.findall(pattern, section_of(listing, name))]
 
 
 def key_time(motion, frame):

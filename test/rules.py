@@ -16,7 +16,7 @@ import sys
 sys.dont_write_bytecode = True
 from checks import check
 from designs import Fan, LeanStar, Sprig, Star, Steady, Stripes, Tangle, TurnedFan
-from output import run
+from output import finales_of, is_together, listing_of, run
 
 
 def check_seed(kind, seed, has_spacers, has_fixes=False):
@@ -33,22 +33,19 @@ def check_seed(kind, seed, has_spacers, has_fixes=False):
         raise AssertionError(f"{kind.__name__}, seed {seed}:\n{design.text()}") from error
 
 
-def is_together(design):
-    return "within the tolerance" in run(design)[0].stdout
-
-
 def check_needless_fix(seed, has_spacers):
     """A fix line takes choices away. So if the finales land together with the latest twig fixed at
     the fastest gap, which only keeps it as drawn, they do without that."""
     design = Sprig(random.Random(seed), has_spacers)
     check(design)
-    drawn = re.findall(r"^(p\d+) +([\d.]+) s", run(design)[0].stdout, re.M)[1:]
+    listing = listing_of(design)
+    twigs = sorted(finales_of(listing)[1:], key=lambda finale: finale.as_drawn)
     fixed = copy.copy(design)
     gaps = design.spacers or [gap for gap, _ in design.speeds]
-    fixed.fixed = {name: min(gaps) for name, _ in sorted(drawn, key=lambda row: float(row[1]))[-1:]}
-    if not is_together(fixed):
+    fixed.fixed = {twig.name: min(gaps) for twig in twigs[-1:]}
+    if not is_together(listing_of(fixed)):
         return False
-    assert is_together(design), f"seed {seed} needs its fix line:\n{fixed.text()}"
+    assert is_together(listing), f"seed {seed} needs its fix line:\n{fixed.text()}"
     return True
 
 

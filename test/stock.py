@@ -1,7 +1,7 @@
 #!/usr/bin/env python3
 """Runs the built program on random designs, each with many stocks, and compares what it plans.
 
-An argument sets the number of designs of each kind.
+An argument scales the number of designs, and is usually 10.
 """
 import itertools
 import multiprocessing
@@ -11,7 +11,7 @@ import sys
 
 sys.dont_write_bytecode = True
 from designs import SHADES, Bush, Fan, Hemmed, TurnedFan
-from output import run, teeth_of
+from output import finales_of, is_together, listing_of, run, teeth_of, tile_count
 
 
 def run_with(design, stock):
@@ -22,16 +22,21 @@ def run_with(design, stock):
     return done.stdout or done.stderr
 
 
+def least_stock(design):
+    """The smallest stock that isn't refused."""
+    return int(re.search(r"take (\d+) tiles", run_with(design, 0))[1])
+
+
 def check_exact_stock(seed, has_spacers):
     """If she gets just the tiles that a plan from an ample stock uses, they're enough."""
     design = Fan(random.Random(seed), has_spacers)
     design.stock = dict.fromkeys(SHADES, 100_000)
-    ample = run(design)[0].stdout
-    if "within the tolerance" not in ample:
+    ample = listing_of(design)
+    if not is_together(ample):
         return False
     design.stock = {color: int(re.search(rf"^{color} +(\d+)", ample, re.M)[1]) for color in SHADES}
-    exact = run(design)[0].stdout
-    assert "within the tolerance" in exact, f"seed {seed} has a gap:\n{design.text()}"
+    exact = listing_of(design)
+    assert is_together(exact), f"seed {seed} has a gap:\n{design.text()}"
     assert "has run out" not in exact, f"seed {seed} borrows:\n{design.text()}"
     return True
 
@@ -41,15 +46,15 @@ def check_more_tiles(kind, seed, has_spacers):
     from the least that's accepted, and one at a time where the plans begin to land."""
     design = kind(random.Random(seed), has_spacers)
     ample = run_with(design, 100_000)
-    if "within the tolerance" not in ample:
+    if not is_together(ample):
         return False
-    least = int(re.search(r"take (\d+) tiles", run_with(design, 0))[1])
-    most = int(ample.split()[0])
+    least = least_stock(design)
+    most = tile_count(ample)
     lands = {most: True}
 
     def try_stocks(stocks):
         for stock in set(stocks) - set(lands):
-            lands[stock] = "within the tolerance" in run_with(design, stock)
+            lands[stock] = is_together(run_with(design, stock))
         return min(stock for stock in lands if lands[stock])
 
     stride = (most - least) // 12 + 1
@@ -67,17 +72,16 @@ def check_short_stock(kind, seed, has_spacers):
     rng = random.Random(seed)
     design = kind(rng, has_spacers)
     ample = run_with(design, 100_000)
-    if "within the tolerance" not in ample:
+    if not is_together(ample):
         return False
-    least = int(re.search(r"take (\d+) tiles", run_with(design, 0))[1])
-    stock = rng.randint(least, (least + 3 * int(ample.split()[0])) // 4)
+    least = least_stock(design)
+    stock = rng.randint(least, (least + 3 * tile_count(ample)) // 4)
     listing, failure = run_with(design, stock), f"seed {seed}:\n{design.text()}"
     advice = re.search(r"about ([\d,]+) more", listing)
     if not advice:
         return False
 
-    rows = re.findall(r"^(p\d+) .* (\S+) ms$", listing, re.M)
-    early_by = {name: float(time) for name, time in rows}
+    early_by = {finale.name: finale.early_by for finale in finales_of(listing)}
     # Each path's share is rounded to whole tiles.
     step = max(1000 * (gap + design.thickness) / speed for gap, speed in design.speeds)
     leeway = design.tolerance + len(design.parents) * step
@@ -86,9 +90,9 @@ def check_short_stock(kind, seed, has_spacers):
             f"{name} has more than its share, {failure}")
 
     more = int(advice[1].replace(",", ""))
-    enough = int(listing.split()[0]) + more
-    assert "within the tolerance" in run_with(design, enough), f"{more} is too few, {failure}"
-    assert "within the tolerance" not in run_with(design, enough - more // 10 - 5), (
+    enough = tile_count(listing) + more
+    assert is_together(run_with(design, enough)), f"{more} is too few, {failure}"
+    assert not is_together(run_with(design, enough - more // 10 - 5)), (
         f"{more} is too many, {failure}")
     return True
 

@@ -3,9 +3,10 @@ import bisect
 import copy
 import itertools
 import math
+import random
 import re
 
-from designs import SHADES
+from designs import SHADES, LeanStar, Stripes
 from geometry import meet, spare_room, strikes_cross
 from output import (Tile, finales_of, gaps_of, key_time, listing_of, run, section_of, steps_in,
                     teeth_of)
@@ -241,3 +242,17 @@ def check(design):
     check_colors(design, tiles, listing)
     check_finales(tiles, listing, picture)
     return check_timing(design, tiles, listing)
+
+
+def check_seed(kind, seed, has_spacers, has_fixes=False):
+    rng = random.Random(seed)
+    design = kind(rng, has_spacers)
+    if has_fixes:
+        design.fix_paths(rng)
+    try:
+        outcome = check(design)
+        if kind in (LeanStar, Stripes):
+            assert not outcome.startswith("short"), "it had room and stock"
+        return outcome
+    except AssertionError as error:
+        raise AssertionError(f"{kind.__name__}, seed {seed}:\n{design.text()}") from error

@@ -1,4 +1,4 @@
-"""The kinds of random design that rules.py and stock.py run the program on."""
+"""The kinds of random design that the scripts run the program on."""
 import cmath
 import math
 

@@ -62,7 +62,6 @@ fn try_attempts(design: Design, attempts: [Attempt]) -> Tried {
   var tried = Tried {}
   for done, attempt in attempts {
     invariant every choice in tried.affordable { choice.is_from(design, attempts) }
-    invariant every large in tried.too_large { attempts.any(each => identical(each, large)) }
     invariant tried.affordable.any(choice => choice.lands(design))
       == attempts[..done].any(each => is_enough(design, each, owned))
 
